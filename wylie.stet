@@ -1,0 +1,1 @@
+// Converts pages between Wylie and Tibetan script, and points out doubtful syllables.
