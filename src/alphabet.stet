@@ -1,0 +1,101 @@
+// The letters and signs that syllables are made of, in Extended Wylie and in Unicode.
+
+// `head` is a letter's form at the top of a stack, and `below` is its form under another letter.
+// It's empty if the letter has no such form, or if Wylie can't spell it. `is_native` marks the
+// thirty letters of the Tibetan alphabet. The others are for Sanskrit.
+pub table Letter | wylie: Str | head: Str  | below: Str | is_native: Bool {
+  ka             | "k"        | "\u{0F40}" | "\u{0F90}" | true
+  kha            | "kh"       | "\u{0F41}" | "\u{0F91}" | true
+  ga             | "g"        | "\u{0F42}" | "\u{0F92}" | true
+  nga            | "ng"       | "\u{0F44}" | "\u{0F94}" | true
+  ca             | "c"        | "\u{0F45}" | "\u{0F95}" | true
+  cha            | "ch"       | "\u{0F46}" | "\u{0F96}" | true
+  ja             | "j"        | "\u{0F47}" | "\u{0F97}" | true
+  nya            | "ny"       | "\u{0F49}" | "\u{0F99}" | true
+  ta             | "t"        | "\u{0F4F}" | "\u{0F9F}" | true
+  tha            | "th"       | "\u{0F50}" | "\u{0FA0}" | true
+  da             | "d"        | "\u{0F51}" | "\u{0FA1}" | true
+  na             | "n"        | "\u{0F53}" | "\u{0FA3}" | true
+  pa             | "p"        | "\u{0F54}" | "\u{0FA4}" | true
+  pha            | "ph"       | "\u{0F55}" | "\u{0FA5}" | true
+  ba             | "b"        | "\u{0F56}" | "\u{0FA6}" | true
+  ma             | "m"        | "\u{0F58}" | "\u{0FA8}" | true
+  tsa            | "ts"       | "\u{0F59}" | "\u{0FA9}" | true
+  tsha           | "tsh"      | "\u{0F5A}" | "\u{0FAA}" | true
+  dza            | "dz"       | "\u{0F5B}" | "\u{0FAB}" | true
+  wa             | "w"        | "\u{0F5D}" | "\u{0FAD}" | true
+  zha            | "zh"       | "\u{0F5E}" | "\u{0FAE}" | true
+  za             | "z"        | "\u{0F5F}" | "\u{0FAF}" | true
+  a_chung        | "'"        | "\u{0F60}" | "\u{0FB0}" | true
+  ya             | "y"        | "\u{0F61}" | "\u{0FB1}" | true
+  ra             | "r"        | "\u{0F62}" | "\u{0FB2}" | true
+  la             | "l"        | "\u{0F63}" | "\u{0FB3}" | true
+  sha            | "sh"       | "\u{0F64}" | "\u{0FB4}" | true
+  sa             | "s"        | "\u{0F66}" | "\u{0FB6}" | true
+  ha             | "h"        | "\u{0F67}" | "\u{0FB7}" | true
+  // A vowel with no consonant sits on this letter, so Wylie writes just the vowel.
+  a_chen         | ""         | "\u{0F68}" | ""         | true
+  tta            | "T"        | "\u{0F4A}" | "\u{0F9A}" | false
+  ttha           | "Th"       | "\u{0F4B}" | "\u{0F9B}" | false
+  dda            | "D"        | "\u{0F4C}" | "\u{0F9C}" | false
+  nna            | "N"        | "\u{0F4E}" | "\u{0F9E}" | false
+  ssa            | "Sh"       | "\u{0F65}" | "\u{0FB5}" | false
+  fixed_wa       | "W"        | ""         | "\u{0FBA}" | false
+  fixed_ya       | "Y"        | ""         | "\u{0FBB}" | false
+  fixed_ra       | "R"        | "\u{0F6A}" | "\u{0FBC}" | false
+}
+
+// The vowels and marks that go on a stack. Tibetan script doesn't write the vowel a.
+pub table Sign    | wylie: Str | script: Str        | is_vowel: Bool {
+  a               | "a"        | ""                 | true
+  i               | "i"        | "\u{0F72}"         | true
+  u               | "u"        | "\u{0F74}"         | true
+  e               | "e"        | "\u{0F7A}"         | true
+  o               | "o"        | "\u{0F7C}"         | true
+  long_a          | "A"        | "\u{0F71}"         | true
+  long_i          | "I"        | "\u{0F71}\u{0F72}" | true
+  long_u          | "U"        | "\u{0F71}\u{0F74}" | true
+  ai              | "ai"       | "\u{0F7B}"         | true
+  au              | "au"       | "\u{0F7D}"         | true
+  reversed_i      | "-i"       | "\u{0F80}"         | true
+  long_reversed_i | "-I"       | "\u{0F71}\u{0F80}" | true
+  anusvara        | "M"        | "\u{0F7E}"         | false
+  candrabindu     | "~M"       | "\u{0F83}"         | false
+  nada            | "~M`"      | "\u{0F82}"         | false
+  visarga         | "H"        | "\u{0F7F}"         | false
+  virama          | "?"        | "\u{0F84}"         | false
+  avagraha        | "&"        | "\u{0F85}"         | false
+  tsa_phru        | "^"        | "\u{0F39}"         | false
+  emphasis        | "X"        | "\u{0F37}"         | false
+  honorific       | "~X"       | "\u{0F35}"         | false
+}
+
+// A syllable is a list of glyphs. Each stack in it is a head, then the letters below that, and then
+// its signs.
+pub type Glyph = head(Letter) | below(Letter) | sign(Sign)
+
+pub fn Glyph.script(self) -> Str {
+  match self {
+    :head(letter) => letter.head
+    :below(letter) => letter.below
+    :sign(sign) => sign.script
+  }
+}
+
+pub fn Glyph.is_vowel(self) -> Bool { self is :sign(sign) and sign.is_vowel }
+
+// Why a syllable isn't accepted.
+pub type Unreadable =
+  // The character isn't one that Wylie has, or has a spelling for.
+  | unknown(Char)
+  // The letter, sign or separator can't stand where it does.
+  | misplaced(Text)
+
+Unreadable is Shown {
+  fn text(self) -> Text {
+    match self {
+      :unknown(char) => "Wylie has no letter for U+{Int(char).hex(4).upper_ascii()}"
+      :misplaced(what) => "\"{what}\" can't stand there"
+    }
+  }
+}

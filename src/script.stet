@@ -1,0 +1,50 @@
+// Converts between a syllable's glyphs and its Tibetan code points.
+
+import ./alphabet { Glyph, Letter, Sign, Unreadable }
+
+const glyphs_by_script: Map<Text, Glyph> = index_glyphs()
+
+fn index_glyphs() -> Map<Text, Glyph> {
+  var index = Map<Text, Glyph>()
+  for letter in Letter.all {
+    index[letter.head] = :head(letter)
+    index[letter.below] = :below(letter)
+  }
+
+  for sign in Sign.all { index[sign.script] = :sign(sign) }
+  index.retain((script, _) => not script.is_empty())
+  index
+}
+
+pub fn encode(glyphs: [Glyph]) -> Text {
+  var text = ""
+  for glyph in glyphs { text.add(glyph.script()) }
+  text
+}
+
+// Never normalizes. Unicode has one-piece forms of some stacks and vowels, which Wylie can't tell
+// from the usual forms, so those are refused.
+pub fn decode(syllable: Str) -> List<Glyph> fails Unreadable {
+  var glyphs = List<Glyph>(), rest = syllable
+  while rest.chars.first() is some(char) {
+    glyph = first_glyph(rest) else fail Unreadable.unknown(char)
+    if not can_follow(glyphs.last(), glyph) { fail Unreadable.misplaced(glyph.script()) }
+    glyphs.push(glyph)
+    rest = rest[glyph.script().size..]
+  }
+
+  glyphs
+}
+
+// A long vowel has two code points.
+fn first_glyph(text: Str) -> Glyph? {
+  glyphs_by_script.get(text.first_chars(2)) else glyphs_by_script.get(text.first_chars(1))
+}
+
+fn can_follow(previous: Glyph?, glyph: Glyph) -> Bool {
+  match glyph {
+    :head(_) => true
+    :below(_) => previous is some(:head(above) | :below(above)) and above != :a_chen
+    :sign(_) => previous is not none
+  }
+}
