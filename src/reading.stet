@@ -1,0 +1,84 @@
+// Reads a Wylie syllable, working out which of the letters in its row are stacked.
+
+import ./alphabet { Glyph, Letter, Sign, Unreadable }
+import ./tokens { Token, tokenize }
+
+// The stacks that Wylie writes in a row, with no plus signs.
+pub type Stacks { rows: Set<List<Letter>>, tallest: Size }
+
+pub fn Stacks.new() -> Stacks { Stacks { rows: Set(), tallest: 0 } }
+
+pub fn Stacks.add(edit self, letters: [Letter]) {
+  @rows.add(letters)
+  @tallest = max(@tallest, letters.size)
+}
+
+// How many of the letters before a vowel make its stack. It's as many as possible, so "brgya" is b
+// and then rgy.
+pub fn Stacks.height(self, row: [Letter]) -> Size {
+  claim result <= row.size
+
+  for height in reverse 2..min(row.size, @tallest) + 1 {
+    if @rows.has(row[row.size - height..]) { return height }
+  }
+
+  min(row.size, 1)
+}
+
+pub fn read(syllable: Str, stacks: Stacks) -> List<Glyph> fails Unreadable {
+  arrange(tokenize(syllable), stacks)
+}
+
+fn arrange(tokens: [Token], stacks: Stacks) -> List<Glyph> fails Unreadable {
+  var glyphs = List<Glyph>()
+  var row = List<Letter>()  // The letters since the last sign or dot.
+  for at, token in tokens {
+    previous = tokens.get(at - 1)
+    if not fits(previous, token, tokens.get(at + 1)) { fail Unreadable.misplaced(token.wylie()) }
+    match token {
+      :letter(letter) => {
+        glyphs.push(if previous == :plus { :below(letter) } else { :head(letter) })
+        row.push(letter)
+      }
+      :sign(sign) => {
+        if sign.is_vowel { stack_up(edit glyphs, stacks.height(row)) }
+        if needs_a_chen(previous, sign) { glyphs.push(:head(:a_chen)) }
+        glyphs.push(:sign(sign))
+        row.clear()
+      }
+      :dot => row.clear()
+      :plus => {}
+    }
+  }
+
+  glyphs
+}
+
+// Whether a token can stand between its neighbors.
+fn fits(previous: Token?, token: Token, next: Token?) -> Bool {
+  follows_glyph = previous is some(:letter(_) | :sign(_))
+  match token {
+    :letter(letter) => previous == :plus or not letter.head.is_empty()
+    :sign(sign) => sign.is_vowel or follows_glyph
+    :dot => follows_glyph and next is not none
+    :plus => match previous {
+      some(:letter(_)) => next is some(:letter(_))
+      some(:sign(_)) => next is some(:sign(sign)) and sign.is_vowel and sign != :a
+      else => false
+    }
+  }
+}
+
+// A vowel that has no consonant of its own starts a new stack.
+fn needs_a_chen(previous: Token?, sign: Sign) -> Bool {
+  sign.is_vowel and previous is not some(:letter(_) | :plus)
+}
+
+// Makes one stack of the last `height` letters.
+fn stack_up(edit glyphs: List<Glyph>, height: Size) {
+  require height <= glyphs.size
+
+  for at in glyphs.size - height + 1..glyphs.size {
+    if glyphs[at] is :head(letter) { glyphs[at] = :below(letter) }
+  }
+}
