@@ -84,6 +84,40 @@ pub fn Glyph.script(self) -> Str {
 
 pub fn Glyph.is_vowel(self) -> Bool { self is :sign(sign) and sign.is_vowel }
 
+pub fn Glyph.letter(self) -> Letter? {
+  match self {
+    :head(letter) | :below(letter) => letter
+    :sign(_) => none
+  }
+}
+
+// One stack of a syllable, as slices of its glyphs.
+pub data Stack { letters: [Glyph], signs: [Glyph] }
+
+pub fn Stack.size(self) -> Int { @letters.size + @signs.size }
+
+pub fn Stack.has_vowel(self) -> Bool { @signs.first() is some(sign) and sign.is_vowel() }
+
+// Returns the stack that `glyphs` starts with.
+pub fn first_stack(glyphs: [Glyph]) -> Stack? {
+  if glyphs.is_empty() { return none }
+  var letters_end = 1
+  while glyphs.get(letters_end) is some(:below(_)) { letters_end += 1 }
+  var end = letters_end
+  while glyphs.get(end) is some(:sign(_)) { end += 1 }
+  Stack { letters: glyphs[..letters_end], signs: glyphs[letters_end..end] }
+}
+
+pub fn split_stacks(glyphs: [Glyph]) -> List<Stack> {
+  var stacks = List<Stack>(), rest = glyphs
+  while first_stack(rest) is some(stack) {
+    stacks.push(stack)
+    rest = rest[stack.size()..]
+  }
+
+  stacks
+}
+
 // Why a syllable isn't accepted.
 pub type Unreadable =
   // The character isn't one that Wylie has, or has a spelling for.
