@@ -1,0 +1,147 @@
+// The caller's tables of permitted letter combinations, and the form that they're looked up in.
+
+import ./alphabet { Glyph, Letter, Stack, split_stacks }
+import ./reading { Stacks, read }
+import ./spelling { spell_letters }
+import ./tokens { tokenize }
+
+// The letter combinations that are permitted. Every entry is in Wylie.
+pub data Tables {
+  // Stacks such as "rgy", which are then read as stacks wherever they come before a vowel. An entry
+  // with plus signs, such as "d+m", is permitted too, but is only stacked where it's typed so. The
+  // thirty Tibetan letters need no entry, and a Sanskrit letter such as "T" does.
+  stacks: List<Text>,
+  prefixes: List<Prefix>,
+  // Vowels along with any marks, such as "i" or "aM".
+  vowels: List<Text>,
+  // All that may follow the vowel, such as "g", "gs" or "'i".
+  endings: List<Text>,
+  // Whole syllables that are never flagged. Where Tibetan letters have two readings, as "dags" and
+  // "dgas" do, the first that's listed here is the one that's written.
+  syllables: List<Text>,
+}
+
+// A prefix, and the letters and stacks that it may come before.
+pub data Prefix { letter: Text, before: List<Text> }
+
+pub type Table = stacks | prefixes | vowels | endings | syllables
+
+// An entry that isn't Wylie, or isn't the kind of thing that its table lists.
+pub data BadEntry { table: Table, entry: Text }
+
+BadEntry is Shown {
+  fn text(self) -> Text { "\"{@entry}\" can't be in the table of {@table.name}" }
+}
+
+pub type Orthography {
+  pub readonly plain_stacks: Stacks,
+  stacks: Set<List<Glyph>>,
+  prefixed: Set<List<Glyph>>,  // Each is a prefix and then a stack's letters.
+  vowels: Set<List<Glyph>>,
+  pub readonly endings: Spellings,
+  pub readonly syllables: Spellings,
+}
+
+pub fn Orthography.new(tables: Tables) -> Orthography fails BadEntry {
+  var plain_stacks = Stacks.new(), stacks = Set<List<Glyph>>()
+  for entry in tables.stacks {
+    letters = stack_letters(entry) else fail BadEntry { table: :stacks, entry }
+    if not entry.contains("+") { plain_stacks.add(letters) }
+    stacks.add(stacked(letters))
+  }
+
+  Orthography {
+    stacks,
+    prefixed: read_prefixes(tables.prefixes),
+    vowels: read_vowels(tables.vowels),
+    endings: Spellings.new(:endings, tables.endings, plain_stacks),
+    syllables: Spellings.new(:syllables, tables.syllables, plain_stacks),
+    plain_stacks,
+  }
+}
+
+pub fn Orthography.permits_stack(self, letters: [Glyph]) -> Bool {
+  (letters is [:head(letter)] and letter.is_native) or @stacks.has(letters)
+}
+
+pub fn Orthography.permits_prefix(self, prefix_and_letters: [Glyph]) -> Bool {
+  @prefixed.has(prefix_and_letters)
+}
+
+pub fn Orthography.permits_vowel(self, signs: [Glyph]) -> Bool { @vowels.has(signs) }
+
+// Endings or whole syllables, which can also be found by what Tibetan script shows of them.
+pub type Spellings { all: Set<List<Glyph>>, by_script: Map<List<Glyph>, List<Glyph>> }
+
+fn Spellings.new(table: Table, entries: [Text], stacks: Stacks) -> Spellings fails BadEntry {
+  var all = Set<List<Glyph>>(), by_script = Map<List<Glyph>, List<Glyph>>()
+  for entry in entries {
+    glyphs = read_entry(table, entry, stacks)
+    _ = by_script.get_or_insert(as_written(glyphs), glyphs)
+    all.add(glyphs)
+  }
+
+  Spellings { all, by_script }
+}
+
+pub fn Spellings.has(self, glyphs: [Glyph]) -> Bool { @all.has(glyphs) }
+
+// Returns the first entry that's `written` once its a's are left out.
+pub fn Spellings.find(self, written: [Glyph]) -> read List<Glyph>? { @by_script.get(written) }
+
+// Leaves out the vowel a, as Tibetan script does.
+pub fn as_written(glyphs: [Glyph]) -> List<Glyph> { glyphs.filter(glyph => glyph != :sign(:a)) }
+
+fn read_prefixes(prefixes: [Prefix]) -> Set<List<Glyph>> fails BadEntry {
+  var prefixed = Set<List<Glyph>>()
+  for prefix in prefixes {
+    some([letter]) = stack_letters(prefix.letter)
+      else fail BadEntry { table: :prefixes, entry: prefix.letter }
+
+    for entry in prefix.before {
+      letters = stack_letters(entry) else fail BadEntry { table: :prefixes, entry }
+      prefixed.add(stacked([letter]) + stacked(letters))
+    }
+  }
+
+  prefixed
+}
+
+fn read_vowels(entries: [Text]) -> Set<List<Glyph>> fails BadEntry {
+  var vowels = Set<List<Glyph>>()
+  for entry in entries {
+    glyphs = read_entry(:vowels, entry, Stacks.new())
+    if glyphs[0] != :head(:a_chen) or split_stacks(glyphs).size > 1 {
+      fail BadEntry { table: :vowels, entry }
+    }
+
+    vowels.add(glyphs[1..])
+  }
+
+  vowels
+}
+
+fn read_entry(table: Table, entry: Str, stacks: Stacks) -> List<Glyph> fails BadEntry {
+  claim if succeeds { result.size > 0 }
+
+  glyphs = read(entry, stacks) catch _ { fail BadEntry { table, entry } }
+  if glyphs.is_empty() { fail BadEntry { table, entry } }
+  glyphs
+}
+
+// Reads letters that are in a row, or have a plus between each pair. W and Y need a plus.
+fn stack_letters(entry: Str) -> List<Letter>? {
+  tokens = tokenize(entry) catch _ { return none }
+  letters = tokens.filter_map(token => if token is :letter(letter) { letter } else { none })
+  if (try letters.first()).head.is_empty() { return none }
+  is_row = entry == spell_letters(letters, "") and letters.all(letter => not letter.head.is_empty())
+  if is_row or entry == spell_letters(letters, "+") { letters } else { none }
+}
+
+fn stacked(letters: [Letter]) -> List<Glyph> {
+  List.filled_by(letters.size, at => if at == 0 {
+    Glyph.head(letters[at])
+  } else {
+    Glyph.below(letters[at])
+  })
+}

@@ -1,0 +1,64 @@
+import ./classical { classical_tables }
+
+const empty = Tables { stacks: [], prefixes: [], vowels: [], endings: [], syllables: [] }
+
+test "the classical tables permit what the grammars do" {
+  rules = Orthography.new(classical_tables())
+  expect rules.permits_stack(stacked([:sa, :ga, :ra]))
+  expect not rules.permits_stack(stacked([:sa, :ta, :ra]))
+  expect rules.permits_prefix([:head(:ga), :head(:ya)])
+  expect not rules.permits_prefix([:head(:ga), :head(:ka)])
+  expect rules.permits_vowel([:sign(:o)])
+  expect not rules.permits_vowel([:sign(:o), :sign(:anusvara)])
+}
+
+test "only the thirty letters are permitted without an entry" {
+  rules = Orthography.new(empty)
+  expect Letter.all.count(letter => rules.permits_stack([:head(letter)])) == 30
+  expect Orthography.new(Tables { ..empty, stacks: ["T"] }).permits_stack([:head(:tta)])
+}
+
+test "an entry with a plus permits a stack, and doesn't change how a row is read" {
+  rules = Orthography.new(Tables { ..empty, stacks: ["d+m", "gy"] })
+  expect rules.permits_stack(stacked([:da, :ma]))
+  expect rules.plain_stacks.height([:da, :ma]) == 1
+  expect rules.plain_stacks.height([:ga, :ya]) == 2
+}
+
+test "the first entry with the same script is the one that's found" {
+  rules = Orthography.new(Tables { ..empty, syllables: ["dgas", "dags"] })
+  expect rules.syllables.find([:head(:da), :head(:ga), :head(:sa)]) == read("dgas", Stacks.new())
+  expect rules.syllables.has(read("dags", Stacks.new()))
+}
+
+test "a bad stack is refused" {
+  entry = each("", "q", "rka", "r.k", "+k", "s+gr", "rY", "W+y")
+  expect Orthography.new(Tables { ..empty, stacks: [entry] }) fails BadEntry { table: :stacks, .. }
+}
+
+test "a bad entry is reported with its table" {
+  expect Orthography.new(Tables {
+    ..empty,
+    prefixes: [Prefix { letter: "br", before: [] }],
+  }) fails BadEntry { table: :prefixes, entry: "br" }
+
+  expect Orthography.new(Tables {
+    ..empty,
+    prefixes: [Prefix { letter: "b", before: ["ka"] }],
+  }) fails BadEntry { table: :prefixes, entry: "ka" }
+
+  expect Orthography.new(Tables { ..empty, vowels: [each("", "ka", "ag", "M")] }) fails BadEntry {
+    table: :vowels,
+    ..,
+  }
+
+  expect Orthography.new(Tables { ..empty, endings: [each("", "g s")] }) fails BadEntry {
+    table: :endings,
+    ..,
+  }
+
+  expect Orthography.new(Tables { ..empty, syllables: ["ka."] }) fails BadEntry {
+    table: :syllables,
+    entry: "ka.",
+  }
+}
