@@ -1,1 +1,21 @@
 // Converts pages between Wylie and Tibetan script, and points out doubtful syllables.
+
+import ./src/alphabet { Unreadable }
+import ./src/classical
+import ./src/parts { Parts, parts_of, shape_of }
+import ./src/reading { read }
+import ./src/tables { BadEntry, Orthography, Tables }
+
+// Converts pages by one set of tables. It never changes, so threads can share it.
+pub type Transliterator { rules: Orthography }
+
+// Fails at the first entry that makes no sense in its table.
+export fn Transliterator.new(tables: Tables) -> Transliterator fails BadEntry {
+  Transliterator { rules: Orthography.new(tables) }
+}
+
+// Returns the parts of one Wylie syllable, or none if it has no vowel.
+export fn Transliterator.parts(self, syllable: Str) -> Parts? fails Unreadable {
+  glyphs = read(syllable, @rules.plain_stacks)
+  parts_of(try shape_of(glyphs), @rules.plain_stacks)
+}
