@@ -1,0 +1,61 @@
+// Tibetan script doesn't write the vowel a, and Wylie does. This finds the stacks that have it,
+// which mostly means finding the root.
+
+import ./alphabet { Glyph, Stack, first_stack, split_stacks }
+import ./tables { Orthography }
+
+// Adds the a's to a syllable that was read from Tibetan script.
+pub fn voice(written: [Glyph], rules: Orthography) -> List<Glyph> {
+  if rules.syllables.find(written) is some(listed) { return listed }
+
+  // If all but the first stack is an ending, the first is the root, as in "bags".
+  first = first_stack(written) else return []
+  has_prefix =
+    may_have_prefix(written, rules) and rules.endings.find(written[first.size()..]) is none
+  voice_from(written, if has_prefix { 1 } else { 0 }, rules)
+}
+
+// Whether the first letter is a prefix that's permitted before the second stack.
+pub fn may_have_prefix(written: [Glyph], rules: Orthography) -> Bool {
+  claim if result { written.size >= 2 }
+
+  if written is not [:head(_), :head(_), ..] { return false }
+  second = first_stack(written[1..]) else return false
+  rules.permits_prefix(written[..1 + second.letters.size])
+}
+
+// Adds the a's, given where the root's stack starts.
+pub fn voice_from(written: [Glyph], root_at: Size, rules: Orthography) -> List<Glyph> {
+  require root_at < written.size
+
+  var voiced = copy written[..root_at]
+  root = first_stack(written[root_at..]) else panic("the root is inside the syllable")
+  add_voiced(edit voiced, root)
+  ending = written[root_at + root.size()..]
+  if rules.endings.find(ending) is some(listed) {
+    voiced.extend(listed)
+  } else {
+    add_unlisted_ending(edit voiced, ending, rules)
+  }
+
+  voiced
+}
+
+// This is usually the rest of a Sanskrit word, where each stack has a vowel. Tibetan suffixes may
+// follow that, as in "pad+mas".
+fn add_unlisted_ending(edit voiced: List<Glyph>, ending: [Glyph], rules: Orthography) {
+  var end = ending.size
+  while end > 0 and ending[end - 1] is :head(letter) and letter != :a_chen {
+    if not rules.endings.has(ending[end - 1..end]) { break }
+    end -= 1
+  }
+
+  for stack in split_stacks(ending[..end]) { add_voiced(edit voiced, stack) }
+  voiced.extend(ending[end..])
+}
+
+fn add_voiced(edit voiced: List<Glyph>, stack: Stack) {
+  voiced.extend(stack.letters)
+  if not stack.has_vowel() { voiced.push(:sign(:a)) }
+  voiced.extend(stack.signs)
+}
