@@ -1,0 +1,92 @@
+// Finds what isn't scripture: page markers and editors' notes. They look the same in both scripts.
+
+// A part of a text, in bytes. It includes `start` and not `end`.
+pub data Span { start: Size, end: Size }
+
+pub type AsideKind =
+  // Such as [12], [12a], [12b.3] or @012A.
+  | page_marker
+  // Anything else in square brackets. It may have several lines, and other notes inside it.
+  | editors_note
+  // A [ that's never closed, with the rest of its line, or a ] that was never opened.
+  | unmatched_bracket
+
+pub data Found { kind: AsideKind, span: Span }
+
+pub const digits = ascii_set("0123456789")
+const sides = ascii_set("abAB")
+const line_breaks = ascii_set("\r\n")
+
+// Returns the asides in order. They don't overlap.
+pub fn find_asides(page: [u8]) -> List<Found> {
+  closers = match_brackets(page)
+  var asides = List<Found>(), at = 0
+  while at < page.size {
+    if aside_at(page, at, closers) is some(found) {
+      asides.push(found)
+      at = found.span.end
+    } else {
+      at += 1
+    }
+  }
+
+  asides
+}
+
+// Maps the position of each [ to that of its ]. Searching from each [ instead would take quadratic
+// time on a page of unclosed ones.
+fn match_brackets(page: [u8]) -> Map<Int, Size> {
+  var closers = Map<Int, Size>(), open = List<Int>()
+  for at, byte in page {
+    if byte == '[' { open.push(at) }
+    if byte == ']' and open.pop() is some(opener) { closers[opener] = at }
+  }
+
+  closers
+}
+
+fn aside_at(page: [u8], start: Size, closers: Map<Int, Size>) -> Found? {
+  require start < page.size
+
+  (kind, end) = match page[start] {
+    '[' => if closers.get(start) is some(closer) {
+      is_marker = is_page_number(page[start + 1..closer])
+      (if is_marker { AsideKind.page_marker } else { AsideKind.editors_note }, closer + 1)
+    } else {
+      (AsideKind.unmatched_bracket, line_end(page, start + 1))
+    }
+    ']' => (AsideKind.unmatched_bracket, start + 1)
+    '@' => (AsideKind.page_marker, try marker_end(page, start + 1))
+    else => return none
+  }
+
+  Found { kind, span: Span { start, end } }
+}
+
+fn line_end(page: [u8], from: Size) -> Int {
+  require from <= page.size
+
+  if page[from..].find_in(line_breaks) is some(size) { from + size } else { page.size }
+}
+
+// A marker with no brackets has to have its side, since nothing else would show where it ends.
+fn marker_end(page: [u8], number_at: Size) -> Int? {
+  require number_at <= page.size
+
+  side_at = page.skip(number_at, digits)
+  if side_at > number_at and sides.has(try page.get(side_at)) { side_at + 1 } else { none }
+}
+
+// A number, then perhaps a side, then perhaps a dot and a line's number.
+fn is_page_number(text: [u8]) -> Bool {
+  (folio, line) = text.cut('.')
+  number = if folio.last() is some(side) and sides.has(side) {
+    folio[..folio.size - 1]
+  } else {
+    folio
+  }
+
+  is_number(number) and (line is not some(line_number) or is_number(line_number))
+}
+
+fn is_number(text: [u8]) -> Bool { not text.is_empty() and text.all(byte => byte.is_digit()) }

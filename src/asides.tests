@@ -1,0 +1,23 @@
+fn found(page: Str) -> List<(AsideKind, Text)> {
+  find_asides(page).map(aside => (aside.kind, copy page[aside.span.start..aside.span.end]))
+}
+
+test "page markers are told from notes" {
+  marker = each("[12]", "[12a]", "[12b.3]", "[7.1]", "@012A", "@3b")
+  expect found("ka{marker}kha") == [(:page_marker, marker)]
+}
+
+test "anything else in brackets is a note" {
+  note =
+    each("[]", "[a]", "[12c]", "[12a.]", "[sic]", "[ཀ་]", "[two\nlines]", "[see [12a] and @3b]")
+  expect found("ka {note} kha") == [(:editors_note, note)]
+}
+
+expect found("@#/ @12 @a") == []
+expect found("[a][b]") == [(:editors_note, "[a]"), (:editors_note, "[b]")]
+
+test "an unmatched bracket spoils no more than its own line" {
+  expect found("ka [oops [1a] kha\r\nga [1b]")
+    == [(:unmatched_bracket, "[oops [1a] kha"), (:page_marker, "[1b]")]
+  expect found("ka] [") == [(:unmatched_bracket, "]"), (:unmatched_bracket, "[")]
+}
