@@ -1,0 +1,61 @@
+// What the two directions share about the text between asides, which they convert a piece at a
+// time.
+
+import ./alphabet { Unreadable }
+import ./doubts { Doubt }
+import ./syllable { Converted }
+
+// What a note tells the proofreader.
+pub type Concern =
+  // The syllable was converted just as it's spelled.
+  | doubtful(Doubt)
+  // The syllable wasn't converted, and is in the output as it stands.
+  | unreadable(Unreadable)
+  // No tsheg or punctuation comes between this syllable and the syllable or digit before it. If an
+  // aside cuts a syllable in two, this is the second half, and each half was converted by itself.
+  | runs_on
+  // A ] or a [ with the rest of its line, which is in the output as it stands.
+  | unmatched_bracket
+  // An @ and a number with no side, which are in the output as they stand.
+  | unfinished_marker
+  // A backslash that starts no escape, which is in the output as it stands.
+  | bad_escape
+  // Text in another script on a Tibetan page. It's escaped, so that it isn't taken for Wylie.
+  | foreign_text
+
+Concern is Shown {
+  fn text(self) -> Text {
+    match self {
+      :doubtful(doubt) => "{doubt}"
+      :unreadable(why) => "not converted, since {why}"
+      :runs_on => "no tsheg comes between it and what's before it"
+      :unmatched_bracket => "not converted, since its bracket has no partner"
+      :unfinished_marker => "not converted, since it looks like a page marker with no side"
+      :bad_escape => "not converted, since it starts no escape"
+      :foreign_text => "it isn't in Tibetan script"
+    }
+  }
+}
+
+// A space in Wylie is a tsheg after a syllable or a figure, and a real space after a gap. A figure
+// is a digit or a foreign character, and a gap is white space or punctuation.
+pub type Role = syllable | figure | gap
+
+// `size` bytes of the page, and what they become.
+pub data Piece { size: Size, text: Text, role: Role, concerns: List<Concern> = [] }
+
+pub fn syllable_piece(size: Size, take converted: Converted) -> Piece {
+  concerns = converted.doubts.map(doubt => Concern.doubtful(doubt))
+  Piece { size, text: take converted.text, role: :syllable, concerns }
+}
+
+pub fn copied_piece(source: Str, role: Role, take concern: Concern) -> Piece {
+  Piece { size: source.size, text: source, role, concerns: [concern] }
+}
+
+// Returns the longest start of `text` whose characters all pass the test.
+pub fn run_of(text: Str, passes: fn(Char) -> Bool) -> Str {
+  var rest = text
+  while rest.chars.first() is some(char) and passes(char) { _ = rest.next_char() }
+  text.first_bytes(text.size - rest.size)
+}
