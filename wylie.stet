@@ -2,6 +2,8 @@
 
 import ./src/alphabet { Unreadable }
 import ./src/classical
+import ./src/from_wylie
+import ./src/page { Conversion, convert }
 import ./src/parts { Parts, parts_of, shape_of }
 import ./src/reading { read }
 import ./src/tables { BadEntry, Orthography, Tables }
@@ -12,6 +14,11 @@ pub type Transliterator { rules: Orthography }
 // Fails at the first entry that makes no sense in its table.
 export fn Transliterator.new(tables: Tables) -> Transliterator fails BadEntry {
   Transliterator { rules: Orthography.new(tables) }
+}
+
+// Converts a page of Wylie to Tibetan script. Whatever can't be read is copied, and has a note.
+export fn Transliterator.to_tibetan(self, page: Str) -> Conversion {
+  convert(page, (text, previous) => from_wylie.next_piece(text, previous, @rules))
 }
 
 // Returns the parts of one Wylie syllable, or none if it has no vowel.

@@ -1,3 +1,6 @@
+import ./src/asides { Span }
+import ./src/pieces { Concern }
+
 fn standard() -> Transliterator { Transliterator.new(classical.classical_tables()) }
 
 // Shows prefix, superscript, root, subscripts, vowel and endings, with a bar between them.
@@ -24,4 +27,81 @@ test "tells a prefix, a superscript and a root apart" {
   expect parts_row("brlabs") == "b||r|l|a|b,s"
   expect parts_row("lha") == "|l|h||a|"
   expect parts_row("sra") == "||s|r|a|"
+}
+
+fn at(text: Str, span: Span) -> Text { text[span.start..span.end] }
+
+fn tibetan(page: Str) -> Text { standard().to_tibetan(page).text }
+
+// Each note's concern, with what it points at on the page and in the output.
+fn flagged(page: Str, converted: Conversion) -> List<(Text, Text, Concern)> {
+  converted.notes.map(
+    note => (at(page, note.source), at(converted.text, note.output), note.concern)
+  )
+}
+
+fn wylie_notes(page: Str) -> List<(Text, Text, Concern)> {
+  flagged(page, standard().to_tibetan(page))
+}
+
+const refuge_wylie = """
+  @##/_/sangs rgyas chos dang tshogs kyi mchog rnams la/_/byang chub bar du bdag ni skyabs su mchi/
+  /bdag gis sbyin sogs bgyis pa'i bsod nams kyis/_/'gro la phan phyir sangs rgyas 'grub par shog
+  """
+
+const refuge_tibetan = """
+  ༄༅༅། །སངས་རྒྱས་ཆོས་དང་ཚོགས་ཀྱི་མཆོག་རྣམས་ལ། །བྱང་ཆུབ་བར་དུ་བདག་ནི་སྐྱབས་སུ་མཆི།
+  །བདག་གིས་སྦྱིན་སོགས་བགྱིས་པའི་བསོད་ནམས་ཀྱིས། །འགྲོ་ལ་ཕན་ཕྱིར་སངས་རྒྱས་འགྲུབ་པར་ཤོག
+  """
+
+test "a verse converts to Tibetan with no notes" {
+  expect standard().to_tibetan(refuge_wylie)
+    == Conversion { text: refuge_tibetan, notes: [], asides: [] }
+}
+
+expect tibetan("") == ""
+expect tibetan("dang / /de  ni 108 \r\n lo") == "དང་། །དེ་ ནི་༡༠༨་\r\n ལོ"
+expect tibetan("\u{FEFF}ka") == "\u{FEFF}ཀ"
+
+test "an unusual spelling is converted as it stands, and flagged" {
+  expect wylie_notes("kund tu gkar oM") == [
+    ("kund", "ཀུནད", :doubtful(:unlisted_ending("nd"))),
+    ("gkar", "གཀར", :doubtful(:unlisted_prefix("g"))),
+    ("oM", "ཨོཾ", :doubtful(:unlisted_vowel("oM"))),
+  ]
+}
+
+test "what can't be read stays in the text, and is flagged" {
+  page = "ka bqra @12 kha] \\ [ga\nnga"
+  expect tibetan(page) == "ཀ་bqra་@12 ཁ]་\\ [ga\nང"
+  expect wylie_notes(page) == [
+    ("bqra", "bqra", :unreadable(:unknown('q'))),
+    ("@12", "@12", :unfinished_marker),
+    ("]", "]", :unmatched_bracket),
+    ("\\", "\\", :bad_escape),
+    ("[ga", "[ga", :unmatched_bracket),
+  ]
+}
+
+test "markers and notes keep their places" {
+  page = "[1a] bkra[or bgra] shis @001B bde"
+  converted = standard().to_tibetan(page)
+  expect converted.text == "[1a] བཀྲ[or bgra]་ཤིས་@001B བདེ"
+  expect converted.notes == []
+  expect converted.asides.map(aside => at(converted.text, aside.output))
+    == ["[1a]", "[or bgra]", "@001B"]
+}
+
+test "a syllable that's cut by a marker or a digit is flagged" {
+  expect wylie_notes("bsg[1b]rubs")
+    == [("bsg", "བསག", :doubtful(:no_vowel)), ("rubs", "རུབས", :runs_on)]
+  expect wylie_notes("1o") == [("o", "ཨོ", :runs_on)]
+}
+
+test "a note has its line, its column and the last page marker" {
+  page = "gkar [1a]\r\n[ཀ\n] gkar [1b][é] gkar"
+  notes = standard().to_tibetan(page).notes
+  expect notes.map(note => (note.line, note.column)) == [(1, 1), (3, 3), (3, 16)]
+  expect notes.map(note => note.marker.map(span => at(page, span)) else "none")
+    == ["none", "[1a]", "[1b]"]
 }
