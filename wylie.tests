@@ -105,3 +105,100 @@ test "a note has its line, its column and the last page marker" {
   expect notes.map(note => note.marker.map(span => at(page, span)) else "none")
     == ["none", "[1a]", "[1b]"]
 }
+
+fn wylie(page: Str) -> Text { standard().to_wylie(page).text }
+
+fn tibetan_notes(page: Str) -> List<(Text, Text, Concern)> {
+  flagged(page, standard().to_wylie(page))
+}
+
+test "a verse converts to Wylie with no notes" {
+  expect standard().to_wylie(refuge_tibetan)
+    == Conversion { text: refuge_wylie, notes: [], asides: [] }
+}
+
+test "separators are added where the Latin letters could be misread" {
+  expect wylie("གཡག་གྱག་ཏསི་ཙི་ཀཨི་ཀཻ་སྷ་ཤ") == "g.yag gyag tasi tsi ka.i kai s+ha sha"
+  expect wylie("ཀ ཁ་་ག༎༄༡ཨ") == `ka_kha \u0F0Bga\u0F0E\u0F041a`
+}
+
+test "a Tibetan page has its notes and its asides too" {
+  page = "[1a]ཀུནད་[ཀུན]ཏུ་ཧ\u{0F75}་p.2"
+  expect wylie(page) == "[1a]kund [ཀུན]tu ཧ\u{0F75} \\p\\.\\2"
+  expect tibetan_notes(page) == [
+    ("ཀུནད", "kund", :doubtful(:unlisted_ending("nd"))),
+    ("ཧ\u{0F75}", "ཧ\u{0F75}", :unreadable(:unknown('\u{0F75}'))),
+    ("p.2", `\p\.\2`, :foreign_text),
+  ]
+}
+
+fn expect_page_round_trip(page: Str, converter: Transliterator) {
+  expect converter.to_tibetan(converter.to_wylie(page).text).text == page
+}
+
+test "any two characters of the Tibetan block or ASCII make the round trip" {
+  converter = standard()
+  var chars: List<Text> = ["é", "\u{FEFF}", "𠀀"]
+  for code in 0..0x1000 {
+    if code < 0x80 or code >= 0xF00 {
+      chars.push("{Char.of(u32(code)) else panic("it's a character")}")
+    }
+  }
+
+  for first in chars {
+    for second in chars {
+      expect_page_round_trip(first + second, converter)
+      expect_page_round_trip("ག{first}{second}ཡ", converter)
+    }
+  }
+}
+
+// Whatever has a meaning of its own in either direction.
+const fragments: List<Text> = [
+  "ཀ",
+  "ཨ",
+  "བ",
+  "\u{0FB1}",
+  "\u{0F72}",
+  "\u{0F75}",
+  "་",
+  " ",
+  "།",
+  "༄",
+  "༡",
+  "༎",
+  "\n",
+  "[",
+  "]",
+  "@",
+  "1",
+  "a",
+  "b",
+  "u",
+  "\\",
+  "_",
+  ".",
+  "+",
+  "@1a",
+  "[1b]",
+  "gkar",
+]
+
+type Fragment = Int where 0 <= it < 27
+
+fn page_of(chosen: [Fragment]) -> Text { chosen.map(index => fragments[index]).join("") }
+
+test "every short page makes the round trip" {
+  converter = standard()
+  for a in fragments {
+    for b in fragments {
+      for c in fragments {
+        for d in fragments { expect_page_round_trip(a + b + c + d, converter) }
+      }
+    }
+  }
+}
+
+test "any Tibetan page makes the round trip" (chosen: [Fragment], other: Text) {
+  expect_page_round_trip(page_of(chosen) + other, standard())
+}

@@ -35,8 +35,11 @@ const marks: List<(Char, Char)> = [
 ]
 
 const by_wylie: Map<Char, Char> = Map.of_pairs(marks)
+const by_tibetan: Map<Char, Char> = Map.of(marks, ((wylie, tibetan)) => (tibetan, wylie))
 
 pub fn tibetan_mark(wylie: Char) -> Char? { by_wylie.get(wylie) }
+
+pub fn wylie_mark(tibetan: Char) -> Char? { by_tibetan.get(tibetan) }
 
 // Line breaks, tabs, form feeds and a file's byte order mark are the same in both scripts.
 pub fn is_layout(char: Char) -> Bool { char is '\n' | '\r' | '\t' | '\u{0C}' | '\u{FEFF}' }
