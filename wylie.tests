@@ -202,3 +202,94 @@ test "every short page makes the round trip" {
 test "any Tibetan page makes the round trip" (chosen: [Fragment], other: Text) {
   expect_page_round_trip(page_of(chosen) + other, standard())
 }
+
+test "every letter, sign and mark has its code point" {
+  for (latin, script) in [
+    ("ka kha ga nga ca cha ja nya ta tha da na pa pha ba ma", "ཀ་ཁ་ག་ང་ཅ་ཆ་ཇ་ཉ་ཏ་ཐ་ད་ན་པ་ཕ་བ་མ"),
+    ("tsa tsha dza wa zha za 'a ya ra la sha sa ha a", "ཙ་ཚ་ཛ་ཝ་ཞ་ཟ་འ་ཡ་ར་ལ་ཤ་ས་ཧ་ཨ"),
+    ("Ta Tha Da Na Sha Ra k+Sha r+Wa r+Ya k+Ra", "ཊ་ཋ་ཌ་ཎ་ཥ་ཪ་ཀྵ་རྺ་རྻ་ཀྼ"),
+    ("ki ku ke ko kA kI kU kai kau k-i k-I", "ཀི་ཀུ་ཀེ་ཀོ་ཀཱ་ཀཱི་ཀཱུ་ཀཻ་ཀཽ་ཀྀ་ཀཱྀ"),
+    ("kaM ka~M ka~M` kaH ka? ka& ka^ kaX ka~X", "ཀཾ་ཀྃ་ཀྂ་ཀཿ་ཀ྄་ཀ྅་ཀ༹་ཀ༷་ཀ༵"),
+    ("0123456789/;|!:=@#$%<>()*_", "༠༡༢༣༤༥༦༧༨༩།༏༑༈༔༴༄༅༆༇༺༻༼༽༌ "),
+  ] {
+    expect tibetan(latin) == script
+    expect wylie(script) == latin
+  }
+}
+
+// The asides of a page, found the slow way, from the words of README.md.
+fn model_asides(page: Str) -> List<Text> {
+  var found = List<Text>(), rest = page
+  while not rest.is_empty() {
+    size = model_aside_size(rest.bytes)
+    if size > 0 { found.push(rest[..size]) }
+    rest = rest[if size > 0 { size } else { rest.first_chars(1).size }..]
+  }
+
+  found
+}
+
+fn model_aside_size(text: [u8]) -> Int {
+  if text[0] == ']' { return 1 }
+  for size in 1..=text.size {
+    start = text[..size]
+    if text[0] == '[' and start.count(byte => byte == '[') == start.count(byte => byte == ']') {
+      return size
+    }
+
+    if start is ['@', _, .., 'a' | 'b' | 'A' | 'B']
+        and start[1..size - 1].all(byte => byte.is_digit()) {
+      return size
+    }
+  }
+
+  if text[0] == '[' { text.find_or_end('\n') } else { 0 }
+}
+
+fn in_direction(page: Str, is_wylie: Bool) -> Conversion {
+  if is_wylie { standard().to_tibetan(page) } else { standard().to_wylie(page) }
+}
+
+test "every aside is found, and is in the output" (chosen: [Fragment], is_wylie: Bool) {
+  page = page_of(chosen)
+  converted = in_direction(page, is_wylie)
+  expect converted.asides.map(aside => at(page, aside.source)) == model_asides(page)
+  expect converted.asides.map(aside => at(converted.text, aside.output)) == model_asides(page)
+}
+
+test "a note between two syllables moves nothing else" (
+  before: [Fragment],
+  after: [Fragment],
+  is_wylie: Bool,
+) {
+  // An open bracket or an unfinished line would affect the second half.
+  first = page_of(before).replace("[", "[]") + "\n"
+  second = page_of(after)
+  expect in_direction("{first}[note]{second}", is_wylie).text
+    == in_direction(first, is_wylie).text + "[note]" + in_direction(second, is_wylie).text
+}
+
+test "each note says where it is, and what wasn't converted is copied" (
+  chosen: [Fragment],
+  is_wylie: Bool,
+) {
+  page = page_of(chosen)
+  converted = in_direction(page, is_wylie)
+  expect converted.notes.map(note => note.source.start).is_sorted()
+  for note in converted.notes {
+    lines = page[..note.source.start].split('\n').list()
+    expect (note.line, note.column) == (lines.size, lines[lines.size - 1].char_count() + 1)
+    marker = converted.asides.last_where(
+      aside => aside.kind == :page_marker and aside.source.end <= note.source.start
+    )
+    expect note.marker == marker?.source
+
+    (source, output) = (at(page, note.source), at(converted.text, note.output))
+    match note.concern {
+      :unreadable(_) | :unmatched_bracket | :unfinished_marker | :bad_escape =>
+        expect output == source
+      :doubtful(_) | :runs_on | :foreign_text =>
+        expect output == in_direction(source, is_wylie).text
+    }
+  }
+}

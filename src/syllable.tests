@@ -143,3 +143,25 @@ test "whatever Wylie is accepted gives Tibetan that makes the round trip" (typed
     }
   }
 }
+
+test "a spelling that the tables don't permit is never passed in silence" {
+  tables = classical_tables()
+  rules = Orthography.new(tables)
+  permitted_onsets = Set.of(onsets(tables))
+  letters = Letter.all.map(letter => copy letter.wylie)  // A-chen's is empty, for shorter rows.
+  for first in letters {
+    for second in letters {
+      for third in letters {
+        letters_in_row = first + second + third
+        expect passes(letters_in_row + "og", rules) == permitted_onsets.has(letters_in_row)
+        expect passes("ko" + letters_in_row, rules)
+          == (letters_in_row == "" or tables.endings.has(letters_in_row))
+        expect passes("b{letters_in_row}og", rules) == permitted_onsets.has("b" + letters_in_row)
+      }
+    }
+  }
+}
+
+fn passes(wylie: Str, rules: Orthography) -> Bool {
+  to_tibetan(wylie, rules).doubts.is_empty() catch _ { false }
+}
