@@ -29,6 +29,6 @@ export fn Transliterator.to_wylie(self, page: Str) -> Conversion {
 
 // Returns the parts of one Wylie syllable, or none if it has no vowel.
 export fn Transliterator.parts(self, syllable: Str) -> Parts? fails Unreadable {
-  glyphs = read(syllable, @rules.plain_stacks)
+  glyphs = read(from_wylie.straighten(syllable), @rules.plain_stacks)
   parts_of(try shape_of(glyphs), @rules.plain_stacks)
 }

@@ -293,3 +293,14 @@ test "each note says where it is, and what wasn't converted is copied" (
     }
   }
 }
+
+test "a curled apostrophe is an a-chung" {
+  expect tibetan("‘gro ba’i") == "འགྲོ་བའི"
+  expect parts_row("ba’i") == parts_row("ba'i")
+  expect wylie_notes("q’i") == [("q’i", "q’i", :unreadable(:unknown('q')))]
+}
+
+test "a stray character is named, and only shown if it's safe to print" {
+  expect "{Unreadable.unknown('q')}" == `Wylie has no "q" (U+0071)`
+  expect "{Unreadable.unknown('\u{1B}')}" == "Wylie has no U+001B"
+}

@@ -128,7 +128,14 @@ pub type Unreadable =
 Unreadable is Shown {
   fn text(self) -> Text {
     match self {
-      :unknown(char) => "Wylie has no letter for U+{Int(char).hex(4).upper_ascii()}"
+      :unknown(char) => {
+        code = "U+{Int(char).hex(4).upper_ascii()}"
+        if char.is_unsafe_to_print() {
+          "Wylie has no {code}"
+        } else {
+          "Wylie has no \"{char}\" ({code})"
+        }
+      }
       :misplaced(what) => "\"{what}\" can't stand there"
     }
   }

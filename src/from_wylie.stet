@@ -25,10 +25,13 @@ pub fn next_piece(text: Str, previous: Role, rules: Orthography) -> Piece {
 
   // A stray character spoils its whole syllable, since the rest might be stacked wrongly.
   word = run_of(text, is_in_word)
-  syllable_piece(word.size, syllable.to_tibetan(word, rules)) catch why {
+  syllable_piece(word.size, syllable.to_tibetan(straighten(word), rules)) catch why {
     copied_piece(word, :syllable, :unreadable(why))
   }
 }
+
+// Word processors curl the apostrophe that stands for a-chung.
+pub fn straighten(word: Str) -> Text { word.replace("’", "'").replace("‘", "'") }
 
 fn is_in_word(char: Char) -> Bool {
   char is 'a'..='z'
