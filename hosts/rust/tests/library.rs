@@ -1,5 +1,5 @@
 //! Calls the library as a catalog program would.
-use stet_wylie::{classical_tables, stet, BadEntry, Table, Transliterator};
+use stet_wylie::{classical_tables, stet, BadEntry, Concern, Doubt, Table, Transliterator};
 
 fn standard() -> Transliterator {
     Transliterator::new(&classical_tables().unwrap()).unwrap()
@@ -21,4 +21,55 @@ fn a_bad_entry_arrives_as_its_own_type() {
         panic!("the entry wasn't refused");
     };
     assert_eq!(bad, BadEntry { table: Table::Stacks, entry: "rq".into() });
+}
+
+#[test]
+fn spans_slice_rust_strings() {
+    let page = "[ཀ་1] bkra gkar";
+    let converted = standard().to_tibetan(page).unwrap();
+    let [note] = &converted.notes[..] else { panic!("expected one note") };
+    assert_eq!(note.concern, Concern::Doubtful(Doubt::UnlistedPrefix("g".into())));
+    assert_eq!(&page[note.source.start..note.source.end], "gkar");
+    assert_eq!(&converted.text[note.output.start..note.output.end], "གཀར");
+    assert_eq!((note.line, note.column), (1, 12));
+}
+
+#[test]
+fn threads_share_one_transliterator() {
+    let converter = &standard();
+    std::thread::scope(|scope| {
+        for (wylie, tibetan) in [("g.yag", "གཡག"), ("gyag", "གྱག"), ("bsgrubs", "བསྒྲུབས")]
+        {
+            scope.spawn(move || {
+                for _ in 0..1000 {
+                    assert_eq!(converter.to_tibetan(wylie).unwrap().text, tibetan);
+                    assert_eq!(converter.to_wylie(tibetan).unwrap().text, wylie);
+                }
+            });
+        }
+    });
+}
+
+/// A volume of the canon has some 300,000 syllables. This has a million.
+#[test]
+fn several_volumes_make_the_round_trip() {
+    let line = "[12a]sangs rgyas chos dang tshogs kyi mchog rnams kund la/_/\n";
+    let (converter, wylie) = (standard(), line.repeat(100_000));
+    let tibetan = converter.to_tibetan(&wylie).unwrap();
+    assert_eq!((tibetan.notes.len(), tibetan.asides.len()), (100_000, 100_000));
+    assert_eq!(tibetan.notes[99_999].line, 100_000);
+    assert!(converter.to_wylie(&tibetan.text).unwrap().text == wylie);
+}
+
+/// Any of these would take hours if its time were quadratic.
+#[test]
+fn long_runs_of_one_thing_make_the_round_trip() {
+    let converter = standard();
+    for unit in ["[\n", "[", "]", "@", "@1", "g", "g+", "ga", "\\", "ག", "\u{0FB1}", "གི", "ཊ", "q "]
+    {
+        let page = format!("ག{}", unit.repeat(300_000));
+        converter.to_tibetan(&page["ག".len()..]).unwrap();
+        let wylie = converter.to_wylie(&page).unwrap().text;
+        assert!(converter.to_tibetan(&wylie).unwrap().text == page, "{unit}");
+    }
 }

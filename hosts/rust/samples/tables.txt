@@ -1,0 +1,2 @@
+endings nd rd ld
+syllables pad+ma

@@ -1,0 +1,63 @@
+//! Runs the built caller on files.
+use std::{fs, path::Path, process::Command};
+
+/// Returns the exit code, the output and the notes.
+fn catalog(args: &[&str]) -> (i32, String, String) {
+    let run = Command::new(env!("CARGO_BIN_EXE_catalog")).args(args).output().unwrap();
+    let text = |bytes| String::from_utf8(bytes).unwrap();
+    (run.status.code().unwrap(), text(run.stdout), text(run.stderr))
+}
+
+fn file(name: &str, contents: impl AsRef<[u8]>) -> String {
+    let path = Path::new(env!("CARGO_TARGET_TMPDIR")).join(name);
+    fs::write(&path, contents).unwrap();
+    path.to_str().unwrap().into()
+}
+
+#[test]
+fn the_sample_page_converts_with_its_notes() {
+    let (code, output, notes) = catalog(&["to-tibetan", "samples/page.txt"]);
+    assert_eq!(code, 0);
+    assert_eq!(
+        output,
+        "[1a] ༄༅། །སངས་རྒྱས་ཀུནད་ལ་ཕྱག་འཚལ་ལོ། [margin torn]\n[1b] གཡག་དང་གྱང་གི་པདྨ་བཀར་shiq།\n"
+    );
+    assert_eq!(
+        notes.lines().collect::<Vec<_>>(),
+        [
+            r#"samples/page.txt:1:23: [1a] kund: the tables don't list the ending "nd""#,
+            r#"samples/page.txt:2:26: [1b] pad+ma: the tables don't list the ending "d+ma""#,
+            r#"samples/page.txt:2:38: [1b] shiq: not converted, since Wylie has no "q" (U+0071)"#,
+        ]
+    );
+}
+
+#[test]
+fn the_sample_tables_settle_two_of_its_notes() {
+    let (_, _, notes) = catalog(&["to-tibetan", "samples/page.txt", "samples/tables.txt"]);
+    assert_eq!(notes.lines().count(), 1);
+    assert!(notes.contains("shiq"));
+}
+
+#[test]
+fn each_kind_of_row_reaches_its_table() {
+    let page = file("rows-page.txt", "དགས་གཀར་དྷི་ཨོཾ");
+    let tables = file("rows.txt", "syllables dags\n\nprefixes g k\nstacks d+h\nvowels oM\n");
+    let converted = catalog(&["to-wylie", &page, &tables]);
+    assert_eq!(converted, (0, "dags gkar d+hi oM".into(), "".into()));
+}
+
+#[test]
+fn bad_input_converts_nothing() {
+    let with_rows = |name, rows| catalog(&["to-wylie", "samples/page.txt", &file(name, rows)]);
+    let failure = |message| (1, String::new(), format!("catalog: {message}\n"));
+    assert_eq!(
+        with_rows("entry.txt", "stacks rq"),
+        failure("\"rq\" can't be in the table of stacks")
+    );
+    assert_eq!(with_rows("table.txt", "roots k"), failure("there's no table of roots"));
+
+    let (code, output, _) = catalog(&["to-tibetan", &file("latin-1.txt", b"ka \xe9")]);
+    assert_eq!((code, output.as_str()), (1, ""));
+    assert_eq!(catalog(&["to-latin", "samples/page.txt"]).0, 2);
+}
