@@ -1,5 +1,7 @@
 // Converts pages between Wylie and Tibetan script, and points out doubtful syllables.
 
+must only panic explicitly
+
 import ./src/alphabet { Unreadable }
 import ./src/classical
 import ./src/from_tibetan

@@ -50,7 +50,8 @@ fn aside_at(page: [u8], start: Size, closers: Map<Int, Size>) -> Found? {
 
   (kind, end) = match page[start] {
     '[' => if closers.get(start) is some(closer) {
-      is_marker = is_page_number(page[start + 1..closer])
+      inside = page.slice(start + 1, closer) else panic("a ] comes after its [")
+      is_marker = is_page_number(inside)
       (if is_marker { AsideKind.page_marker } else { AsideKind.editors_note }, closer + 1)
     } else {
       (AsideKind.unmatched_bracket, line_end(page, start + 1))

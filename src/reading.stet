@@ -25,14 +25,36 @@ pub fn Stacks.height(self, row: [Letter]) -> Size {
   min(row.size, 1)
 }
 
+// The letters and signs among some tokens. A-chen isn't one, since it's never typed.
+spec fn typed(tokens: [Token]) -> [Token] {
+  tokens.filter(token => token is :letter(_) | :sign(_) and token != :letter(:a_chen))
+}
+
+// A syllable's letters and signs, however they're stacked.
+spec fn unstacked(glyphs: [Glyph]) -> [Token] { glyphs.map(glyph => token_of(glyph)) }
+
+spec fn token_of(glyph: Glyph) -> Token {
+  match glyph {
+    :head(letter) | :below(letter) => :letter(letter)
+    :sign(sign) => :sign(sign)
+  }
+}
+
 pub fn read(syllable: Str, stacks: Stacks) -> List<Glyph> fails Unreadable {
+  // Whatever the tables say, no letter or sign is added, dropped, changed or moved.
+  claim if succeeds { typed(unstacked(result)) == typed(tokenize(syllable)) }
+
   arrange(tokenize(syllable), stacks)
 }
 
 fn arrange(tokens: [Token], stacks: Stacks) -> List<Glyph> fails Unreadable {
+  claim if succeeds { typed(unstacked(result)) == typed(tokens) }
+
   var glyphs = List<Glyph>()
   var row = List<Letter>()  // The letters since the last sign or dot.
   for at, token in tokens {
+    invariant typed(unstacked(glyphs)) == typed(tokens[..at])
+
     previous = tokens.get(at - 1)
     if not fits(previous, token, tokens.get(at + 1)) { fail Unreadable.misplaced(token.wylie()) }
     match token {
@@ -77,6 +99,7 @@ fn needs_a_chen(previous: Token?, sign: Sign) -> Bool {
 // Makes one stack of the last `height` letters.
 fn stack_up(edit glyphs: List<Glyph>, height: Size) {
   require height <= glyphs.size
+  claim unstacked(glyphs) == unstacked(old glyphs)
 
   for at in glyphs.size - height + 1..glyphs.size {
     if glyphs[at] is :head(letter) { glyphs[at] = :below(letter) }

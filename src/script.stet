@@ -17,6 +17,8 @@ fn index_glyphs() -> Map<Text, Glyph> {
 }
 
 pub fn encode(glyphs: [Glyph]) -> Text {
+  claim result.bytes == glyphs.flat_map(glyph => glyph.script().bytes)
+
   var text = ""
   for glyph in glyphs { text.add(glyph.script()) }
   text
@@ -30,7 +32,7 @@ pub fn decode(syllable: Str) -> List<Glyph> fails Unreadable {
     glyph = first_glyph(rest) else fail Unreadable.unknown(char)
     if not can_follow(glyphs.last(), glyph) { fail Unreadable.misplaced(glyph.script()) }
     glyphs.push(glyph)
-    rest = rest[glyph.script().size..]
+    rest = rest.strip_prefix(glyph.script()) else panic("a glyph is indexed by its script")
   }
 
   glyphs

@@ -11,13 +11,20 @@ import ./voicing { voice }
 pub data Converted { text: Text, doubts: List<Doubt> }
 
 pub fn to_tibetan(wylie: Str, rules: Orthography) -> Converted fails Unreadable {
+  // The text is just what was read, whatever the doubts.
+  claim if succeeds {
+    result.text == script.encode(read(wylie, rules.plain_stacks))
+  }
+
   glyphs = read(wylie, rules.plain_stacks)
   Converted { text: script.encode(glyphs), doubts: doubts_about(glyphs, rules) }
 }
 
 pub fn to_wylie(tibetan: Str, rules: Orthography) -> Converted fails Unreadable {
   // The Wylie converts back to the same code points.
-  claim if succeeds { to_tibetan(result.text, rules).text == tibetan }
+  claim if succeeds {
+    script.encode(read(result.text, rules.plain_stacks)) == tibetan
+  }
 
   glyphs = voice(script.decode(tibetan), rules)
   wylie = spell(glyphs, rules.plain_stacks)

@@ -31,11 +31,18 @@ pub fn first_token(text: Str) -> Token? {
 }
 
 pub fn tokenize(syllable: Str) -> List<Token> fails Unreadable {
+  // No character is skipped or changed.
+  claim if succeeds {
+    result.flat_map(token => token.wylie().bytes) == syllable.bytes
+  }
+
   var tokens = List<Token>(), rest = syllable
   while rest.chars.first() is some(char) {
+    invariant tokens.flat_map(token => token.wylie().bytes) + rest.bytes == syllable.bytes
+
     token = first_token(rest) else fail Unreadable.unknown(char)
     tokens.push(token)
-    rest = rest[token.wylie().size..]
+    rest = rest.strip_prefix(token.wylie()) else panic("the text starts with its first token")
   }
 
   tokens
