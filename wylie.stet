@@ -6,7 +6,7 @@ import ./src/alphabet { Unreadable }
 import ./src/classical
 import ./src/from_tibetan
 import ./src/from_wylie
-import ./src/page { Conversion, convert }
+import ./src/page { Conversion, convert, keeps_asides }
 import ./src/parts { Parts, parts_of, shape_of }
 import ./src/reading { read }
 import ./src/tables { BadEntry, Orthography, Tables }
@@ -21,11 +21,15 @@ export fn Transliterator.new(tables: Tables) -> Transliterator fails BadEntry {
 
 // Converts a page of Wylie to Tibetan script. Whatever can't be read is copied, and has a note.
 export fn Transliterator.to_tibetan(self, page: Str) -> Conversion {
+  claim keeps_asides(page, result)
+
   convert(page, (text, previous) => from_wylie.next_piece(text, previous, @rules))
 }
 
 // Converts a page of Tibetan script to Wylie, which `to_tibetan` turns back into the same page.
 export fn Transliterator.to_wylie(self, page: Str) -> Conversion {
+  claim keeps_asides(page, result)
+
   convert(page, (text, previous) => from_tibetan.next_piece(text, previous, @rules))
 }
 

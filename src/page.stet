@@ -24,10 +24,33 @@ pub data Note {
   marker: Span?,
 }
 
+// Each aside that's found on the page is in the output, byte for byte, and they're in the same
+// order.
+pub spec fn keeps_asides(page: Str, conversion: Conversion) -> Bool {
+  are_copies(page.bytes, find_asides(page), conversion.text.bytes, conversion.asides)
+}
+
+spec fn are_copies(page: [u8], found: [Found], text: [u8], asides: [Aside]) -> Bool {
+  asides.size == found.size
+    and every i, aside in asides { aside.source == found[i].span and is_copy(page, text, aside) }
+    and every i in 1..asides.size { asides[i - 1].output.end <= asides[i].output.start }
+}
+
+spec fn is_copy(page: [u8], text: [u8], aside: Aside) -> Bool {
+  aside.source.start <= aside.source.end <= page.size
+    and aside.output.start <= aside.output.end <= text.size
+    and text[aside.output.start..aside.output.end] == page[aside.source.start..aside.source.end]
+}
+
 // `next_piece` converts the start of some text, given the role of the piece before it.
 pub fn convert(page: Str, next_piece: fn(Str, Role) -> Piece) -> Conversion {
+  claim keeps_asides(page, result)
+
   var draft = Draft {}, asides = List<Aside>()
-  for found in find_asides(page) {
+  all_found = find_asides(page)
+  for done, found in all_found {
+    invariant are_copies(page.bytes, all_found[..done], draft.text.bytes, asides)
+
     draft.convert_until(page, found.span.start, next_piece)
     asides.push(draft.copy_aside(page, found))
   }
@@ -46,6 +69,8 @@ type Draft {
 }
 
 fn Draft.convert_until(edit self, page: Str, end: Size, next_piece: fn(Str, Role) -> Piece) {
+  claim (old @text).bytes.is_prefix_of(@text.bytes)
+
   while @at < end {
     piece = next_piece(slice(page, Span { start: @at, end }), @previous)
     if not (0 < piece.size <= end - @at) { panic("a piece is part of the text that's left") }
@@ -62,6 +87,10 @@ fn Draft.convert_until(edit self, page: Str, end: Size, next_piece: fn(Str, Role
 }
 
 fn Draft.copy_aside(edit self, page: Str, found: Found) -> Aside {
+  claim (old @text).bytes.is_prefix_of(@text.bytes)
+  claim result.source == found.span and result.output.start == old @text.size
+  claim is_copy(page.bytes, @text.bytes, result)
+
   output = append(edit @text, slice(page, found.span))
   match found.kind {
     :page_marker => @notebook.marker = found.span
