@@ -6,6 +6,8 @@ import ./syllable
 import ./tables { Orthography }
 
 pub fn next_piece(text: Str, previous: Role, rules: Orthography) -> Piece {
+  require not text.is_empty()
+
   var rest = text
   char = rest.next_char() else panic("there's text left")
   role = role_of(char)

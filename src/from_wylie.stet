@@ -7,6 +7,8 @@ import ./syllable
 import ./tables { Orthography }
 
 pub fn next_piece(text: Str, previous: Role, rules: Orthography) -> Piece {
+  require not text.is_empty()
+
   char = text.chars.first() else panic("there's text left")
   if char == ' ' {
     return char_piece(1, if previous == :gap { ' ' } else { tsheg })

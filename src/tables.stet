@@ -36,6 +36,7 @@ BadEntry is Shown {
 pub type Orthography {
   pub readonly plain_stacks: Stacks,
   stacks: Set<List<Glyph>>,
+  prefixes: Set<Letter>,
   prefixed: Set<List<Glyph>>,  // Each is a prefix and then a stack's letters.
   vowels: Set<List<Glyph>>,
   pub readonly endings: Spellings,
@@ -50,9 +51,11 @@ pub fn Orthography.new(tables: Tables) -> Orthography fails BadEntry {
     stacks.add(stacked(letters))
   }
 
+  (prefixes, prefixed) = read_prefixes(tables.prefixes)
   Orthography {
     stacks,
-    prefixed: read_prefixes(tables.prefixes),
+    prefixes,
+    prefixed,
     vowels: read_vowels(tables.vowels),
     endings: Spellings.new(:endings, tables.endings, plain_stacks),
     syllables: Spellings.new(:syllables, tables.syllables, plain_stacks),
@@ -63,6 +66,8 @@ pub fn Orthography.new(tables: Tables) -> Orthography fails BadEntry {
 pub fn Orthography.permits_stack(self, letters: [Glyph]) -> Bool {
   (letters is [:head(letter)] and letter.is_native) or @stacks.has(letters)
 }
+
+pub fn Orthography.is_prefix(self, letter: Letter) -> Bool { @prefixes.has(letter) }
 
 pub fn Orthography.permits_prefix(self, prefix_and_letters: [Glyph]) -> Bool {
   @prefixed.has(prefix_and_letters)
@@ -92,19 +97,20 @@ pub fn Spellings.find(self, written: [Glyph]) -> read List<Glyph>? { @by_script.
 // Leaves out the vowel a, as Tibetan script does.
 pub fn as_written(glyphs: [Glyph]) -> List<Glyph> { glyphs.filter(glyph => glyph != :sign(:a)) }
 
-fn read_prefixes(prefixes: [Prefix]) -> Set<List<Glyph>> fails BadEntry {
-  var prefixed = Set<List<Glyph>>()
-  for prefix in prefixes {
+fn read_prefixes(rows: [Prefix]) -> (Set<Letter>, Set<List<Glyph>>) fails BadEntry {
+  var prefixes = Set<Letter>(), prefixed = Set<List<Glyph>>()
+  for prefix in rows {
     some([letter]) = stack_letters(prefix.letter)
       else fail BadEntry { table: :prefixes, entry: prefix.letter }
 
+    prefixes.add(letter)
     for entry in prefix.before {
       letters = stack_letters(entry) else fail BadEntry { table: :prefixes, entry }
       prefixed.add(stacked([letter]) + stacked(letters))
     }
   }
 
-  prefixed
+  (prefixes, prefixed)
 }
 
 fn read_vowels(entries: [Text]) -> Set<List<Glyph>> fails BadEntry {

@@ -10,9 +10,21 @@ pub fn voice(written: [Glyph], rules: Orthography) -> List<Glyph> {
 
   // If all but the first stack is an ending, the first is the root, as in "bags".
   first = first_stack(written) else return []
-  has_prefix =
-    may_have_prefix(written, rules) and rules.endings.find(written[first.size()..]) is none
+  has_prefix = rules.endings.find(written[first.size()..]) is none
+    and (may_have_prefix(written, rules) or has_stray_prefix(written, rules))
   voice_from(written, if has_prefix { 1 } else { 0 }, rules)
+}
+
+// Whether a prefix comes before a whole Tibetan syllable, as in "gkar", even if the tables don't
+// permit it there. Without an ending, it's likelier to be Sanskrit, as "mati" is.
+fn has_stray_prefix(written: [Glyph], rules: Orthography) -> Bool {
+  claim if result { written.size >= 2 }
+
+  [:head(prefix), :head(_), ..] = written else return false
+  second = first_stack(written[1..]) else return false
+  rules.is_prefix(prefix)
+    and rules.permits_stack(second.letters)
+    and rules.endings.find(written[1 + second.size()..]) is not none
 }
 
 // Whether the first letter is a prefix that's permitted before the second stack.

@@ -35,3 +35,8 @@ test "Sanskrit and old spellings get their usual Wylie" {
     == ["pad+ma", "pad+mas", "karma", "badz+ra", "maNi", "aM"]
   expect ["ཀུནད", "བསྒྱུརད", "སྭཱཧཱ"].map(wylie) == ["kund", "bsgyurd", "swAhA"]
 }
+
+test "a prefix that isn't permitted is still a prefix before a Tibetan syllable" {
+  expect ["གཀར", "དསྒྲུབ", "བལག", "མཏི", "ཀཀར"].map(wylie)
+    == ["gkar", "dsgrub", "b.lag", "mati", "kakar"]
+}
