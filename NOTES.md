@@ -12,3 +12,22 @@
 4. Page markers and editors' notes come out unchanged, between the same syllables.
 5. Nothing that can't be converted is dropped. It stays in the text, with a note.
 6. A note points at the very syllable that it's about.
+
+## Other rules
+- A space in Wylie is a tsheg after a syllable or a digit, even with a marker or a note between. Anywhere else it's a real space, so `/ /` has no tsheg. EWTS would make it one.
+- `//` is two shads. EWTS makes it the one character ༎, which is `\u0F0E` here.
+- Line breaks, tabs, form feeds and a byte order mark are copied. No tsheg is added at the end of a line.
+- A curled apostrophe is read as `'`. Capitals are never folded, so `bKra` isn't converted.
+- EWTS's `f` and `v` aren't read. Type `pha^` and `ba^`.
+- A Wylie syllable with a stray character or a misplaced separator is copied whole.
+- Tibetan is never normalized. A syllable with a one-piece form (U+0F00, U+0F57, U+0F75 and the like), a stack that has ཨ in it, or a sign with no letter, isn't accepted. It stays in Tibetan script, with a note.
+- Wylie to Tibetan and back gives the usual spelling, and not always the one that was typed: `r+ga` comes back as `rga`, and a real space as `_`.
+- Where Tibetan letters have two permitted readings and the tables list neither, the first letter is the root, and the syllable is flagged.
+- In Tibetan script, a prefix letter is taken for one where the tables permit it, or where a permitted stack and ending follow, as in `gkar`. Otherwise it's the root, as in `mati`.
+- A prefix with one plain letter and no ending, such as `dga`, is flagged whatever the tables of prefixes and endings say.
+- A Sanskrit word is judged as one syllable, so all that follows its first vowel is its ending.
+- A syllable that directly follows a digit, or that a marker or a note cuts in two, is flagged. The halves are converted separately.
+- A `[` that's never closed is copied with the rest of its line, and a stray `]` is copied. Both are flagged. A backslash doesn't escape a bracket.
+- `@12`, with no side, is copied and flagged.
+- Text in another script on a Tibetan page is flagged, and escaped in the Wylie so that it comes back unchanged.
+- A bad entry in the tables is refused, and nothing is converted.
