@@ -91,6 +91,22 @@ pub fn Glyph.letter(self) -> Letter? {
   }
 }
 
+// Whether these glyphs are a syllable that both scripts can write, however unusual it is.
+pub spec fn is_well_formed(glyphs: [Glyph]) -> Bool {
+  every at, glyph in glyphs { may_follow(glyphs.get(at - 1), glyph) }
+    and glyphs.last() != :head(:a_chen)
+}
+
+pub spec fn may_follow(previous: Glyph?, glyph: Glyph) -> Bool {
+  if previous == :head(:a_chen) { return glyph.is_vowel() }
+  match glyph {
+    :head(letter) => not letter.head.is_empty()
+    :below(letter) => letter != :a_chen and previous is some(:head(_) | :below(_))
+    :sign(:a) => previous is some(:head(_) | :below(_))
+    :sign(_) => previous is not none
+  }
+}
+
 // One stack of a syllable, as slices of its glyphs.
 pub data Stack { letters: [Glyph], signs: [Glyph] }
 

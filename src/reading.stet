@@ -1,14 +1,25 @@
 // Reads a Wylie syllable, working out which of the letters in its row are stacked.
 
-import ./alphabet { Glyph, Letter, Sign, Unreadable }
-import ./tokens { Token, tokenize }
+part proofs/reading
+
+import ./alphabet { Glyph, Letter, Sign, Unreadable, is_well_formed }
+import ./tokens { Token, all_stay_apart, is_written_as, stay_apart, tokenize }
 
 // The stacks that Wylie writes in a row, with no plus signs.
 pub type Stacks { rows: Set<List<Letter>>, tallest: Size }
+  claim every row in @rows { row.size <= @tallest and is_row(row) }
+
+// Whether these letters can be written with nothing between them, and be read back.
+pub spec fn is_row(letters: [Letter]) -> Bool {
+  every letter in letters { letter != :a_chen and not letter.head.is_empty() }
+    and every at in 1..letters.size { stay_apart(:letter(letters[at - 1]), :letter(letters[at])) }
+}
 
 pub fn Stacks.new() -> Stacks { Stacks { rows: Set(), tallest: 0 } }
 
 pub fn Stacks.add(edit self, letters: [Letter]) {
+  proved require is_row(letters)
+
   @rows.add(letters)
   @tallest = max(@tallest, letters.size)
 }
@@ -17,13 +28,29 @@ pub fn Stacks.add(edit self, letters: [Letter]) {
 // and then rgy.
 pub fn Stacks.height(self, row: [Letter]) -> Size {
   claim result <= row.size
+  claim result == @tallest_in(row)
 
   for height in reverse 2..min(row.size, @tallest) + 1 {
+    invariant @tallest_in(row) < max(height, 2)
+
     if @rows.has(row[row.size - height..]) { return height }
   }
 
   min(row.size, 1)
 }
+
+pub spec fn Stacks.tallest_in(self, row: [Letter]) -> Int {
+  claim min(row.size, 1) <= result <= row.size
+  claim if result > 1 {
+    @lists(row[row.size - result..]) and is_row(row[row.size - result..])
+  }
+
+  claim every start in 0..row.size - result { not @lists(row[start..]) }
+
+  if row.size <= 1 or @lists(row) { row.size } else { @tallest_in(row[1..]) }
+}
+
+pub spec fn Stacks.lists(self, row: [Letter]) -> Bool { @rows.has(row) }
 
 // The letters and signs among some tokens. A-chen isn't one, since it's never typed.
 spec fn typed(tokens: [Token]) -> [Token] {
@@ -43,17 +70,33 @@ spec fn token_of(glyph: Glyph) -> Token {
 pub fn read(syllable: Str, stacks: Stacks) -> List<Glyph> fails Unreadable {
   // Whatever the tables say, no letter or sign is added, dropped, changed or moved.
   claim if succeeds { typed(unstacked(result)) == typed(tokenize(syllable)) }
+  claim if succeeds { is_well_formed(result) }
+  claim every tokens: List<Token> {
+    if is_written_as(tokens, syllable) and all_fit(tokens) {
+      succeeds and result == reading_of(tokens, stacks).glyphs
+    }
+  }
 
-  arrange(tokenize(syllable), stacks)
+  claim never panics
+
+  tokens = tokenize(syllable)
+  proof if all_fit(tokens) { reads_well_formed(tokens, tokens.size, stacks) }
+  arrange(tokens, stacks)
 }
 
 fn arrange(tokens: [Token], stacks: Stacks) -> List<Glyph> fails Unreadable {
+  proved require not tokens.has(:letter(:a_chen))
   claim if succeeds { typed(unstacked(result)) == typed(tokens) }
+  claim succeeds == all_fit(tokens)
+  claim if succeeds { result == reading_of(tokens, stacks).glyphs }
+  claim never panics
 
   var glyphs = List<Glyph>()
   var row = List<Letter>()  // The letters since the last sign or dot.
   for at, token in tokens {
     invariant typed(unstacked(glyphs)) == typed(tokens[..at])
+    invariant glyphs == reading_of(tokens[..at], stacks).glyphs
+    invariant row == reading_of(tokens[..at], stacks).row
 
     previous = tokens.get(at - 1)
     if not fits(previous, token, tokens.get(at + 1)) { fail Unreadable.misplaced(token.wylie()) }
@@ -100,6 +143,7 @@ fn needs_a_chen(previous: Token?, sign: Sign) -> Bool {
 fn stack_up(edit glyphs: List<Glyph>, height: Size) {
   require height <= glyphs.size
   claim unstacked(glyphs) == unstacked(old glyphs)
+  claim glyphs == stacked_up(old glyphs, height)
 
   for at in glyphs.size - height + 1..glyphs.size {
     if glyphs[at] is :head(letter) { glyphs[at] = :below(letter) }

@@ -1,7 +1,7 @@
 // The caller's tables of permitted letter combinations, and the form that they're looked up in.
 
 import ./alphabet { Glyph, Letter, Stack, split_stacks }
-import ./reading { Stacks, read }
+import ./reading { Stacks, is_row, read }
 import ./spelling { spell_letters }
 import ./tokens { tokenize }
 
@@ -137,11 +137,14 @@ fn read_entry(table: Table, entry: Str, stacks: Stacks) -> List<Glyph> fails Bad
 
 // Reads letters that are in a row, or have a plus between each pair. W and Y need a plus.
 fn stack_letters(entry: Str) -> List<Letter>? {
+  claim if result is some(letters) { letters.size > 0 and not letters.has(:a_chen) }
+  claim if result is some(letters) and not entry.contains("+") { is_row(letters) }
+
   tokens = tokenize(entry) catch _ { return none }
   letters = tokens.filter_map(token => if token is :letter(letter) { letter } else { none })
   if (try letters.first()).head.is_empty() { return none }
-  is_row = entry == spell_letters(letters, "") and letters.all(letter => not letter.head.is_empty())
-  if is_row or entry == spell_letters(letters, "+") { letters } else { none }
+  is_plain = letters.size == tokens.size and letters.all(letter => not letter.head.is_empty())
+  if is_plain or entry == spell_letters(letters, "+") { letters } else { none }
 }
 
 fn stacked(letters: [Letter]) -> List<Glyph> {
