@@ -114,8 +114,29 @@ pub fn Stack.size(self) -> Int { @letters.size + @signs.size }
 
 pub fn Stack.has_vowel(self) -> Bool { @signs.first() is some(sign) and sign.is_vowel() }
 
+pub spec fn Stack.glyphs(self) -> [Glyph] { @letters + @signs }
+
+// Whether it's one whole stack of a well-formed syllable.
+pub spec fn Stack.is_whole(self) -> Bool {
+  @letters.first() is some(:head(_))
+    and every at in 1..@letters.size { @letters[at] is :below(_) }
+    and every glyph in @signs { glyph is :sign(_) }
+    and is_well_formed(@glyphs())
+}
+
 // Returns the stack that `glyphs` starts with.
 pub fn first_stack(glyphs: [Glyph]) -> Stack? {
+  claim (result is none) == glyphs.is_empty()
+  claim if result is some(stack) {
+    stack.letters.size > 0 and stack.glyphs().is_prefix_of(glyphs)
+  }
+
+  claim if result is some(stack) and is_well_formed(glyphs) {
+    stack.is_whole() and is_well_formed(glyphs[stack.size()..])
+  }
+
+  claim never panics
+
   if glyphs.is_empty() { return none }
   var letters_end = 1
   while glyphs.get(letters_end) is some(:below(_)) { letters_end += 1 }
@@ -125,8 +146,18 @@ pub fn first_stack(glyphs: [Glyph]) -> Stack? {
 }
 
 pub fn split_stacks(glyphs: [Glyph]) -> List<Stack> {
+  claim result.flat_map(stack => stack.glyphs()) == glyphs
+  claim if is_well_formed(glyphs) {
+    every stack in result { stack.is_whole() }
+  }
+
   var stacks = List<Stack>(), rest = glyphs
   while first_stack(rest) is some(stack) {
+    invariant stacks.flat_map(done => done.glyphs()) + rest == glyphs
+    invariant if is_well_formed(glyphs) {
+      is_well_formed(rest) and every done in stacks { done.is_whole() }
+    }
+
     stacks.push(stack)
     rest = rest[stack.size()..]
   }

@@ -60,7 +60,7 @@ spec fn typed(tokens: [Token]) -> [Token] {
 // A syllable's letters and signs, however they're stacked.
 spec fn unstacked(glyphs: [Glyph]) -> [Token] { glyphs.map(glyph => token_of(glyph)) }
 
-spec fn token_of(glyph: Glyph) -> Token {
+pub spec fn token_of(glyph: Glyph) -> Token {
   match glyph {
     :head(letter) | :below(letter) => :letter(letter)
     :sign(sign) => :sign(sign)
