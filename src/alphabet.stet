@@ -93,16 +93,35 @@ pub fn Glyph.letter(self) -> Letter? {
 
 // Whether these glyphs are a syllable that both scripts can write, however unusual it is.
 pub spec fn is_well_formed(glyphs: [Glyph]) -> Bool {
-  every at, glyph in glyphs { may_follow(glyphs.get(at - 1), glyph) }
+  every at, glyph in glyphs { can_follow_in_wylie(glyphs.get(at - 1), glyph) }
     and glyphs.last() != :head(:a_chen)
 }
 
-pub spec fn may_follow(previous: Glyph?, glyph: Glyph) -> Bool {
+pub spec fn can_follow_in_wylie(previous: Glyph?, glyph: Glyph) -> Bool {
   if previous == :head(:a_chen) { return glyph.is_vowel() }
   match glyph {
     :head(letter) => not letter.head.is_empty()
     :below(letter) => letter != :a_chen and previous is some(:head(_) | :below(_))
     :sign(:a) => previous is some(:head(_) | :below(_))
+    :sign(_) => previous is not none
+  }
+}
+
+pub spec fn script_of(glyphs: [Glyph]) -> [u8] { glyphs.flat_map(glyph => glyph.script().bytes) }
+
+pub spec fn without_a(glyphs: [Glyph]) -> [Glyph] { glyphs.filter(glyph => glyph != :sign(:a)) }
+
+// Whether these glyphs are a syllable as Tibetan script shows it, with none of its a's.
+pub spec fn is_in_script(glyphs: [Glyph]) -> Bool {
+  every at, glyph in glyphs {
+    can_follow_in_script(glyphs.get(at - 1), glyph) and not glyph.script().is_empty()
+  }
+}
+
+pub fn can_follow_in_script(previous: Glyph?, glyph: Glyph) -> Bool {
+  match glyph {
+    :head(_) => true
+    :below(_) => previous is some(:head(above) | :below(above)) and above != :a_chen
     :sign(_) => previous is not none
   }
 }
@@ -117,11 +136,14 @@ pub fn Stack.has_vowel(self) -> Bool { @signs.first() is some(sign) and sign.is_
 pub spec fn Stack.glyphs(self) -> [Glyph] { @letters + @signs }
 
 // Whether it's one whole stack of a well-formed syllable.
-pub spec fn Stack.is_whole(self) -> Bool {
+pub spec fn Stack.is_whole(self) -> Bool { @is_in_order() and is_well_formed(@glyphs()) }
+
+pub spec fn Stack.is_whole_in_script(self) -> Bool { @is_in_order() and is_in_script(@glyphs()) }
+
+pub spec fn Stack.is_in_order(self) -> Bool {
   @letters.first() is some(:head(_))
     and every at in 1..@letters.size { @letters[at] is :below(_) }
     and every glyph in @signs { glyph is :sign(_) }
-    and is_well_formed(@glyphs())
 }
 
 // Returns the stack that `glyphs` starts with.
@@ -133,6 +155,10 @@ pub fn first_stack(glyphs: [Glyph]) -> Stack? {
 
   claim if result is some(stack) and is_well_formed(glyphs) {
     stack.is_whole() and is_well_formed(glyphs[stack.size()..])
+  }
+
+  claim if result is some(stack) and is_in_script(glyphs) {
+    stack.is_whole_in_script() and is_in_script(glyphs[stack.size()..])
   }
 
   claim never panics
@@ -151,11 +177,19 @@ pub fn split_stacks(glyphs: [Glyph]) -> List<Stack> {
     every stack in result { stack.is_whole() }
   }
 
+  claim if is_in_script(glyphs) {
+    every stack in result { stack.is_whole_in_script() }
+  }
+
   var stacks = List<Stack>(), rest = glyphs
   while first_stack(rest) is some(stack) {
     invariant stacks.flat_map(done => done.glyphs()) + rest == glyphs
     invariant if is_well_formed(glyphs) {
       is_well_formed(rest) and every done in stacks { done.is_whole() }
+    }
+
+    invariant if is_in_script(glyphs) {
+      is_in_script(rest) and every done in stacks { done.is_whole_in_script() }
     }
 
     stacks.push(stack)

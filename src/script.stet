@@ -1,6 +1,6 @@
 // Converts between a syllable's glyphs and its Tibetan code points.
 
-import ./alphabet { Glyph, Letter, Sign, Unreadable }
+import ./alphabet { Glyph, Letter, Sign, Unreadable, can_follow_in_script }
 
 const glyphs_by_script: Map<Text, Glyph> = index_glyphs()
 
@@ -30,7 +30,7 @@ pub fn decode(syllable: Str) -> List<Glyph> fails Unreadable {
   var glyphs = List<Glyph>(), rest = syllable
   while rest.chars.first() is some(char) {
     glyph = first_glyph(rest) else fail Unreadable.unknown(char)
-    if not can_follow(glyphs.last(), glyph) { fail Unreadable.misplaced(glyph.script()) }
+    if not can_follow_in_script(glyphs.last(), glyph) { fail Unreadable.misplaced(glyph.script()) }
     glyphs.push(glyph)
     rest = rest.strip_prefix(glyph.script()) else panic("a glyph is indexed by its script")
   }
@@ -41,12 +41,4 @@ pub fn decode(syllable: Str) -> List<Glyph> fails Unreadable {
 // A long vowel has two code points.
 fn first_glyph(text: Str) -> Glyph? {
   glyphs_by_script.get(text.first_chars(2)) else glyphs_by_script.get(text.first_chars(1))
-}
-
-fn can_follow(previous: Glyph?, glyph: Glyph) -> Bool {
-  match glyph {
-    :head(_) => true
-    :below(_) => previous is some(:head(above) | :below(above)) and above != :a_chen
-    :sign(_) => previous is not none
-  }
 }

@@ -1,6 +1,6 @@
 // The caller's tables of permitted letter combinations, and the form that they're looked up in.
 
-import ./alphabet { Glyph, Letter, Stack, split_stacks }
+import ./alphabet { Glyph, Letter, Stack, is_well_formed, split_stacks, without_a }
 import ./reading { Stacks, is_row, read }
 import ./spelling { spell_letters }
 import ./tokens { tokenize }
@@ -42,6 +42,9 @@ pub type Orthography {
   pub readonly endings: Spellings,
   pub readonly syllables: Spellings,
 }
+  // A-chen is never a prefix, since Wylie can't write it with no vowel.
+  claim not @prefixes.has(:a_chen)
+  claim every onset in @prefixed { onset.first() != :head(:a_chen) }
 
 pub fn Orthography.new(tables: Tables) -> Orthography fails BadEntry {
   var plain_stacks = Stacks.new(), stacks = Set<List<Glyph>>()
@@ -77,6 +80,12 @@ pub fn Orthography.permits_vowel(self, signs: [Glyph]) -> Bool { @vowels.has(sig
 
 // Endings or whole syllables, which can also be found by what Tibetan script shows of them.
 pub type Spellings { all: Set<List<Glyph>>, by_script: Map<List<Glyph>, List<Glyph>> }
+  claim every written, glyphs in @by_script { is_voicing(glyphs, written) }
+
+// Whether `glyphs` is a well-formed syllable that differs from `written` only by its a's.
+pub spec fn is_voicing(glyphs: [Glyph], written: [Glyph]) -> Bool {
+  is_well_formed(glyphs) and without_a(glyphs) == written
+}
 
 fn Spellings.new(table: Table, entries: [Text], stacks: Stacks) -> Spellings fails BadEntry {
   var all = Set<List<Glyph>>(), by_script = Map<List<Glyph>, List<Glyph>>()
@@ -98,6 +107,10 @@ pub fn Spellings.find(self, written: [Glyph]) -> read List<Glyph>? { @by_script.
 pub fn as_written(glyphs: [Glyph]) -> List<Glyph> { glyphs.filter(glyph => glyph != :sign(:a)) }
 
 fn read_prefixes(rows: [Prefix]) -> (Set<Letter>, Set<List<Glyph>>) fails BadEntry {
+  claim if succeeds {
+    not result.0.has(:a_chen) and every onset in result.1 { onset.first() != :head(:a_chen) }
+  }
+
   var prefixes = Set<Letter>(), prefixed = Set<List<Glyph>>()
   for prefix in rows {
     some([letter]) = stack_letters(prefix.letter)
@@ -128,7 +141,7 @@ fn read_vowels(entries: [Text]) -> Set<List<Glyph>> fails BadEntry {
 }
 
 fn read_entry(table: Table, entry: Str, stacks: Stacks) -> List<Glyph> fails BadEntry {
-  claim if succeeds { result.size > 0 }
+  claim if succeeds { result.size > 0 and is_well_formed(result) }
 
   glyphs = read(entry, stacks) catch _ { fail BadEntry { table, entry } }
   if glyphs.is_empty() { fail BadEntry { table, entry } }

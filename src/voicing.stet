@@ -1,11 +1,20 @@
 // Tibetan script doesn't write the vowel a, and Wylie does. This finds the stacks that have it,
 // which mostly means finding the root.
 
-import ./alphabet { Glyph, Stack, first_stack, split_stacks }
-import ./tables { Orthography }
+part proofs/voicing
+
+import ./alphabet {
+  Glyph, Stack, can_follow_in_wylie, first_stack, is_in_script, is_well_formed, split_stacks,
+  without_a,
+}
+import ./tables { Orthography, is_voicing }
 
 // Adds the a's to a syllable that was read from Tibetan script.
 pub fn voice(written: [Glyph], rules: Orthography) -> List<Glyph> {
+  // It adds nothing else, and drops nothing.
+  claim if is_in_script(written) { is_voicing(result, written) }
+  claim never panics
+
   if rules.syllables.find(written) is some(listed) { return listed }
 
   // If all but the first stack is an ending, the first is the root, as in "bags".
@@ -39,6 +48,9 @@ pub fn may_have_prefix(written: [Glyph], rules: Orthography) -> Bool {
 // Adds the a's, given where the root's stack starts.
 pub fn voice_from(written: [Glyph], root_at: Size, rules: Orthography) -> List<Glyph> {
   require root_at < written.size
+  claim if is_voicing(written[..root_at], written[..root_at]) and is_in_script(written[root_at..]) {
+    is_voicing(result, written)
+  }
 
   var voiced = copy written[..root_at]
   root = first_stack(written[root_at..]) else panic("the root is inside the syllable")
@@ -56,17 +68,37 @@ pub fn voice_from(written: [Glyph], root_at: Size, rules: Orthography) -> List<G
 // This is usually the rest of a Sanskrit word, where each stack has a vowel. Tibetan suffixes may
 // follow that, as in "pad+mas".
 fn add_unlisted_ending(edit voiced: List<Glyph>, ending: [Glyph], rules: Orthography) {
+  claim if is_in_script(ending) { adds_voicing(old voiced, voiced, ending) }
+
   var end = ending.size
   while end > 0 and ending[end - 1] is :head(letter) and letter != :a_chen {
+    invariant every at in end..ending.size { ending[at] is :head(suffix) and suffix != :a_chen }
+
     if not rules.endings.has(ending[end - 1..end]) { break }
     end -= 1
   }
 
-  for stack in split_stacks(ending[..end]) { add_voiced(edit voiced, stack) }
+  stacks = split_stacks(ending[..end])
+  for done, stack in stacks {
+    invariant if is_in_script(ending) {
+      adds_voicing(old voiced, voiced, stacks[..done].flat_map(earlier => earlier.glyphs()))
+    }
+
+    add_voiced(edit voiced, stack)
+  }
+
+  proof if is_in_script(ending) { voicings_join(voiced, ending[end..], ending[end..]) }
   voiced.extend(ending[end..])
 }
 
 fn add_voiced(edit voiced: List<Glyph>, stack: Stack) {
+  claim if stack.is_whole_in_script() { adds_voicing(old voiced, voiced, stack.glyphs()) }
+
+  proof if stack.is_whole_in_script() {
+    stack_is_voiced(stack)
+    voicings_join(voiced, with_vowel(stack), stack.glyphs())
+  }
+
   voiced.extend(stack.letters)
   if not stack.has_vowel() { voiced.push(:sign(:a)) }
   voiced.extend(stack.signs)
