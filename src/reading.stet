@@ -79,6 +79,8 @@ pub fn read(syllable: Str, stacks: Stacks) -> List<Glyph> fails Unreadable {
 
   claim never panics
 
+  claim terminates
+
   tokens = tokenize(syllable)
   proof if all_fit(tokens) { reads_well_formed(tokens, tokens.size, stacks) }
   arrange(tokens, stacks)

@@ -2,8 +2,8 @@
 
 import ./alphabet { Glyph, Letter, Stack, is_well_formed, split_stacks, without_a }
 import ./reading { Stacks, is_row, read }
-import ./spelling { spell_letters }
-import ./tokens { tokenize }
+import ./spelling { letter_tokens, spell_letters }
+import ./tokens { Token, tokenize, wylie_of }
 
 // The letter combinations that are permitted. Every entry is in Wylie.
 pub data Tables {
@@ -46,14 +46,57 @@ pub type Orthography {
   claim not @prefixes.has(:a_chen)
   claim every onset in @prefixed { onset.first() != :head(:a_chen) }
 
-pub fn Orthography.new(tables: Tables) -> Orthography fails BadEntry {
-  var plain_stacks = Stacks.new(), stacks = Set<List<Glyph>>()
-  for entry in tables.stacks {
-    letters = stack_letters(entry) else fail BadEntry { table: :stacks, entry }
-    if not entry.contains("+") { plain_stacks.add(letters) }
-    stacks.add(stacked(letters))
-  }
+// Whether it permits each thing that the tables list, and nothing else but the thirty letters.
+pub spec fn Orthography.follows(self, tables: Tables) -> Bool {
+  every row: List<Letter> { @plain_stacks.lists(row) == lists_row(tables.stacks, row) }
+    and every glyphs: List<Glyph> {
+      @permits_stack(glyphs) == (is_one_of_thirty(glyphs) or lists_stack(tables.stacks, glyphs))
+        and @permits_prefix(glyphs) == lists_onset(tables.prefixes, glyphs)
+        and @permits_vowel(glyphs) == lists_vowel(tables.vowels, glyphs)
+        and @endings.has(glyphs) == lists(tables.endings, glyphs, @plain_stacks)
+        and @syllables.has(glyphs) == lists(tables.syllables, glyphs, @plain_stacks)
+    }
+}
 
+spec fn is_one_of_thirty(glyphs: [Glyph]) -> Bool { glyphs is [:head(letter)] and letter.is_native }
+
+spec fn lists_row(entries: [Text], row: [Letter]) -> Bool {
+  any entry in entries {
+    not entry.contains("+") and stack_letters(entry) is some(letters) and letters == row
+  }
+}
+
+spec fn lists_stack(entries: [Text], glyphs: [Glyph]) -> Bool {
+  any entry in entries {
+    stack_letters(entry) is some(letters) and stacked(letters) == glyphs
+  }
+}
+
+// An onset is a prefix and then a stack's letters.
+spec fn lists_onset(rows: [Prefix], glyphs: [Glyph]) -> Bool {
+  any row in rows { is_onset(glyphs, row.letter, row.before) }
+}
+
+spec fn is_onset(glyphs: [Glyph], prefix: Str, stacks: [Text]) -> Bool {
+  stack_letters(prefix) is some([letter])
+    and glyphs.first() == :head(letter)
+    and lists_stack(stacks, glyphs[1..])
+}
+
+// A vowel by itself is read as sitting on a-chen.
+spec fn lists_vowel(entries: [Text], signs: [Glyph]) -> Bool {
+  lists(entries, [Glyph.head(:a_chen)] + signs, Stacks.new())
+}
+
+spec fn lists(entries: [Text], glyphs: [Glyph], stacks: Stacks) -> Bool {
+  any entry in entries { read(entry, stacks) returns listed and listed == glyphs }
+}
+
+pub fn Orthography.new(tables: Tables) -> Orthography fails BadEntry {
+  claim if succeeds { result.follows(tables) }
+  claim never panics
+
+  (plain_stacks, stacks) = read_stacks(tables.stacks)
   (prefixes, prefixed) = read_prefixes(tables.prefixes)
   Orthography {
     stacks,
@@ -88,8 +131,16 @@ pub spec fn is_voicing(glyphs: [Glyph], written: [Glyph]) -> Bool {
 }
 
 fn Spellings.new(table: Table, entries: [Text], stacks: Stacks) -> Spellings fails BadEntry {
+  claim if succeeds {
+    every glyphs: List<Glyph> { result.has(glyphs) == lists(entries, glyphs, stacks) }
+  }
+
   var all = Set<List<Glyph>>(), by_script = Map<List<Glyph>, List<Glyph>>()
-  for entry in entries {
+  for done, entry in entries {
+    invariant every listed: List<Glyph> {
+      all.has(listed) == lists(entries[..done], listed, stacks)
+    }
+
     glyphs = read_entry(table, entry, stacks)
     _ = by_script.get_or_insert(as_written(glyphs), glyphs)
     all.add(glyphs)
@@ -106,18 +157,56 @@ pub fn Spellings.find(self, written: [Glyph]) -> read List<Glyph>? { @by_script.
 // Leaves out the vowel a, as Tibetan script does.
 pub fn as_written(glyphs: [Glyph]) -> List<Glyph> { glyphs.filter(glyph => glyph != :sign(:a)) }
 
+fn read_stacks(entries: [Text]) -> (Stacks, Set<List<Glyph>>) fails BadEntry {
+  claim if succeeds {
+    every row: List<Letter> { result.0.lists(row) == lists_row(entries, row) }
+  }
+
+  claim if succeeds {
+    every glyphs: List<Glyph> { result.1.has(glyphs) == lists_stack(entries, glyphs) }
+  }
+
+  var plain_stacks = Stacks.new(), stacks = Set<List<Glyph>>()
+  for done, entry in entries {
+    invariant every row: List<Letter> { plain_stacks.lists(row) == lists_row(entries[..done], row) }
+    invariant every glyphs: List<Glyph> {
+      stacks.has(glyphs) == lists_stack(entries[..done], glyphs)
+    }
+
+    letters = stack_letters(entry) else fail BadEntry { table: :stacks, entry }
+    if not entry.contains("+") { plain_stacks.add(letters) }
+    stacks.add(stacked(letters))
+  }
+
+  (plain_stacks, stacks)
+}
+
 fn read_prefixes(rows: [Prefix]) -> (Set<Letter>, Set<List<Glyph>>) fails BadEntry {
   claim if succeeds {
     not result.0.has(:a_chen) and every onset in result.1 { onset.first() != :head(:a_chen) }
   }
 
+  claim if succeeds {
+    every glyphs: List<Glyph> { result.1.has(glyphs) == lists_onset(rows, glyphs) }
+  }
+
   var prefixes = Set<Letter>(), prefixed = Set<List<Glyph>>()
-  for prefix in rows {
+  for done, prefix in rows {
+    invariant every glyphs: List<Glyph> {
+      prefixed.has(glyphs) == lists_onset(rows[..done], glyphs)
+    }
+
     some([letter]) = stack_letters(prefix.letter)
       else fail BadEntry { table: :prefixes, entry: prefix.letter }
 
     prefixes.add(letter)
-    for entry in prefix.before {
+    for at, entry in prefix.before {
+      invariant every glyphs: List<Glyph> {
+        prefixed.has(glyphs)
+          == (lists_onset(rows[..done], glyphs)
+            or is_onset(glyphs, prefix.letter, prefix.before[..at]))
+      }
+
       letters = stack_letters(entry) else fail BadEntry { table: :prefixes, entry }
       prefixed.add(stacked([letter]) + stacked(letters))
     }
@@ -127,8 +216,14 @@ fn read_prefixes(rows: [Prefix]) -> (Set<Letter>, Set<List<Glyph>>) fails BadEnt
 }
 
 fn read_vowels(entries: [Text]) -> Set<List<Glyph>> fails BadEntry {
+  claim if succeeds {
+    every signs: List<Glyph> { result.has(signs) == lists_vowel(entries, signs) }
+  }
+
   var vowels = Set<List<Glyph>>()
-  for entry in entries {
+  for done, entry in entries {
+    invariant every signs: List<Glyph> { vowels.has(signs) == lists_vowel(entries[..done], signs) }
+
     glyphs = read_entry(:vowels, entry, Stacks.new())
     if glyphs[0] != :head(:a_chen) or split_stacks(glyphs).size > 1 {
       fail BadEntry { table: :vowels, entry }
@@ -153,17 +248,39 @@ fn stack_letters(entry: Str) -> List<Letter>? {
   claim if result is some(letters) { letters.size > 0 and not letters.has(:a_chen) }
   claim if result is some(letters) and not entry.contains("+") { is_row(letters) }
 
+  claim if result is some(letters) {
+    entry.bytes == wylie_of(letter_tokens(letters, true))
+      or entry.bytes == wylie_of(letter_tokens(letters, false))
+  }
+
+  claim never panics
+  claim terminates
+
   tokens = tokenize(entry) catch _ { return none }
   letters = tokens.filter_map(token => if token is :letter(letter) { letter } else { none })
   if (try letters.first()).head.is_empty() { return none }
   is_plain = letters.size == tokens.size and letters.all(letter => not letter.head.is_empty())
+  proof if is_plain { are_all_letters(tokens, letters) }
   if is_plain or entry == spell_letters(letters, "+") { letters } else { none }
 }
 
 fn stacked(letters: [Letter]) -> List<Glyph> {
+  claim never panics
+
   List.filled_by(letters.size, at => if at == 0 {
     Glyph.head(letters[at])
   } else {
     Glyph.below(letters[at])
   })
+}
+
+proof fn are_all_letters(tokens: [Token], letters: [Letter]) {
+  require letters
+    == tokens.filter_map(token => if token is :letter(letter) { letter } else { none })
+  require letters.size == tokens.size, not tokens.has(:letter(:a_chen))
+  claim tokens == letter_tokens(letters, true)
+
+  if tokens.size > 0 {
+    are_all_letters(tokens[..tokens.size - 1], letters[..letters.size - 1])
+  }
 }
