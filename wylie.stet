@@ -2,12 +2,12 @@
 
 must only panic explicitly
 
-import ./src/alphabet { Unreadable }
+import ./src/alphabet { Unreadable, split_stacks }
 import ./src/classical
 import ./src/from_tibetan
 import ./src/from_wylie
 import ./src/page { Conversion, convert, keeps_asides }
-import ./src/parts { Parts, parts_of, shape_of }
+import ./src/parts { Parts, has_a_vowel, parts_of, shape_of }
 import ./src/reading { read }
 import ./src/tables { BadEntry, Orthography, Tables }
 
@@ -35,6 +35,23 @@ export fn Transliterator.to_wylie(self, page: Str) -> Conversion {
 
 // Returns the parts of one Wylie syllable, or none if it has no vowel.
 export fn Transliterator.parts(self, syllable: Str) -> Parts? fails Unreadable {
+  spec typed = from_wylie.straighten(syllable)
+  claim succeeds == (read(typed, @rules.plain_stacks) succeeds)
+
+  // The parts, put together, are the syllable.
+  claim if succeeds and read(typed, @rules.plain_stacks) returns whole {
+    if result is some(found) {
+      shape_of(whole) is some(shape)
+        and shape.is_of(whole)
+        and found.add_up_to(shape, split_stacks(shape.ending), @rules.plain_stacks)
+    } else {
+      not has_a_vowel(whole)
+    }
+  }
+
+  claim never panics
+  claim terminates
+
   glyphs = read(from_wylie.straighten(syllable), @rules.plain_stacks)
   parts_of(try shape_of(glyphs), @rules.plain_stacks)
 }

@@ -181,6 +181,9 @@ pub fn split_stacks(glyphs: [Glyph]) -> List<Stack> {
     every stack in result { stack.is_whole_in_script() }
   }
 
+  claim never panics
+  claim terminates
+
   var stacks = List<Stack>(), rest = glyphs
   while first_stack(rest) is some(stack) {
     invariant stacks.flat_map(done => done.glyphs()) + rest == glyphs

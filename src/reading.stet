@@ -67,14 +67,21 @@ pub spec fn token_of(glyph: Glyph) -> Token {
   }
 }
 
+// Whether `read` accepts this Wylie, and returns these glyphs.
+pub spec fn is_read_as(wylie: [u8], glyphs: [Glyph], stacks: Stacks) -> Bool {
+  opaque
+  any tokens: List<Token> {
+    is_written_as(tokens, wylie) and all_fit(tokens) and reading_of(tokens, stacks).glyphs == glyphs
+  }
+}
+
 pub fn read(syllable: Str, stacks: Stacks) -> List<Glyph> fails Unreadable {
   // Whatever the tables say, no letter or sign is added, dropped, changed or moved.
   claim if succeeds { typed(unstacked(result)) == typed(tokenize(syllable)) }
   claim if succeeds { is_well_formed(result) }
-  claim every tokens: List<Token> {
-    if is_written_as(tokens, syllable) and all_fit(tokens) {
-      succeeds and result == reading_of(tokens, stacks).glyphs
-    }
+  claim if succeeds { is_read_as(syllable, result, stacks) }
+  claim every glyphs: List<Glyph> {
+    if is_read_as(syllable, glyphs, stacks) { succeeds and result == glyphs }
   }
 
   claim never panics

@@ -3,7 +3,7 @@
 part proofs/spelling
 
 import ./alphabet { Glyph, Letter, Sign, Stack, is_well_formed, split_stacks }
-import ./reading { Reading, Stacks, all_fit, is_row, read, reading_of, stacked_up, token_of }
+import ./reading { Reading, Stacks, all_fit, is_read_as, is_row, reading_of, stacked_up, token_of }
 import ./tokens {
   Token, all_stay_apart, first_token, is_written_as, runs_into, stay_apart, wylie_of,
 }
@@ -11,7 +11,7 @@ import ./tokens {
 // Writes the vowel a only where `glyphs` has it, so an a-chen has to have a vowel.
 pub fn spell(glyphs: [Glyph], stacks: Stacks) -> Text {
   // Whatever the tables say, the Wylie is read back as the very same glyphs.
-  claim if is_well_formed(glyphs) { read(result, stacks) == glyphs }
+  claim if is_well_formed(glyphs) { is_read_as(result, glyphs, stacks) }
 
   var wylie = ""
   var row = List<Letter>()  // The letters since the last sign or dot.

@@ -1,7 +1,7 @@
 // The caller's tables of permitted letter combinations, and the form that they're looked up in.
 
 import ./alphabet { Glyph, Letter, Stack, is_well_formed, split_stacks, without_a }
-import ./reading { Stacks, is_row, read }
+import ./reading { Stacks, is_read_as, is_row, read }
 import ./spelling { letter_tokens, spell_letters }
 import ./tokens { Token, tokenize, wylie_of }
 
@@ -89,7 +89,7 @@ spec fn lists_vowel(entries: [Text], signs: [Glyph]) -> Bool {
 }
 
 spec fn lists(entries: [Text], glyphs: [Glyph], stacks: Stacks) -> Bool {
-  any entry in entries { read(entry, stacks) returns listed and listed == glyphs }
+  any entry in entries { is_read_as(entry, glyphs, stacks) }
 }
 
 pub fn Orthography.new(tables: Tables) -> Orthography fails BadEntry {

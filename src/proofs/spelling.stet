@@ -49,11 +49,11 @@ spec fn placed(letters: [Letter], is_plain: Bool) -> [Glyph] {
     + [if letters.size == 1 or is_plain { Glyph.head(last) } else { Glyph.below(last) }]
 }
 
-spec fn are_letters_of(letters: [Letter], glyphs: [Glyph]) -> Bool {
+pub spec fn are_letters_of(letters: [Letter], glyphs: [Glyph]) -> Bool {
   letters.size == glyphs.size and every at, glyph in glyphs { glyph.letter() == letters[at] }
 }
 
-proof fn has_its_letters(glyphs: [Glyph]) {
+pub proof fn has_its_letters(glyphs: [Glyph]) {
   require every glyph in glyphs { glyph is not :sign(_) }
   claim are_letters_of(glyphs.filter_map(glyph => glyph.letter()), glyphs)
 
