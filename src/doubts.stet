@@ -1,10 +1,11 @@
 // Judges a syllable's spelling by the tables.
 
-import ./alphabet { Glyph }
+import ./alphabet { Glyph, is_in_script, is_well_formed, without_a }
 import ./parts { Shape, shape_of }
+import ./reading { is_read_as }
 import ./spelling { spell, spell_letters, spell_signs }
 import ./tables { Orthography, as_written }
-import ./voicing { may_have_prefix, voice_from }
+import ./voicing { is_in_script_without_a, may_have_prefix, voice_from }
 
 // What's unusual about a syllable that was converted. The letters in it are given in Wylie.
 pub type Doubt =
@@ -34,7 +35,62 @@ Doubt is Shown {
   }
 }
 
+// The tables permit a syllable if they list it whole, or list each part that it has.
+pub spec fn is_permitted(glyphs: [Glyph], rules: Orthography) -> Bool {
+  rules.syllables.has(glyphs)
+    or (shape_of(glyphs) is some(shape) and has_permitted_parts(shape, rules))
+}
+
+spec fn has_permitted_parts(shape: Shape, rules: Orthography) -> Bool {
+  (shape.prefix.is_empty() or rules.permits_prefix(shape.onset))
+    and rules.permits_stack(shape.root.letters)
+    and rules.permits_vowel(shape.root.signs)
+    and (shape.ending.is_empty() or rules.endings.has(shape.ending))
+}
+
+// A spelling that isn't permitted is doubted, one that's listed whole isn't, and no doubt is idle.
+pub spec fn is_judged(glyphs: [Glyph], doubts: [Doubt], rules: Orthography) -> Bool {
+  (is_permitted(glyphs, rules) or not doubts.is_empty())
+    and (doubts.is_empty() or not rules.syllables.has(glyphs))
+    and every doubt in doubts { is_true_of(doubt, glyphs, rules) }
+}
+
+spec fn is_true_of(doubt: Doubt, glyphs: [Glyph], rules: Orthography) -> Bool {
+  shape = shape_of(glyphs) else return doubt == :no_vowel
+  if doubt is :other_reading(wylie) {
+    return any other: List<Glyph> {
+      is_read_as(wylie, other, rules.plain_stacks) and is_other_reading(other, glyphs, rules)
+    }
+  }
+
+  is_true_of_parts(doubt, shape, rules)
+}
+
+spec fn is_true_of_parts(doubt: Doubt, shape: Shape, rules: Orthography) -> Bool {
+  match doubt {
+    :no_vowel | :other_reading(_) => false
+    :unlisted_stack(_) => not rules.permits_stack(shape.root.letters)
+    :unlisted_prefix(_) => not shape.prefix.is_empty() and not rules.permits_prefix(shape.onset)
+    :unlisted_vowel(_) => not rules.permits_vowel(shape.root.signs)
+    :unlisted_ending(_) => not shape.ending.is_empty() and not rules.endings.has(shape.ending)
+    :missing_ending => not shape.prefix.is_empty()
+      and shape.root.glyphs() is [_, :sign(:a)]
+      and shape.ending.is_empty()
+  }
+}
+
+spec fn is_other_reading(other: [Glyph], glyphs: [Glyph], rules: Orthography) -> Bool {
+  other != glyphs and without_a(other) == without_a(glyphs) and is_permitted(other, rules)
+}
+
 pub fn doubts_about(glyphs: [Glyph], rules: Orthography) -> List<Doubt> {
+  proved require is_well_formed(glyphs)
+  claim is_judged(glyphs, result, rules)
+
+  // A permitted spelling is doubted only if its Tibetan letters could be misread.
+  claim if is_permitted(glyphs, rules) { result is [] | [:missing_ending] | [:other_reading(_)] }
+  claim never panics
+
   if rules.syllables.has(glyphs) { return [] }
   shape = shape_of(glyphs) else return [:no_vowel]
   doubts = doubts_about_parts(shape, rules)
@@ -46,6 +102,9 @@ pub fn doubts_about(glyphs: [Glyph], rules: Orthography) -> List<Doubt> {
 }
 
 fn doubts_about_parts(shape: Shape, rules: Orthography) -> List<Doubt> {
+  claim has_permitted_parts(shape, rules) == (result is [] | [:missing_ending])
+  claim every doubt in result { is_true_of_parts(doubt, shape, rules) }
+
   var doubts = List<Doubt>()
   if not shape.prefix.is_empty() {
     if not rules.permits_prefix(shape.onset) {
@@ -76,8 +135,25 @@ fn doubts_about_parts(shape: Shape, rules: Orthography) -> List<Doubt> {
 
 // Moves the root from the first stack to the second, or back, and returns that if it's permitted.
 fn other_reading(glyphs: [Glyph], shape: Shape, rules: Orthography) -> List<Glyph>? {
+  proved require is_well_formed(glyphs), shape.is_of(glyphs)
+  claim if result is some(other) {
+    is_well_formed(other) and is_other_reading(other, glyphs, rules)
+  }
+
+  proof is_in_script_without_a(glyphs, glyphs.size)
   written = as_written(glyphs)
   if not may_have_prefix(written, rules) { return none }
   other = voice_from(written, if shape.prefix.is_empty() { 1 } else { 0 }, rules)
+  proof shows_its_root(glyphs, shape)
   if doubts_about_parts(try shape_of(other), rules).is_empty() { other } else { none }
+}
+
+// If the script starts with two letters side by side, an a between them is what makes the first the
+// root.
+proof fn shows_its_root(glyphs: [Glyph], shape: Shape) {
+  require is_well_formed(glyphs), shape.is_of(glyphs), without_a(glyphs) is [:head(_), :head(_), ..]
+  claim shape.prefix.is_empty() == (glyphs.get(1) == :sign(:a))
+
+  prove glyphs == [glyphs[0], glyphs[1]] + glyphs[2..]
+  prove without_a(glyphs) == without_a([glyphs[0], glyphs[1]]) + without_a(glyphs[2..])
 }

@@ -52,6 +52,10 @@ pub fn voice_from(written: [Glyph], root_at: Size, rules: Orthography) -> List<G
     is_voicing(result, written)
   }
 
+  claim if is_in_script(written) and root_at <= 1 and written is [:head(_), :head(_), ..] {
+    (root_at == 0) == (result.get(1) == :sign(:a))
+  }
+
   var voiced = copy written[..root_at]
   root = first_stack(written[root_at..]) else panic("the root is inside the syllable")
   add_voiced(edit voiced, root)
@@ -68,6 +72,7 @@ pub fn voice_from(written: [Glyph], root_at: Size, rules: Orthography) -> List<G
 // This is usually the rest of a Sanskrit word, where each stack has a vowel. Tibetan suffixes may
 // follow that, as in "pad+mas".
 fn add_unlisted_ending(edit voiced: List<Glyph>, ending: [Glyph], rules: Orthography) {
+  claim (old voiced).is_prefix_of(voiced)
   claim if is_in_script(ending) { adds_voicing(old voiced, voiced, ending) }
 
   var end = ending.size
@@ -93,6 +98,7 @@ fn add_unlisted_ending(edit voiced: List<Glyph>, ending: [Glyph], rules: Orthogr
 
 fn add_voiced(edit voiced: List<Glyph>, stack: Stack) {
   claim if stack.is_whole_in_script() { adds_voicing(old voiced, voiced, stack.glyphs()) }
+  claim voiced == old voiced + with_vowel(stack)
 
   proof if stack.is_whole_in_script() {
     stack_is_voiced(stack)

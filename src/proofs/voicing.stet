@@ -25,3 +25,20 @@ proof fn stack_is_voiced(stack: Stack) {
   prove every at, glyph in stack.letters { can_follow_in_wylie(stack.letters.get(at - 1), glyph) }
   prove every glyph in stack.signs { glyph is :sign(sign) and sign != :a }
 }
+
+pub proof fn is_in_script_without_a(glyphs: [Glyph], count: Int) {
+  require is_well_formed(glyphs), 0 <= count <= glyphs.size
+
+  spec written = without_a(glyphs[..count])
+  claim is_in_script(written)
+  claim if count > 0 {
+    written.size > 0 and (glyphs[count - 1] == :sign(:a) or written.last() == glyphs[count - 1])
+  }
+
+  if count > 0 {
+    is_in_script_without_a(glyphs, count - 1)
+    last = glyphs[count - 1]
+    prove written == without_a(glyphs[..count - 1]) + if last == :sign(:a) { [] } else { [last] }
+    prove last == :sign(:a) or not last.script().is_empty()
+  }
+}
