@@ -50,6 +50,7 @@ spec fn has_permitted_parts(shape: Shape, rules: Orthography) -> Bool {
 
 // A spelling that isn't permitted is doubted, one that's listed whole isn't, and no doubt is idle.
 pub spec fn is_judged(glyphs: [Glyph], doubts: [Doubt], rules: Orthography) -> Bool {
+  opaque
   (is_permitted(glyphs, rules) or not doubts.is_empty())
     and (doubts.is_empty() or not rules.syllables.has(glyphs))
     and every doubt in doubts { is_true_of(doubt, glyphs, rules) }

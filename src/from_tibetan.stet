@@ -1,18 +1,46 @@
 // Converts the next piece of a Tibetan page, so that from_wylie gives the same code points back.
 
 import ./marks { is_layout, is_tibetan_digit, role_of, tsheg, wylie_mark }
-import ./pieces { Piece, Role, copied_piece, run_of, syllable_piece }
+import ./pieces { Piece, Role, copied_piece, run_of, run_size, syllable_piece }
 import ./syllable
 import ./tables { Orthography }
 
+// Whether `piece` is what the start of `text` has to become. A syllable is taken whole, and is
+// either converted or copied with a concern. Nothing else vanishes, and foreign text has a concern.
+pub spec fn is_faithful(piece: Piece, text: Str, rules: Orthography) -> Bool {
+  opaque
+  first = text.chars.first() else return false
+  if not piece.is_in(text) { return false }
+  source = text.bytes[..piece.size]
+  if is_in_syllable(first) {
+    return piece.size == run_size(text, is_in_syllable)
+      and piece.role == :syllable
+      and if syllable.is_accepted_tibetan(source) {
+        piece.is_syllable(piece.text, source, rules)
+      } else {
+        piece.text.bytes == source and piece.concerns is [:unreadable(_)]
+      }
+  }
+
+  not piece.text.is_empty()
+    and if is_foreign(first) {
+      piece.size == run_size(text, is_foreign) and piece.concerns == [:foreign_text]
+    } else {
+      piece.size == first.utf8_size() and piece.concerns.is_empty()
+    }
+}
+
 pub fn next_piece(text: Str, previous: Role, rules: Orthography) -> Piece {
   require not text.is_empty()
+  claim result.is_in(text)
+  claim is_faithful(result, text, rules)
+  claim never panics
 
   var rest = text
   char = rest.next_char() else panic("there's text left")
   role = role_of(char)
   if role == :syllable {
-    word = run_of(text, letter => role_of(letter) == :syllable)
+    word = run_of(text, is_in_syllable)
     return syllable_piece(word.size, syllable.to_wylie(word, rules)) catch why {
       copied_piece(word, :syllable, :unreadable(why))
     }
@@ -30,6 +58,8 @@ fn spell_mark(char: Char, previous: Role, next: Char?) -> Text {
   if char == '༄' and next is some(digit) and is_tibetan_digit(digit) { return escaped(char) }
   if wylie_mark(char) is some(mark) { "{mark}" } else { escaped(char) }
 }
+
+fn is_in_syllable(char: Char) -> Bool { role_of(char) == :syllable }
 
 fn is_foreign(char: Char) -> Bool { role_of(char) == :figure and not is_tibetan_digit(char) }
 

@@ -2,12 +2,46 @@
 
 import ./asides { digits }
 import ./marks { is_layout, role_of, tibetan_mark, tsheg }
-import ./pieces { Piece, Role, copied_piece, run_of, syllable_piece }
+import ./pieces { Piece, Role, copied_piece, run_of, run_size, syllable_piece }
 import ./syllable
 import ./tables { Orthography }
 
+// Whether `piece` is what the start of `text` has to become. A word is taken whole, and is either
+// converted or copied with a concern. Anything else is one character, or is copied with a concern.
+pub spec fn is_faithful(piece: Piece, text: Str, previous: Role, rules: Orthography) -> Bool {
+  opaque
+  first = text.chars.first() else return false
+  if not piece.is_in(text) { return false }
+  source = text.bytes[..piece.size]
+  if is_in_word(first) {
+    typed = source.replace("’", "'").replace("‘", "'")
+    return piece.size == run_size(text, is_in_word)
+      and piece.role == :syllable
+      and if syllable.is_accepted_wylie(typed, rules) {
+        piece.is_syllable(typed, piece.text, rules)
+      } else {
+        piece.text.bytes == source and piece.concerns is [:unreadable(_)]
+      }
+  }
+
+  match piece.concerns {
+    [:bad_escape] => piece.text.bytes == source and source == "\\"
+    [:unfinished_marker] =>
+      piece.text.bytes == source and first == '@' and source[1..].all(byte => byte.is_digit())
+    [] => match first {
+      '\\' => is_escape(source) and piece.text.char_count() == 1
+      ' ' => piece.size == 1 and piece.text == if previous == :gap { " " } else { "་" }
+      else => piece.size == first.utf8_size() and piece.text == "{tibetan_mark(first) else first}"
+    }
+    else => false
+  }
+}
+
 pub fn next_piece(text: Str, previous: Role, rules: Orthography) -> Piece {
   require not text.is_empty()
+  claim result.is_in(text)
+  claim is_faithful(result, text, previous, rules)
+  claim never panics
 
   char = text.chars.first() else panic("there's text left")
   if char == ' ' {
@@ -46,6 +80,13 @@ fn char_piece(size: Size, char: Char) -> Piece {
 
 // Reads \u and four hex digits, \U and eight, or a backslash and a visible ASCII character.
 fn escape(text: Str) -> Piece? {
+  claim if result is some(piece) {
+    piece.is_in(text)
+      and is_escape(text.bytes[..piece.size])
+      and piece.text.char_count() == 1
+      and piece.concerns.is_empty()
+  }
+
   size = match try text.get(1) {
     'u' => 6
     'U' => 10
@@ -54,4 +95,16 @@ fn escape(text: Str) -> Piece? {
 
   code = try (try text.bytes.slice(2, size)).parse_digits(16)
   char_piece(size, try Char.of(try u32.of(code)))
+}
+
+spec fn is_escape(source: [u8]) -> Bool {
+  match source.get(1) {
+    some('u') => source.size == 6 and is_hex(source[2..])
+    some('U') => source.size == 10 and is_hex(source[2..])
+    else => source.size == 2
+  }
+}
+
+spec fn is_hex(text: [u8]) -> Bool {
+  every byte in text { byte is '0'..='9' | 'a'..='f' | 'A'..='F' }
 }

@@ -34,12 +34,9 @@ const marks: List<(Char, Char)> = [
   ('9', '༩'),
 ]
 
-const by_wylie: Map<Char, Char> = Map.of_pairs(marks)
-const by_tibetan: Map<Char, Char> = Map.of(marks, ((wylie, tibetan)) => (tibetan, wylie))
+pub fn tibetan_mark(wylie: Char) -> Char? { (try marks.first_where(mark => mark.0 == wylie)).1 }
 
-pub fn tibetan_mark(wylie: Char) -> Char? { by_wylie.get(wylie) }
-
-pub fn wylie_mark(tibetan: Char) -> Char? { by_tibetan.get(tibetan) }
+pub fn wylie_mark(tibetan: Char) -> Char? { (try marks.first_where(mark => mark.1 == tibetan)).0 }
 
 // Line breaks, tabs, form feeds and a file's byte order mark are the same in both scripts.
 pub fn is_layout(char: Char) -> Bool { char is '\n' | '\r' | '\t' | '\u{0C}' | '\u{FEFF}' }

@@ -3,7 +3,8 @@
 
 import ./alphabet { Unreadable }
 import ./doubts { Doubt }
-import ./syllable { Converted }
+import ./syllable { Converted, are_one_syllable }
+import ./tables { Orthography }
 
 // What a note tells the proofreader.
 pub type Concern =
@@ -44,6 +45,19 @@ pub type Role = syllable | figure | gap
 // `size` bytes of the page, and what they become.
 pub data Piece { size: Size, text: Text, role: Role, concerns: List<Concern> = [] }
 
+// Whether it takes up one or more whole characters at the start of the text.
+pub spec fn Piece.is_in(self, text: [u8]) -> Bool {
+  0 < @size <= text.size and text.is_boundary(@size)
+}
+
+// Whether it's this syllable, with a concern for each doubt and no others.
+pub spec fn Piece.is_syllable(self, wylie: [u8], tibetan: [u8], rules: Orthography) -> Bool {
+  any doubts: List<Doubt> {
+    are_one_syllable(wylie, tibetan, doubts, rules)
+      and @concerns == doubts.map(doubt => Concern.doubtful(doubt))
+  }
+}
+
 pub fn syllable_piece(size: Size, take converted: Converted) -> Piece {
   concerns = converted.doubts.map(doubt => Concern.doubtful(doubt))
   Piece { size, text: take converted.text, role: :syllable, concerns }
@@ -53,9 +67,31 @@ pub fn copied_piece(source: Str, role: Role, take concern: Concern) -> Piece {
   Piece { size: source.size, text: source, role, concerns: [concern] }
 }
 
+// The number of bytes before the first character that doesn't pass the test.
+pub spec fn run_size(text: Str, passes: fn(Char) -> Bool) -> Int {
+  decreases text.size
+  claim result >= 0
+
+  char = text.chars.first() else return 0
+  rest = text.slice(char.utf8_size(), text.size) else return 0
+  if passes(char) { char.utf8_size() + run_size(rest, passes) } else { 0 }
+}
+
 // Returns the longest start of `text` whose characters all pass the test.
 pub fn run_of(text: Str, passes: fn(Char) -> Bool) -> Str {
+  claim text.starts_with(result) and text.is_boundary(result.size)
+  claim result.size == run_size(text, passes)
+  claim if text.chars.first() is some(first) and passes(first) { result.size > 0 }
+
   var rest = text
-  while rest.chars.first() is some(char) and passes(char) { _ = rest.next_char() }
+  while rest.chars.first() is some(char) and passes(char) {
+    spec size = text.size - rest.size
+
+    invariant rest.size <= text.size and rest.bytes == text.bytes[size..]
+    invariant text.is_boundary(size) and run_size(text, passes) == size + run_size(rest, passes)
+
+    _ = rest.next_char()
+  }
+
   text.first_bytes(text.size - rest.size)
 }

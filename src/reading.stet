@@ -67,6 +67,14 @@ pub spec fn token_of(glyph: Glyph) -> Token {
   }
 }
 
+// Whether the glyphs have just the letters and signs of the Wylie, in the same order.
+pub spec fn is_uncorrected(wylie: [u8], glyphs: [Glyph]) -> Bool {
+  opaque
+  any tokens: List<Token> {
+    is_written_as(tokens, wylie) and typed(unstacked(glyphs)) == typed(tokens)
+  }
+}
+
 // Whether `read` accepts this Wylie, and returns these glyphs.
 pub spec fn is_read_as(wylie: [u8], glyphs: [Glyph], stacks: Stacks) -> Bool {
   opaque
@@ -95,7 +103,10 @@ pub fn read(syllable: Str, stacks: Stacks) -> List<Glyph> fails Unreadable {
 
 fn arrange(tokens: [Token], stacks: Stacks) -> List<Glyph> fails Unreadable {
   proved require not tokens.has(:letter(:a_chen))
-  claim if succeeds { typed(unstacked(result)) == typed(tokens) }
+  claim if succeeds { typed(unstacked(result)) == typed(tokens) } by {
+    keeps_what_was_typed(tokens, stacks)
+  }
+
   claim succeeds == all_fit(tokens)
   claim if succeeds { result == reading_of(tokens, stacks).glyphs }
   claim never panics
@@ -103,7 +114,6 @@ fn arrange(tokens: [Token], stacks: Stacks) -> List<Glyph> fails Unreadable {
   var glyphs = List<Glyph>()
   var row = List<Letter>()  // The letters since the last sign or dot.
   for at, token in tokens {
-    invariant typed(unstacked(glyphs)) == typed(tokens[..at])
     invariant glyphs == reading_of(tokens[..at], stacks).glyphs
     invariant row == reading_of(tokens[..at], stacks).row
 

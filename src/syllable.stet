@@ -1,8 +1,8 @@
 // Converts one syllable, in either direction.
 
-import ./alphabet { Unreadable, script_of }
-import ./doubts { Doubt, doubts_about }
-import ./reading { read }
+import ./alphabet { Glyph, Unreadable, script_of }
+import ./doubts { Doubt, doubts_about, is_judged }
+import ./reading { is_read_as, is_uncorrected, read, reading_corrects_nothing }
 import ./script
 import ./spelling { spell }
 import ./tables { Orthography }
@@ -10,28 +10,65 @@ import ./voicing { voice }
 
 pub data Converted { text: Text, doubts: List<Doubt> }
 
+// Whether the Wylie and the Tibetan are one syllable, letter for letter, and the doubts are those
+// that the tables raise about it. It's the same in both directions, so each undoes the other.
+pub spec fn are_one_syllable(
+  wylie: [u8],
+  tibetan: [u8],
+  doubts: [Doubt],
+  rules: Orthography,
+) -> Bool {
+  opaque
+  any glyphs: List<Glyph> {
+    is_read_as(wylie, glyphs, rules.plain_stacks)
+      and is_uncorrected(wylie, glyphs)
+      and script_of(glyphs) == tibetan
+      and is_accepted_tibetan(tibetan)
+      and is_judged(glyphs, doubts, rules)
+  }
+}
+
+pub spec fn is_accepted_wylie(wylie: [u8], rules: Orthography) -> Bool {
+  any glyphs: List<Glyph> { is_read_as(wylie, glyphs, rules.plain_stacks) }
+}
+
+pub spec fn is_accepted_tibetan(tibetan: [u8]) -> Bool { script.can_decode(none, tibetan) }
+
 pub fn to_tibetan(wylie: Str, rules: Orthography) -> Converted fails Unreadable {
   // The text is just what was read, whatever the doubts.
   claim if succeeds {
     result.text.bytes == script_of(read(wylie, rules.plain_stacks))
   }
 
-  claim succeeds == (read(wylie, rules.plain_stacks) succeeds)
+  claim if succeeds { are_one_syllable(wylie, result.text, result.doubts, rules) }
+  claim succeeds == is_accepted_wylie(wylie, rules)
   claim never panics
 
   glyphs = read(wylie, rules.plain_stacks)
+  proof {
+    reading_corrects_nothing(wylie, glyphs, rules.plain_stacks)
+    script.well_formed_can_be_decoded(glyphs)
+  }
+
   Converted { text: script.encode(glyphs), doubts: doubts_about(glyphs, rules) }
 }
 
 pub fn to_wylie(tibetan: Str, rules: Orthography) -> Converted fails Unreadable {
   // The Wylie converts back to the same code points.
   claim if succeeds { to_tibetan(result.text, rules).text == tibetan }
-  claim if script.can_decode(none, tibetan) { succeeds }
+  claim if succeeds { are_one_syllable(result.text, tibetan, result.doubts, rules) }
+  claim succeeds == is_accepted_tibetan(tibetan)
   claim never panics
 
   glyphs = voice(script.decode(tibetan), rules)
-  proof script.a_is_unwritten(glyphs)
-  Converted { text: spell(glyphs, rules.plain_stacks), doubts: doubts_about(glyphs, rules) }
+  wylie = spell(glyphs, rules.plain_stacks)
+  proof {
+    reading_corrects_nothing(wylie, glyphs, rules.plain_stacks)
+    script.well_formed_can_be_decoded(glyphs)
+    script.a_is_unwritten(glyphs)
+  }
+
+  Converted { text: wylie, doubts: doubts_about(glyphs, rules) }
 }
 
 // What's accepted in Wylie is accepted on the way back, and then gives the same code points again.

@@ -92,3 +92,35 @@ proof fn stays_sound(
   require fits(previous, token, next), if previous is some(last) { fits(earlier, last, token) }
   claim is_sound(reading.then(previous, token, stacks), previous, token)
 }
+
+pub proof fn reading_corrects_nothing(wylie: [u8], glyphs: [Glyph], stacks: Stacks) {
+  require is_read_as(wylie, glyphs, stacks)
+  claim is_uncorrected(wylie, glyphs)
+
+  prove every tokens: List<Token> {
+    typed(unstacked(reading_of(tokens, stacks).glyphs)) == typed(tokens)
+  } by {
+    keeps_what_was_typed(tokens, stacks)
+  }
+}
+
+proof fn keeps_what_was_typed(tokens: [Token], stacks: Stacks) {
+  claim typed(unstacked(reading_of(tokens, stacks).glyphs)) == typed(tokens)
+
+  if tokens.size > 0 {
+    earlier = tokens[..tokens.size - 1]
+    last = tokens[tokens.size - 1]
+    keeps_what_was_typed(earlier, stacks)
+    keeps_one_token(reading_of(earlier, stacks), earlier.last(), last, stacks)
+    prove tokens == earlier + [last]
+  }
+}
+
+proof fn keeps_one_token(reading: Reading, previous: Token?, token: Token, stacks: Stacks) {
+  claim typed(unstacked(reading.then(previous, token, stacks).glyphs))
+    == typed(unstacked(reading.glyphs)) + typed([token])
+
+  stacked = stacked_up(reading.glyphs, stacks.tallest_in(reading.row))
+  prove unstacked(stacked) == unstacked(reading.glyphs)
+  cases token
+}
