@@ -4,9 +4,9 @@ must only panic explicitly
 
 import ./src/alphabet { Unreadable, split_stacks }
 import ./src/classical
-import ./src/from_tibetan
 import ./src/from_wylie
-import ./src/page { Conversion, convert, keeps_asides }
+import ./src/ledger { is_accounted_for }
+import ./src/page { Conversion, are_located, convert, keeps_asides }
 import ./src/parts { Parts, has_a_vowel, parts_of, shape_of }
 import ./src/reading { read }
 import ./src/tables { BadEntry, Orthography, Tables }
@@ -16,21 +16,33 @@ pub type Transliterator { rules: Orthography }
 
 // Fails at the first entry that makes no sense in its table.
 export fn Transliterator.new(tables: Tables) -> Transliterator fails BadEntry {
+  claim if succeeds { result.rules.follows(tables) }
+  claim never panics
+  claim terminates
+
   Transliterator { rules: Orthography.new(tables) }
 }
 
 // Converts a page of Wylie to Tibetan script. Whatever can't be read is copied, and has a note.
 export fn Transliterator.to_tibetan(self, page: Str) -> Conversion {
   claim keeps_asides(page, result)
+  claim is_accounted_for(page, result, :to_tibetan, @rules)
+  claim are_located(result.notes, page)
+  claim never panics
+  claim terminates
 
-  convert(page, (text, previous) => from_wylie.next_piece(text, previous, @rules))
+  convert(page, :to_tibetan, @rules)
 }
 
 // Converts a page of Tibetan script to Wylie, which `to_tibetan` turns back into the same page.
 export fn Transliterator.to_wylie(self, page: Str) -> Conversion {
   claim keeps_asides(page, result)
+  claim is_accounted_for(page, result, :to_wylie, @rules)
+  claim are_located(result.notes, page)
+  claim never panics
+  claim terminates
 
-  convert(page, (text, previous) => from_tibetan.next_piece(text, previous, @rules))
+  convert(page, :to_wylie, @rules)
 }
 
 // Returns the parts of one Wylie syllable, or none if it has no vowel.

@@ -17,11 +17,36 @@ pub const digits = ascii_set("0123456789")
 const sides = ascii_set("abAB")
 const line_breaks = ascii_set("\r\n")
 
+// Whether it starts at a bracket or an @, and ends between two characters.
+pub spec fn Found.is_on(self, page: [u8]) -> Bool {
+  @span.start < @span.end <= page.size
+    and page[@span.start] is '[' | ']' | '@'
+    and page.is_boundary(@span.end)
+}
+
+// Whether each square bracket before byte `end` is in one of the asides.
+pub spec fn has_each_bracket(asides: [Found], page: [u8], end: Int) -> Bool {
+  every at in 0..end {
+    page.get(at) is not some('[' | ']')
+      or any found in asides { found.span.start <= at < found.span.end }
+  }
+}
+
 // Returns the asides in order. They don't overlap.
-pub fn find_asides(page: [u8]) -> List<Found> {
+pub fn find_asides(page: Str) -> List<Found> {
+  claim every found in result { found.is_on(page) }
+  claim every i in 1..result.size { result[i - 1].span.end <= result[i].span.start }
+  claim has_each_bracket(result, page, page.size)
+  claim never panics
+  claim terminates
+
   closers = match_brackets(page)
   var asides = List<Found>(), at = 0
   while at < page.size {
+    invariant every earlier in asides { earlier.is_on(page) and earlier.span.end <= at }
+    invariant every i in 1..asides.size { asides[i - 1].span.end <= asides[i].span.start }
+    invariant has_each_bracket(asides, page, at)
+
     if aside_at(page, at, closers) is some(found) {
       asides.push(found)
       at = found.span.end
@@ -33,11 +58,19 @@ pub fn find_asides(page: [u8]) -> List<Found> {
   asides
 }
 
+spec fn are_closers(closers: Map<Int, Size>, page: [u8]) -> Bool {
+  every opener, closer in closers { opener < closer and page.get(closer) == ']' }
+}
+
 // Maps the position of each [ to that of its ]. Searching from each [ instead would take quadratic
 // time on a page of unclosed ones.
 fn match_brackets(page: [u8]) -> Map<Int, Size> {
+  claim are_closers(result, page)
+
   var closers = Map<Int, Size>(), open = List<Int>()
   for at, byte in page {
+    invariant are_closers(closers, page) and every unclosed in open { unclosed < at }
+
     if byte == '[' { open.push(at) }
     if byte == ']' and open.pop() is some(opener) { closers[opener] = at }
   }
@@ -45,12 +78,16 @@ fn match_brackets(page: [u8]) -> Map<Int, Size> {
   closers
 }
 
-fn aside_at(page: [u8], start: Size, closers: Map<Int, Size>) -> Found? {
+fn aside_at(page: Str, start: Size, closers: Map<Int, Size>) -> Found? {
   require start < page.size
+  proved require are_closers(closers, page)
+  claim if result is some(found) { found.span.start == start and found.is_on(page) }
+  claim if page[start] is '[' | ']' { result is not none }
+  claim never panics
 
   (kind, end) = match page[start] {
     '[' => if closers.get(start) is some(closer) {
-      inside = page.slice(start + 1, closer) else panic("a ] comes after its [")
+      inside = page.bytes.slice(start + 1, closer) else panic("a ] comes after its [")
       is_marker = is_page_number(inside)
       (if is_marker { AsideKind.page_marker } else { AsideKind.editors_note }, closer + 1)
     } else {

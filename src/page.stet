@@ -1,7 +1,13 @@
 // Converts a whole page, keeping its asides in their places and saying where each note belongs.
 
 import ./asides { AsideKind, Found, Span, find_asides }
+import ./direction { Direction }
+import ./ledger {
+  Ledger, Point, Segment, add_up, are_faithful, asides_of, end_of, is_accounted_for, is_break,
+  one_more_adds_up, remarks_in, remarks_on,
+}
 import ./pieces { Concern, Piece, Role }
+import ./tables { Orthography }
 
 // A converted page. Its notes and asides are each in the page's order.
 pub data Conversion { text: Text, notes: List<Note>, asides: List<Aside> }
@@ -42,21 +48,47 @@ spec fn is_copy(page: [u8], text: [u8], aside: Aside) -> Bool {
     and text[aside.output.start..aside.output.end] == page[aside.source.start..aside.source.end]
 }
 
-// `next_piece` converts the start of some text, given the role of the piece before it.
-pub fn convert(page: Str, next_piece: fn(Str, Role) -> Piece) -> Conversion {
+// Whether each note has the line and the column that its source starts at.
+pub spec fn are_located(notes: [Note], page: [u8]) -> Bool {
+  every note in notes { is_position(page, note.source.start, note.line, note.column) }
+}
+
+spec fn is_position(page: [u8], at: Int, line: Int, column: Int) -> Bool {
+  0 <= at <= page.size
+    and line == 1 + page[..at].count_of('\n')
+    and column == 1 + last_line(page[..at]).char_count()
+}
+
+spec fn last_line(text: [u8]) -> [u8] {
+  claim result.size <= text.size
+
+  last = text.last() else return []
+  if last == '\n' { [] } else { last_line(text[..text.size - 1]) + [last] }
+}
+
+pub fn convert(page: Str, direction: Direction, rules: Orthography) -> Conversion {
   claim keeps_asides(page, result)
+  claim is_accounted_for(page, result, direction, rules)
+  claim are_located(result.notes, page)
+  claim never panics
 
   var draft = Draft {}, asides = List<Aside>()
   all_found = find_asides(page)
   for done, found in all_found {
     invariant are_copies(page.bytes, all_found[..done], draft.text.bytes, asides)
+    invariant draft.is_of(page) and are_faithful(draft.segments, direction, rules)
+    invariant draft.at == if done == 0 { 0 } else { all_found[done - 1].span.end }
+    invariant asides == asides_of(draft.segments)
 
-    draft.convert_until(page, found.span.start, next_piece)
+    draft.convert_until(page, found.span.start, direction, rules)
     asides.push(draft.copy_aside(page, found))
   }
 
-  draft.convert_until(page, page.size, next_piece)
-  Conversion { text: take draft.text, notes: take draft.notebook.notes, asides }
+  draft.convert_until(page, page.size, direction, rules)
+  spec whole = Ledger { segments: draft.segments }
+  conversion = Conversion { text: take draft.text, notes: take draft.notebook.notes, asides }
+  prove whole.accounts_for(page, conversion)
+  conversion
 }
 
 // The conversion of a page up to byte `at`. An aside leaves `previous` alone, so the space in
@@ -66,39 +98,104 @@ type Draft {
   text: Text = "",
   previous: Role = :gap,
   notebook: Notebook = Notebook {},
+  segments: ProofOnly<List<Segment>> = proof_only([]),
 }
 
-fn Draft.convert_until(edit self, page: Str, end: Size, next_piece: fn(Str, Role) -> Piece) {
+spec fn Draft.point(self) -> Point {
+  Point { source: @at, output: @text.size, role: @previous, marker: @notebook.marker }
+}
+
+spec fn Draft.is_of(self, page: [u8]) -> Bool {
+  add_up(@segments, page, @text, @notebook.notes)
+    and @point() == end_of(@segments)
+    and page.is_boundary(@at)
+    and @notebook.is_of(page, @at)
+}
+
+fn Draft.convert_until(edit self, page: Str, end: Size, direction: Direction, rules: Orthography) {
+  proved require @is_of(page),
+    are_faithful(@segments, direction, rules),
+    @at <= end,
+    is_break(page, end)
+  claim @is_of(page) and @at == end
+  claim are_faithful(@segments, direction, rules)
+  claim asides_of(@segments) == asides_of(old @segments)
   claim (old @text).bytes.is_prefix_of(@text.bytes)
+  claim never panics
 
   while @at < end {
-    piece = next_piece(slice(page, Span { start: @at, end }), @previous)
-    if not (0 < piece.size <= end - @at) { panic("a piece is part of the text that's left") }
-    source = Span { start: @at, end: @at + piece.size }
-    output = append(edit @text, piece.text)
-    if piece.role == :syllable and @previous != :gap {
-      @notebook.add(page, :runs_on, source, output)
-    }
+    invariant @is_of(page) and @at <= end
+    invariant are_faithful(@segments, direction, rules)
+    invariant asides_of(@segments) == asides_of(old @segments)
 
-    for concern in piece.concerns { @notebook.add(page, concern, source, output) }
-    @previous = piece.role
-    @at = source.end
+    ahead = slice(page, Span { start: @at, end })
+    piece = direction.next_piece(ahead, @previous, rules)
+    @add_piece(page, piece, ahead)
   }
 }
 
+// `piece` is the start of `ahead`, which is the page from here to the next aside.
+fn Draft.add_piece(edit self, page: Str, piece: Piece, ahead: Str) {
+  proved require @is_of(page), piece.is_in(ahead)
+  proved require page.bytes[@at..].starts_with(ahead), is_break(page, @at + ahead.size)
+  claim @is_of(page) and @at == old @at + piece.size
+  claim @text.bytes == (old @text).bytes + piece.text.bytes
+  claim @segments.last() is some(last)
+    and @segments == old @segments + [last]
+    and last.content == :piece(piece, ahead)
+  claim never panics
+
+  spec before = self
+  source = Span { start: @at, end: @at + piece.size }
+  output = append(edit @text, piece.text)
+  if piece.role == :syllable and @previous != :gap {
+    @notebook.add(page, [:runs_on], source, output)
+  }
+
+  @notebook.add(page, piece.concerns, source, output)
+  @previous = piece.role
+  @at = source.end
+
+  spec segment = Segment {
+    start: before.point(),
+    end: @point(),
+    text: piece.text,
+    content: :piece(piece, ahead),
+  }
+
+  proof one_more_adds_up(
+    @segments, segment, page, before.text, before.notebook.notes, @notebook.notes,
+  )
+  @segments = proof_only(@segments + [segment])
+}
+
 fn Draft.copy_aside(edit self, page: Str, found: Found) -> Aside {
+  proved require @is_of(page), found.is_on(page), found.span.start == @at
   claim (old @text).bytes.is_prefix_of(@text.bytes)
   claim result.source == found.span and result.output.start == old @text.size
   claim is_copy(page.bytes, @text.bytes, result)
+  claim @is_of(page) and @at == found.span.end
+  claim @segments.last() is some(last)
+    and @segments == old @segments + [last]
+    and last.asides() == [result]
+  claim never panics
 
-  output = append(edit @text, slice(page, found.span))
+  spec before = self
+  text = slice(page, found.span)
+  output = append(edit @text, text)
   match found.kind {
     :page_marker => @notebook.marker = found.span
-    :unmatched_bracket => @notebook.add(page, :unmatched_bracket, found.span, output)
+    :unmatched_bracket => @notebook.add(page, [:unmatched_bracket], found.span, output)
     :editors_note => {}
   }
 
   @at = found.span.end
+
+  spec segment = Segment { start: before.point(), end: @point(), text, content: :aside(found.kind) }
+  proof one_more_adds_up(
+    @segments, segment, page, before.text, before.notebook.notes, @notebook.notes,
+  )
+  @segments = proof_only(@segments + [segment])
   Aside { kind: found.kind, source: found.span, output }
 }
 
@@ -121,16 +218,42 @@ type Notebook {
   column: Int = 1,
 }
 
-fn Notebook.add(edit self, page: Str, take concern: Concern, source: Span, output: Span) {
-  for char in slice(page, Span { start: @at, end: source.start }).chars {
-    if char == '\n' {
+// Whether it's right about the page, and hasn't counted past byte `limit`.
+spec fn Notebook.is_of(self, page: [u8], limit: Int) -> Bool {
+  @at <= limit and is_position(page, @at, @line, @column) and are_located(@notes, page)
+}
+
+fn Notebook.add(edit self, page: Str, concerns: [Concern], source: Span, output: Span) {
+  proved require @is_of(page, source.start), source.start <= page.size
+  claim @is_of(page, source.start) and @marker == old @marker
+  claim remarks_in(@notes) == remarks_in(old @notes) + remarks_on(concerns, source, output, @marker)
+  claim never panics
+
+  for done, concern in concerns {
+    invariant @is_of(page, source.start) and @marker == old @marker
+    invariant remarks_in(@notes)
+      == remarks_in(old @notes) + remarks_on(concerns[..done], source, output, @marker)
+
+    @count_to(page, source.start)
+    @notes.push(Note { concern, source, output, line: @line, column: @column, marker: @marker })
+  }
+}
+
+fn Notebook.count_to(edit self, page: Str, end: Size) {
+  proved require is_position(page, @at, @line, @column), @at <= end <= page.size
+  claim is_position(page, @at, @line, @column) and @at == end
+  claim never panics
+
+  while @at < end {
+    invariant is_position(page, @at, @line, @column) and @at <= end
+
+    if page[@at] == '\n' {
       @line += 1
       @column = 1
-    } else {
+    } else if page.is_boundary(@at) {
       @column += 1
     }
-  }
 
-  @at = source.start
-  @notes.push(Note { concern, source, output, line: @line, column: @column, marker: @marker })
+    @at += 1
+  }
 }

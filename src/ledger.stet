@@ -1,0 +1,134 @@
+// What the claims about a whole page mean. A ledger cuts a page into segments, and says what each
+// became. It's only for proofs, so no call builds one.
+
+import ./asides { AsideKind, Span }
+import ./direction { Direction }
+import ./page { Aside, Conversion, Note }
+import ./pieces { Concern, Piece, Role }
+import ./tables { Orthography }
+
+// A point between segments: its byte on the page and in the output, the role of the last piece
+// before it, and the last page marker before it.
+pub data Point { source: Size = 0, output: Size = 0, role: Role = :gap, marker: Span? = none }
+
+// A piece is kept with the text that it's the start of, up to the next aside.
+pub type Content = aside(AsideKind) | piece(Piece, Text)
+
+pub data Segment { start: Point, end: Point, text: Text, content: Content }
+
+pub spec data Ledger { segments: List<Segment> }
+
+// Whether the page can be cut into asides and pieces, each of which became what it has to.
+pub spec fn is_accounted_for(
+  page: [u8],
+  conversion: Conversion,
+  direction: Direction,
+  rules: Orthography,
+) -> Bool {
+  any ledger: Ledger {
+    ledger.accounts_for(page, conversion) and are_faithful(ledger.segments, direction, rules)
+  }
+}
+
+pub spec fn are_faithful(segments: [Segment], direction: Direction, rules: Orthography) -> Bool {
+  every segment in segments {
+    segment.content is not :piece(piece, ahead)
+      or direction.is_faithful(piece, ahead, segment.start.role, rules)
+  }
+}
+
+// The segments are the whole page, in order. The converted text, the notes and the asides are
+// theirs, in the same order, with nothing added and nothing left out.
+pub spec fn Ledger.accounts_for(self, page: [u8], conversion: Conversion) -> Bool {
+  end_of(@segments).source == page.size
+    and add_up(@segments, page, conversion.text, conversion.notes)
+    and conversion.asides == asides_of(@segments)
+}
+
+pub spec fn add_up(segments: [Segment], page: [u8], text: [u8], notes: [Note]) -> Bool {
+  opaque
+  every at, segment in segments {
+    segment.start == end_of(segments[..at]) and segment.is_on(page)
+  }
+    and text == segments.flat_map(segment => segment.text.bytes)
+    and text.size == end_of(segments).output
+    and remarks_in(notes) == segments.flat_map(segment => segment.remarks())
+}
+
+pub spec fn end_of(segments: [Segment]) -> Point { segments.last()?.end else Point {} }
+
+pub spec fn Segment.source(self) -> Span { Span { start: @start.source, end: @end.source } }
+
+pub spec fn Segment.output(self) -> Span { Span { start: @start.output, end: @end.output } }
+
+pub spec fn Segment.is_on(self, page: [u8]) -> Bool {
+  @start.source < @end.source <= page.size
+    and @end.output == @start.output + @text.size
+    and match @content {
+      :aside(kind) => @text.bytes == page[@start.source..@end.source]
+        and @end.role == @start.role
+        and @end.marker == if kind == :page_marker { some(@source()) } else { @start.marker }
+      :piece(piece, ahead) => page[@start.source..].starts_with(ahead)
+        and is_break(page, @start.source + ahead.size)
+        and @end.source == @start.source + piece.size
+        and @text == piece.text
+        and @end.role == piece.role
+        and @end.marker == @start.marker
+    }
+}
+
+// Whether the page ends here, or an aside could start.
+pub spec fn is_break(page: [u8], at: Int) -> Bool {
+  at == page.size or page.get(at) is some('[' | ']' | '@')
+}
+
+pub spec fn Segment.concerns(self) -> [Concern] {
+  match @content {
+    :aside(:unmatched_bracket) => [:unmatched_bracket]
+    :aside(_) => []
+    :piece(piece, _) if piece.role == :syllable and @start.role != :gap =>
+      [Concern.runs_on] + piece.concerns
+    :piece(piece, _) => piece.concerns
+  }
+}
+
+// A note without its line and column, which have a claim of their own.
+pub spec data Remark { concern: Concern, source: Span, output: Span, marker: Span? }
+
+pub spec fn Segment.remarks(self) -> [Remark] {
+  remarks_on(@concerns(), @source(), @output(), @start.marker)
+}
+
+pub spec fn remarks_on(concerns: [Concern], source: Span, output: Span, marker: Span?) -> [Remark] {
+  concerns.map(concern => Remark { concern, source, output, marker })
+}
+
+pub spec fn remarks_in(notes: [Note]) -> [Remark] {
+  notes.map(note => Remark {
+    concern: note.concern,
+    source: note.source,
+    output: note.output,
+    marker: note.marker,
+  })
+}
+
+pub spec fn asides_of(segments: [Segment]) -> [Aside] {
+  segments.flat_map(segment => segment.asides())
+}
+
+pub spec fn Segment.asides(self) -> [Aside] {
+  if @content is :aside(kind) { [Aside { kind, source: @source(), output: @output() }] } else { [] }
+}
+
+pub proof fn one_more_adds_up(
+  segments: [Segment],
+  next: Segment,
+  page: [u8],
+  text: [u8],
+  notes: [Note],
+  all_notes: [Note],
+) {
+  require add_up(segments, page, text, notes), next.start == end_of(segments), next.is_on(page)
+  require remarks_in(all_notes) == remarks_in(notes) + next.remarks()
+  claim add_up(segments + [next], page, text + next.text.bytes, all_notes)
+}
