@@ -4,7 +4,7 @@ import ./alphabet { Glyph, is_in_script, is_well_formed, without_a }
 import ./parts { Shape, shape_of }
 import ./reading { is_read_as }
 import ./spelling { spell, spell_letters, spell_signs }
-import ./tables { Orthography, as_written }
+import ./tables { Orthography, as_written, is_voicing }
 import ./voicing { is_in_script_without_a, may_have_prefix, voice_from }
 
 // What's unusual about a syllable that was converted. The letters in it are given in Wylie.
@@ -95,7 +95,7 @@ pub fn doubts_about(glyphs: [Glyph], rules: Orthography) -> List<Doubt> {
   if rules.syllables.has(glyphs) { return [] }
   shape = shape_of(glyphs) else return [:no_vowel]
   doubts = doubts_about_parts(shape, rules)
-  if doubts.is_empty() and other_reading(glyphs, shape, rules) is some(other) {
+  if doubts.is_empty() and other_reading(glyphs, rules) is some(other) {
     return [:other_reading(spell(other, rules.plain_stacks))]
   }
 
@@ -135,8 +135,8 @@ fn doubts_about_parts(shape: Shape, rules: Orthography) -> List<Doubt> {
 }
 
 // Moves the root from the first stack to the second, or back, and returns that if it's permitted.
-fn other_reading(glyphs: [Glyph], shape: Shape, rules: Orthography) -> List<Glyph>? {
-  proved require is_well_formed(glyphs), shape.is_of(glyphs)
+pub fn other_reading(glyphs: [Glyph], rules: Orthography) -> List<Glyph>? {
+  proved require is_well_formed(glyphs)
   claim if result is some(other) {
     is_well_formed(other) and is_other_reading(other, glyphs, rules)
   }
@@ -144,6 +144,8 @@ fn other_reading(glyphs: [Glyph], shape: Shape, rules: Orthography) -> List<Glyp
   proof is_in_script_without_a(glyphs, glyphs.size)
   written = as_written(glyphs)
   if not may_have_prefix(written, rules) { return none }
+  shape = try shape_of(glyphs)
+  prove is_voicing(written[..0], written[..0])
   other = voice_from(written, if shape.prefix.is_empty() { 1 } else { 0 }, rules)
   proof shows_its_root(glyphs, shape)
   if doubts_about_parts(try shape_of(other), rules).is_empty() { other } else { none }

@@ -1,7 +1,7 @@
 // Converts one syllable, in either direction.
 
 import ./alphabet { Glyph, Unreadable, script_of }
-import ./doubts { Doubt, doubts_about, is_judged }
+import ./doubts { Doubt, doubts_about, is_judged, other_reading }
 import ./reading { is_read_as, is_uncorrected, read, reading_corrects_nothing }
 import ./script
 import ./spelling { spell }
@@ -60,7 +60,15 @@ pub fn to_wylie(tibetan: Str, rules: Orthography) -> Converted fails Unreadable 
   claim succeeds == is_accepted_tibetan(tibetan)
   claim never panics
 
-  glyphs = voice(script.decode(tibetan), rules)
+  var glyphs = voice(script.decode(tibetan), rules)
+  var doubts = doubts_about(glyphs, rules)
+
+  // If the tables permit only the other root, the spelling isn't at fault.
+  if doubts is not [] | [:other_reading(_)] and other_reading(glyphs, rules) is some(other) {
+    glyphs = other
+    doubts = doubts_about(glyphs, rules)
+  }
+
   wylie = spell(glyphs, rules.plain_stacks)
   proof {
     reading_corrects_nothing(wylie, glyphs, rules.plain_stacks)
@@ -68,7 +76,7 @@ pub fn to_wylie(tibetan: Str, rules: Orthography) -> Converted fails Unreadable 
     script.a_is_unwritten(glyphs)
   }
 
-  Converted { text: wylie, doubts: doubts_about(glyphs, rules) }
+  Converted { text: wylie, doubts }
 }
 
 // What's accepted in Wylie is accepted on the way back, and then gives the same code points again.

@@ -165,3 +165,26 @@ test "a spelling that the tables don't permit is never passed in silence" {
 fn passes(wylie: Str, rules: Orthography) -> Bool {
   to_tibetan(wylie, rules).doubts.is_empty() catch _ { false }
 }
+
+test "Tibetan letters with just one permitted reading are given that one" {
+  // The first letter can't be the root, for want of its own row in one case and of "a" in the
+  // other.
+  var sanskrit_prefix = classical_tables()
+  sanskrit_prefix.prefixes.push(Prefix { letter: "T", before: ["g"] })
+  expect to_wylie("ཊགས", Orthography.new(sanskrit_prefix)) == Converted { text: "Tgas", doubts: [] }
+
+  no_a = Tables { ..classical_tables(), vowels: ["e"], endings: ["ge"] }
+  expect to_wylie("དགེ", Orthography.new(no_a)) == Converted { text: "dge", doubts: [] }
+}
+
+test "of two permitted readings that aren't listed, the first letter is the root" {
+  rules = Orthography.new(Tables { ..classical_tables(), syllables: [] })
+  expect to_wylie("དགས", rules) == Converted { text: "dags", doubts: [:other_reading("dgas")] }
+}
+
+test "Tibetan script is judged by the Wylie that's written for it" {
+  rules = Orthography.new(Tables { ..classical_tables(), vowels: ["A+i"] })
+  expect to_tibetan("kA+i", rules) == Converted { text: "ཀ\u{0F71}\u{0F72}", doubts: [] }
+  expect to_wylie("ཀ\u{0F71}\u{0F72}", rules)
+    == Converted { text: "kI", doubts: [:unlisted_vowel("I")] }
+}

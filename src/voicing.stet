@@ -39,6 +39,9 @@ fn has_stray_prefix(written: [Glyph], rules: Orthography) -> Bool {
 // Whether the first letter is a prefix that's permitted before the second stack.
 pub fn may_have_prefix(written: [Glyph], rules: Orthography) -> Bool {
   claim if result { written.size >= 2 }
+  claim if result and is_in_script(written) {
+    is_voicing(written[..1], written[..1]) and is_in_script(written[1..])
+  }
 
   if written is not [:head(_), :head(_), ..] { return false }
   second = first_stack(written[1..]) else return false
