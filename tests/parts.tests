@@ -1,0 +1,115 @@
+// The claims say that the parts add up to the syllable. These say which part each letter is in.
+
+import ../wylie { Transliterator }
+import /src/classical { classical_tables }
+import /src/parts { Parts }
+import /src/tables { Tables }
+
+// The stacks as the grammars give them: a superscript, the roots that take it, and what's below.
+const grammar: List<(Text, Text, Text)> = [
+  ("", "k kh g ng c ch j ny t th d n p ph b m ts tsh dz w zh z ' y r l sh s h", ""),
+  ("r", "k g ng j ny t d n b m ts dz", ""),
+  ("l", "k g ng c j t d p b h", ""),
+  ("s", "k g ng ny t d n p b m ts", ""),
+  ("", "k kh g p ph b m", "y"),
+  ("", "k kh g t th d n p ph b m sh s h", "r"),
+  ("", "k g b z r s", "l"),
+  ("", "k kh g c ny t d ts tsh zh z r l sh s h", "w"),
+  ("r", "k g m", "y"),
+  ("s", "k g p b m", "y"),
+  ("s", "k g n p b m", "r"),
+  ("r", "g ts", "w"),
+  ("", "g d", "r w"),
+  ("", "ph", "y w"),
+]
+
+// Each classical ending, with a comma between its stacks.
+const endings = """
+  g ng d n b m ' r l s g,s ng,s b,s m,s 'i 'o 'a,m 'a,ng 'i,s 'i,'o
+  'u 'u,r 'u,s 'u,'i 'u,'o 'u,'a,m 'u,'a,ng 'u,'i,s
+  """
+
+fn words(text: Str) -> List<Text> { text.words().map(word => copy word) }
+
+fn stack_of(parts: Parts) -> Text { parts.superscript + parts.root + parts.subscripts.join("") }
+
+fn put_together(parts: Parts) -> Text {
+  dot = if parts.prefix == "g" and stack_of(parts) == "y" { "." } else { "" }
+  "{parts.prefix}{dot}{stack_of(parts)}{parts.vowel}{parts.endings.join("")}"
+}
+
+// Every stack, with and without each of its prefixes.
+fn onsets(tables: Tables) -> List<Parts> {
+  var all = List<Parts>()
+  for (superscript, roots, below) in grammar {
+    for root in words(roots) {
+      bare = Parts {
+        prefix: "",
+        superscript,
+        root,
+        subscripts: words(below),
+        vowel: "",
+        endings: [],
+      }
+
+      all.push(bare)
+      for prefix in tables.prefixes {
+        if prefix.before.has(stack_of(bare)) { all.push(Parts { ..bare, prefix: prefix.letter }) }
+      }
+    }
+  }
+
+  all
+}
+
+test "every classical syllable comes apart into the parts that it was made of" {
+  tables = classical_tables()
+  converter = Transliterator.new(tables)
+  expect Set.of(onsets(tables).map(stack_of)).has_all(Set.of(tables.stacks))
+  for onset in onsets(tables) {
+    for vowel in tables.vowels {
+      for ending in words(endings) + [""] {
+        parts = Parts { ..onset, vowel, endings: words(ending.replace(",", " ")) }
+        expect converter.parts(put_together(parts)) == parts
+      }
+    }
+  }
+}
+
+test "an unusual syllable comes apart too" {
+  converter = Transliterator.new(classical_tables())
+  expect converter.parts("t.s.s+t+r+yo+oMd+ma.ig") == Parts {
+    prefix: "t.s",
+    superscript: "s",
+    root: "t",
+    subscripts: ["r", "y"],
+    vowel: "o+oM",
+    endings: ["d+ma", "i", "g"],
+  }
+
+  below = each("W", "Y", "R", "y")
+  expect converter.parts("r+{below}a") == Parts {
+    prefix: "",
+    superscript: "",
+    root: "r",
+    subscripts: [below],
+    vowel: "a",
+    endings: [],
+  }
+}
+
+// No two of these run together.
+type Key = g | r | y
+type Row = List<Key> where 1 <= it.size <= 4
+
+fn typed(keys: [Key]) -> Text { keys.map(key => key.name).join("") }
+
+test "the root's stack is the tallest that the tables list" (listed: [Row], row: Row) {
+  stacks = listed.map(keys => typed(keys))
+  converter =
+    Transliterator.new(Tables { stacks, prefixes: [], vowels: [], endings: [], syllables: [] })
+  var start = 0
+  while start < row.size - 1 and not stacks.has(typed(row[start..])) { start += 1 }
+  expect converter.parts(typed(row) + "o").map(parts => (copy parts.prefix, stack_of(parts)))
+    == (typed(row[..start]), typed(row[start..]))
+}
