@@ -21,3 +21,27 @@ test "an unmatched bracket spoils no more than its own line" {
     == [(:unmatched_bracket, "[oops [1a] kha"), (:page_marker, "[1b]")]
   expect found("ka] [") == [(:unmatched_bracket, "]"), (:unmatched_bracket, "[")]
 }
+
+test "a marker may have any digit and either side" {
+  (digit, side) = (each(0..10), each("a", "b", "A", "B"))
+  for marker in ["@{digit}{side}", "[{digit}{side}.{digit}]"] {
+    expect found(marker) == [(:page_marker, marker)]
+  }
+}
+
+test "of all short texts in brackets, just the page numbers are markers" {
+  var markers = Set<Text>()
+  keys = ["", "1", "a", ".", "x"]
+  for a in keys {
+    for b in keys {
+      for c in keys {
+        for d in keys {
+          inside = "{a}{b}{c}{d}"
+          if found("[{inside}]")[0].0 == :page_marker { markers.add(inside) }
+        }
+      }
+    }
+  }
+
+  expect markers.keys().sorted().join(" ") == "1 1.1 1.11 11 11.1 111 1111 111a 11a 1a 1a.1"
+}
