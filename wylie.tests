@@ -304,3 +304,25 @@ test "a stray character is named, and only shown if it's safe to print" {
   expect "{Unreadable.unknown('q')}" == `Wylie has no "q" (U+0071)`
   expect "{Unreadable.unknown('\u{1B}')}" == "Wylie has no U+001B"
 }
+
+test "each note tells the proofreader what's wrong" {
+  page = "bsg s+t+ra gkar oM kund dga dags k+ 1o @12 \\ ]"
+  expect (wylie_notes(page) + tibetan_notes("p")).map(
+    ((source, _, concern)) => "{source}: {concern}"
+  )
+    == [
+      `bsg: it has no vowel`,
+      `s+t+ra: the tables don't list the stack "s+t+r"`,
+      `gkar: the tables don't list the prefix "g" before this root`,
+      `oM: the tables don't list the vowel "oM"`,
+      `kund: the tables don't list the ending "nd"`,
+      `dga: with no ending, its prefix will be read as the root`,
+      `dags: its Tibetan letters can also be read as "dgas"`,
+      `k+: not converted, since "+" can't stand there`,
+      `o: no tsheg comes between it and what's before it`,
+      `@12: not converted, since it looks like a page marker with no side`,
+      `\: not converted, since it starts no escape`,
+      `]: not converted, since its bracket has no partner`,
+      `p: it isn't in Tibetan script`,
+    ]
+}

@@ -33,3 +33,22 @@ test "a separator that isn't needed is left out" {
 
 expect respelled("kaa") == "ka.a"
 expect respelled("oM") == "oM"
+
+test "a dot is written between letters only if they'd be misread without it" {
+  letters = ["t", "s", "h", "n", "r", "g", "y"]
+  for a in letters {
+    for b in letters {
+      for c in letters {
+        for rest in ["", "a", "+ya"] {
+          glyphs = read("{a}.{b}.{c}{rest}", some_stacks())
+          wylie = spell(glyphs, some_stacks())
+          for at, byte in wylie.bytes {
+            if byte == '.' {
+              expect read(wylie[..at] + wylie[at + 1..], some_stacks()) != glyphs
+            }
+          }
+        }
+      }
+    }
+  }
+}

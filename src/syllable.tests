@@ -188,3 +188,9 @@ test "Tibetan script is judged by the Wylie that's written for it" {
   expect to_wylie("ཀ\u{0F71}\u{0F72}", rules)
     == Converted { text: "kI", doubts: [:unlisted_vowel("I")] }
 }
+
+test "a listed syllable is written for its letters, and doesn't make their usual reading doubtful" {
+  rules = Orthography.new(Tables { ..classical_tables(), syllables: ["daga"] })
+  expect to_tibetan("dag", rules) == Converted { text: "དག", doubts: [] }
+  expect to_wylie("དག", rules) == Converted { text: "daga", doubts: [] }
+}

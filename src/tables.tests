@@ -62,3 +62,13 @@ test "a bad entry is reported with its table" {
     entry: "ka.",
   }
 }
+
+test "an entry may be as long as its kind allows" {
+  expect Orthography.new(Tables {
+    stacks: ["rkShmy", "r+k+Sh+m+Y"],
+    prefixes: [Prefix { letter: "tsh", before: ["rkShmy", "r+k+Sh+m+Y"] }],
+    vowels: ["A+u+o~M`H?"],
+    endings: ["d+mas.iM'u'ang"],
+    syllables: ["bg.r+k+Sh+m+YA+u~M`d+mas"],
+  }) succeeds
+}

@@ -40,3 +40,5 @@ test "a prefix that isn't permitted is still a prefix before a Tibetan syllable"
   expect ["གཀར", "དསྒྲུབ", "བལག", "མཏི", "ཀཀར"].map(wylie)
     == ["gkar", "dsgrub", "b.lag", "mati", "kakar"]
 }
+
+expect wylie("གཊར") == "gaTar"  // With a letter that isn't permitted, it's likelier to be Sanskrit.

@@ -66,6 +66,7 @@ test "every classical syllable comes apart into the parts that it was made of" {
   tables = classical_tables()
   converter = Transliterator.new(tables)
   expect Set.of(onsets(tables).map(stack_of)).has_all(Set.of(tables.stacks))
+  expect tables.endings == words(endings.replace(",", ""))
   for onset in onsets(tables) {
     for vowel in tables.vowels {
       for ending in words(endings) + [""] {
