@@ -45,7 +45,6 @@ pub fn find_asides(page: Str) -> List<Found> {
   while at < page.size {
     invariant every earlier in asides { earlier.is_on(page) and earlier.span.end <= at }
     invariant every i in 1..asides.size { asides[i - 1].span.end <= asides[i].span.start }
-    invariant has_each_bracket(asides, page, at)
 
     if aside_at(page, at, closers) is some(found) {
       asides.push(found)

@@ -157,6 +157,5 @@ proof fn shows_its_root(glyphs: [Glyph], shape: Shape) {
   require is_well_formed(glyphs), shape.is_of(glyphs), without_a(glyphs) is [:head(_), :head(_), ..]
   claim shape.prefix.is_empty() == (glyphs.get(1) == :sign(:a))
 
-  prove glyphs == [glyphs[0], glyphs[1]] + glyphs[2..]
   prove without_a(glyphs) == without_a([glyphs[0], glyphs[1]]) + without_a(glyphs[2..])
 }

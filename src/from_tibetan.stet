@@ -51,6 +51,8 @@ pub fn next_piece(text: Str, previous: Role, rules: Orthography) -> Piece {
 }
 
 fn spell_mark(char: Char, previous: Role, next: Char?) -> Text {
+  claim not result.is_empty()
+
   if is_layout(char) { return "{char}" }
   if char == tsheg and previous != :gap { return " " }
 
@@ -64,6 +66,9 @@ fn is_in_syllable(char: Char) -> Bool { role_of(char) == :syllable }
 fn is_foreign(char: Char) -> Bool { role_of(char) == :figure and not is_tibetan_digit(char) }
 
 fn foreign_piece(foreign: Str) -> Piece {
+  claim result.size == foreign.size and result.concerns == [:foreign_text]
+  claim foreign.is_empty() or not result.text.is_empty()
+
   var text = ""
   for char in foreign.chars { text.add(escaped(char)) }
   Piece { size: foreign.size, text, role: :figure, concerns: [:foreign_text] }
@@ -71,6 +76,8 @@ fn foreign_piece(foreign: Str) -> Piece {
 
 // After a backslash, a u would start a longer escape, and an @ could start a page marker.
 fn escaped(char: Char) -> Text {
+  claim not result.is_empty()
+
   if char is '!'..='~' and char is not 'u' | 'U' | '@' { return "\\{char}" }
   code = Int(char)
   if code <= 0xFFFF { "\\u" + code.hex(4).upper_ascii() } else { "\\U" + code.hex(8).upper_ascii() }

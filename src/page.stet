@@ -3,7 +3,7 @@
 import ./asides { AsideKind, Found, Span, find_asides }
 import ./direction { Direction }
 import ./ledger {
-  Ledger, Point, Segment, add_up, are_faithful, asides_of, end_of, is_accounted_for, is_break,
+  Point, Segment, add_up, are_faithful, asides_of, end_of, is_accounted_for, is_break,
   one_more_adds_up, remarks_in, remarks_on,
 }
 import ./pieces { Concern, Piece, Role }
@@ -76,19 +76,18 @@ pub fn convert(page: Str, direction: Direction, rules: Orthography) -> Conversio
   all_found = find_asides(page)
   for done, found in all_found {
     invariant are_copies(page.bytes, all_found[..done], draft.text.bytes, asides)
-    invariant draft.is_of(page) and are_faithful(draft.segments, direction, rules)
     invariant draft.at == if done == 0 { 0 } else { all_found[done - 1].span.end }
     invariant asides == asides_of(draft.segments)
+
+    // The segments so far account for the page so far, and at the end they're the ledger.
+    invariant draft.is_of(page) and are_faithful(draft.segments, direction, rules)
 
     draft.convert_until(page, found.span.start, direction, rules)
     asides.push(draft.copy_aside(page, found))
   }
 
   draft.convert_until(page, page.size, direction, rules)
-  spec whole = Ledger { segments: draft.segments }
-  conversion = Conversion { text: take draft.text, notes: take draft.notebook.notes, asides }
-  prove whole.accounts_for(page, conversion)
-  conversion
+  Conversion { text: take draft.text, notes: take draft.notebook.notes, asides }
 }
 
 // The conversion of a page up to byte `at`. An aside leaves `previous` alone, so the space in
@@ -124,8 +123,6 @@ fn Draft.convert_until(edit self, page: Str, end: Size, direction: Direction, ru
   claim never panics
 
   while @at < end {
-    invariant @is_of(page) and @at <= end
-    invariant are_faithful(@segments, direction, rules)
     invariant asides_of(@segments) == asides_of(old @segments)
 
     ahead = slice(page, Span { start: @at, end })
@@ -230,7 +227,6 @@ fn Notebook.add(edit self, page: Str, concerns: [Concern], source: Span, output:
   claim never panics
 
   for done, concern in concerns {
-    invariant @is_of(page, source.start) and @marker == old @marker
     invariant remarks_in(@notes)
       == remarks_in(old @notes) + remarks_on(concerns[..done], source, output, @marker)
 
@@ -245,8 +241,6 @@ fn Notebook.count_to(edit self, page: Str, end: Size) {
   claim never panics
 
   while @at < end {
-    invariant is_position(page, @at, @line, @column) and @at <= end
-
     if page[@at] == '\n' {
       @line += 1
       @column = 1

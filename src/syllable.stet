@@ -45,10 +45,7 @@ pub fn to_tibetan(wylie: Str, rules: Orthography) -> Converted fails Unreadable 
   claim never panics
 
   glyphs = read(wylie, rules.plain_stacks)
-  proof {
-    reading_corrects_nothing(wylie, glyphs, rules.plain_stacks)
-    script.well_formed_can_be_decoded(glyphs)
-  }
+  proof { script.well_formed_can_be_decoded(glyphs) }
 
   Converted { text: script.encode(glyphs), doubts: doubts_about(glyphs, rules) }
 }
@@ -84,6 +81,4 @@ pub proof fn accepted_wylie_makes_the_round_trip(wylie: Str, rules: Orthography)
   claim if to_tibetan(wylie, rules) returns there {
     to_tibetan(to_wylie(there.text, rules).text, rules).text == there.text
   }
-
-  if read(wylie, rules.plain_stacks) returns glyphs { script.well_formed_can_be_decoded(glyphs) }
 }

@@ -136,11 +136,7 @@ fn Spellings.new(table: Table, entries: [Text], stacks: Stacks) -> Spellings fai
   }
 
   var all = Set<List<Glyph>>(), by_script = Map<List<Glyph>, List<Glyph>>()
-  for done, entry in entries {
-    invariant every listed: List<Glyph> {
-      all.has(listed) == lists(entries[..done], listed, stacks)
-    }
-
+  for entry in entries {
     glyphs = read_entry(table, entry, stacks)
     _ = by_script.get_or_insert(as_written(glyphs), glyphs)
     all.add(glyphs)

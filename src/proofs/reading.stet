@@ -55,7 +55,6 @@ proof fn reads_well_formed(tokens: [Token], count: Int, stacks: Stacks) {
 
   if count > 0 {
     reads_well_formed(tokens, count - 1, stacks)
-    prove tokens[..count][..count - 1] == tokens[..count - 1]
     stays_sound(
       reading_of(tokens[..count - 1], stacks),
       tokens.get(count - 3),
@@ -112,7 +111,6 @@ proof fn keeps_what_was_typed(tokens: [Token], stacks: Stacks) {
     last = tokens[tokens.size - 1]
     keeps_what_was_typed(earlier, stacks)
     keeps_one_token(reading_of(earlier, stacks), earlier.last(), last, stacks)
-    prove tokens == earlier + [last]
   }
 }
 

@@ -54,9 +54,6 @@ proof fn decodes_by_glyphs(previous: Glyph?, glyph: Glyph, text: [u8]) {
     decodes_by_code_points(previous, :sign(:long_a), text)
     decodes_by_code_points(:sign(:long_a), :sign(short), text[3..])
     signs_are_alike(long, short, text[6..])
-    prove text[3..][3..] == text[6..]
-  } else {
-    decodes_by_code_points(previous, glyph, text)
   }
 }
 
@@ -81,7 +78,6 @@ proof fn rest_can_be_decoded(glyphs: [Glyph], at: Int) {
   if at < glyphs.size {
     rest_can_be_decoded(glyphs, at + 1)
     script_of_first(glyphs[at..])
-    prove glyphs[at..][1..] == glyphs[at + 1..]
     if glyphs[at] != :sign(:a) {
       decodes_by_glyphs(previous, glyphs[at], script_of(glyphs[at..]))
     }

@@ -198,14 +198,10 @@ proof fn adds_later_signs(tokens: [Token], glyphs: [Glyph], signs: [Glyph], stac
   claim spells(tokens + sign_tokens(signs), glyphs + signs, [], stacks)
 
   others = signs[..signs.size - 1]
-  if others.is_empty() {
-    prove signs == [signs[0]] and sign_tokens(signs) == [token_of(signs[0])]
-  }
 
   if others.size > 0 and signs[others.size] is :sign(last) {
     adds_later_signs(tokens, glyphs, others, stacks)
     adds_later_sign(tokens + sign_tokens(others), glyphs + others, last, stacks)
-    prove glyphs + others + [Glyph.sign(last)] == glyphs + signs
   }
 }
 
@@ -213,10 +209,7 @@ proof fn adds_later_signs(tokens: [Token], glyphs: [Glyph], signs: [Glyph], stac
 proof fn only_grows(row: [Letter], letters: [Letter], stacks: Stacks) {
   claim stacks.tallest_in(row + letters) >= stacks.tallest_in(letters)
 
-  if row.size > 0 {
-    only_grows(row[1..], letters, stacks)
-    prove (row + letters)[1..] == row[1..] + letters
-  }
+  if row.size > 0 { only_grows(row[1..], letters, stacks) }
 }
 
 proof fn starts_with_first_letter(letters: [Letter], is_plain: Bool) {
@@ -266,8 +259,6 @@ proof fn adds_stack(
   so_far = tokens + only_if(has_dot, :dot) + letter_tokens(letters, is_plain)
   open = left_of(row, has_dot) + letters
   what_a_stack_holds(stack, letters)
-  prove tokens + stack_tokens(letters, stack.signs, is_plain, has_dot)
-    == so_far + sign_tokens(stack.signs)
   if letters == [:a_chen] {
     prove letter_tokens(letters, is_plain) == [] and stack.letters == [Glyph.head(:a_chen)]
     if stack.signs[0] is :sign(vowel) { adds_lone_vowel(tokens, glyphs, row, vowel, stacks) }
@@ -299,7 +290,4 @@ proof fn what_a_stack_holds(stack: Stack, letters: [Letter]) {
   claim stack.letters == placed(letters, false) and not letters[0].head.is_empty()
   claim if letters.has(:a_chen) { letters == [:a_chen] and stack.has_vowel() }
   claim every at in 1..stack.signs.size { stack.signs[at] is :sign(sign) and sign != :a }
-
-  prove every at, glyph in stack.letters { stack.glyphs()[at] == glyph }
-  prove every at, glyph in stack.signs { stack.glyphs()[letters.size + at] == glyph }
 }

@@ -1,3 +1,5 @@
+// Why `tokenize` finds the very tokens that were written, if no two of them run together.
+
 part of tokens
 
 // Of some tokens that were written out, `done` have been read, and `rest` spells the others.
@@ -18,10 +20,9 @@ proof fn first_token_begins(tokens: [Token]) {
   claim wylie_of(tokens) == tokens[0].wylie().bytes + wylie_of(tokens[1..])
 
   wylie_of_first(tokens)
-  if tokens.size > 1 { wylie_of_first(tokens[1..]) }
 }
 
-pub proof fn wylie_of_first(tokens: [Token]) {
+proof fn wylie_of_first(tokens: [Token]) {
   require tokens.size > 0
   claim wylie_of(tokens) == tokens[0].wylie().bytes + wylie_of(tokens[1..])
 }
@@ -31,8 +32,5 @@ proof fn next_token_begins(written: [Token], done: [Token], rest: [u8]) {
   claim if rest.size == 0 { done == written }
   claim if rest.size > 0 { goes_on(written, done, rest) }
 
-  if done.size < written.size {
-    first_token_begins(written[done.size..])
-    prove written[done.size..][1..] == written[done.size + 1..]
-  }
+  if done.size < written.size { first_token_begins(written[done.size..]) }
 }

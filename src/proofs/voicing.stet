@@ -20,8 +20,6 @@ proof fn stack_is_voiced(stack: Stack) {
   claim is_voicing(with_vowel(stack), stack.glyphs())
 
   prove every at, glyph in stack.letters { stack.glyphs()[at] == glyph }
-  prove every at, glyph in stack.signs { stack.glyphs()[stack.letters.size + at] == glyph }
-  prove without_a(stack.letters) == stack.letters and without_a(stack.signs) == stack.signs
   prove every at, glyph in stack.letters { can_follow_in_wylie(stack.letters.get(at - 1), glyph) }
   prove every glyph in stack.signs { glyph is :sign(sign) and sign != :a }
 }
@@ -38,7 +36,6 @@ pub proof fn is_in_script_without_a(glyphs: [Glyph], count: Int) {
   if count > 0 {
     is_in_script_without_a(glyphs, count - 1)
     last = glyphs[count - 1]
-    prove written == without_a(glyphs[..count - 1]) + if last == :sign(:a) { [] } else { [last] }
     prove last == :sign(:a) or not last.script().is_empty()
   }
 }
