@@ -19,10 +19,14 @@
 - Line breaks, tabs, form feeds and a byte order mark are copied. No tsheg is added at the end of a line.
 - A curled apostrophe is read as `'`. Capitals are never folded, so `bKra` isn't converted.
 - EWTS's `f` and `v` aren't read. Type `pha^` and `ba^`.
+- An escape gives its character and isn't judged by the tables, even if it's a Tibetan letter.
 - A Wylie syllable with a stray character or a misplaced separator is copied whole.
 - Tibetan is never normalized. A syllable with a one-piece form (U+0F00, U+0F57, U+0F75 and the like), a stack that has ཨ in it, or a sign with no letter, isn't accepted. It stays in Tibetan script, with a note.
 - Wylie to Tibetan and back gives the usual spelling, and not always the one that was typed: `r+ga` comes back as `rga`, and a real space as `_`.
 - Where Tibetan letters have two permitted readings and the tables list neither, the first letter is the root, and the syllable is flagged.
+- Where the tables permit only one of the first two stacks as the root, that one is the root.
+- A syllable that's listed whole is the one written for its letters. Unless its parts are permitted too, it doesn't make their other reading doubtful: with `daga` listed, `dag` passes, and comes back as `daga`.
+- Tibetan script is judged by the Wylie that's written for it, so tables should list `I` and not only `A+i`.
 - In Tibetan script, a prefix letter is taken for one where the tables permit it, or where a permitted stack and ending follow, as in `gkar`. Otherwise it's the root, as in `mati`.
 - A prefix with one plain letter and no ending, such as `dga`, is flagged whatever the tables of prefixes and endings say.
 - A Sanskrit word is judged as one syllable, so all that follows its first vowel is its ending.
@@ -30,4 +34,5 @@
 - A `[` that's never closed is copied with the rest of its line, and a stray `]` is copied. Both are flagged. A backslash doesn't escape a bracket.
 - `@12`, with no side, is copied and flagged.
 - Text in another script on a Tibetan page is flagged, and escaped in the Wylie so that it comes back unchanged.
+- Only a line feed starts a new line in a note's line number. A carriage return by itself doesn't.
 - A bad entry in the tables is refused, and nothing is converted.

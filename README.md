@@ -65,16 +65,25 @@ It's Extended Wylie (EWTS). NOTES.md has the finer rules.
 
 ## What's proved, and what's tested
 
-**Proved,** for any tables:
-- Reading a Wylie syllable corrects nothing. Its Tibetan has the letters and signs that were typed, in the same order, and no others apart from ཨ, which carries a lone vowel. Which letters are stacked, where ཨ goes and each letter's code point are only tested.
-- Each page marker and editor's note that's found is in the output byte for byte, in the same order, at the place that's reported. Finding them, and that they stay between the same syllables, is only tested.
-- No index or conversion goes out of range.
+**Proved,** for any page and any tables, unless memory runs out:
+- **The round trip of a syllable.** Each one that `to_wylie` accepts gives Wylie that converts back to the same code points. Each one that `to_tibetan` accepts gives Tibetan that's accepted on the way back.
+- **Nothing is dropped or moved.** A page is made of whole words, single marks, escapes, foreign text, page markers and editors' notes. The output is what each became, in the same order, and nothing else. So each marker or note that's found stays between the same syllables, byte for byte. No square bracket is taken for scripture.
+- **No spelling is corrected.** A converted syllable has the same letters and signs in both scripts, in the same order, apart from ཨ, which carries a lone vowel, and the vowel a, which Tibetan doesn't write.
+- **What can't be converted stays.** A word is copied, with a note, just when it isn't accepted. A stray backslash, an unmatched bracket and a marker with no side are copied with a note too.
+- **A spelling that the tables don't permit is flagged,** and what's permitted is just what the caller's tables list, and the thirty letters. Each part that's flagged is really unlisted. A syllable that's listed whole is never doubted. Any other permitted one is doubted only for the two reasons in NOTES.md: a prefix with no ending, or a second permitted reading.
+- **A note points at its syllable,** or whatever else it's about, both on the page and in the output. Its line, its column and its last page marker are right.
+- **The parts of a syllable, put together, are that syllable,** with the root in the first stack that has a vowel. `parts` returns none only if no stack has one.
+- **No call of a `Transliterator` panics or runs forever.**
 
-**Checked on every call:** each syllable that `to_wylie` accepts is read back, and has to give the same code points. If one didn't, the call would return an error and no text. No test has made that happen.
+The claims are in wylie.stet, and those about a whole page are defined in src/ledger.stet. The round trip's are in src/syllable.stet. None rests on a check at run time.
 
-**Only tested:**
-- The round trip of a whole Tibetan page, and of what `to_tibetan` accepts. The tests try every classical syllable, every three letters, every two characters, and random pages and tables.
-- Which syllables are flagged, the parts that are found, and where each note points.
-- That what can't be converted stays in the text.
+**Only tested,** since the proofs stop there:
+- The round trip of a whole page, with its punctuation, spaces and escapes. The tests try every two characters, every short page, and random pages and tables.
+- The alphabet, which the claims share with the code: the code point of each letter, mark and escape, and which characters end a word. Also which Wylie is accepted, which of its letters are stacked, and where ཨ goes.
+- Where a page marker or an editor's note starts and ends, and which of the two it is.
+- That good tables are accepted, and bad ones refused.
+- Which root is chosen for Tibetan script, and that no needless dot is written between letters.
+- That a prefix with no ending and a second reading are always flagged, that a syllable has a note for every unlisted part, and what the notes say.
+- Which letter of a stack `parts` calls the root.
 
 The classical tables were written from the standard rules of spelling, and haven't been compared with a corpus or another converter.

@@ -16,6 +16,7 @@ pub type Transliterator { rules: Orthography }
 
 // Fails at the first entry that makes no sense in its table.
 export fn Transliterator.new(tables: Tables) -> Transliterator fails BadEntry {
+  // What the other claims call permitted is just what these tables list.
   claim if succeeds { result.rules.follows(tables) }
   claim never panics
   claim terminates
@@ -26,6 +27,8 @@ export fn Transliterator.new(tables: Tables) -> Transliterator fails BadEntry {
 // Converts a page of Wylie to Tibetan script. Whatever can't be read is copied, and has a note.
 export fn Transliterator.to_tibetan(self, page: Str) -> Conversion {
   claim keeps_asides(page, result)
+
+  // Each word is converted letter for letter or copied, in its place, and has its own notes.
   claim is_accounted_for(page, result, :to_tibetan, @rules)
   claim are_located(result.notes, page)
   claim never panics
@@ -37,6 +40,8 @@ export fn Transliterator.to_tibetan(self, page: Str) -> Conversion {
 // Converts a page of Tibetan script to Wylie, which `to_tibetan` turns back into the same page.
 export fn Transliterator.to_wylie(self, page: Str) -> Conversion {
   claim keeps_asides(page, result)
+
+  // Each syllable is converted letter for letter or copied, in its place, and has its own notes.
   claim is_accounted_for(page, result, :to_wylie, @rules)
   claim are_located(result.notes, page)
   claim never panics

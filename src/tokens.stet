@@ -29,7 +29,8 @@ fn index_tokens() -> List<List<Token>> {
 
 pub spec fn wylie_of(tokens: [Token]) -> [u8] { tokens.flat_map(token => token.wylie().bytes) }
 
-// Whether a token's spelling and one more byte start a longer token, as t and s do.
+// Whether a token's spelling and one more byte start a longer token, as t and s do. A new
+// letter or sign may need a row here, or `first_token`'s claims won't be proved.
 pub spec fn runs_into(token: Token, byte: u8) -> Bool {
   match token {
     :letter(:ka | :ca | :pa | :tsa | :za | :sa | :tta) => byte == 'h'
