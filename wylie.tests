@@ -326,3 +326,9 @@ test "each note tells the proofreader what's wrong" {
       `p: it isn't in Tibetan script`,
     ]
 }
+
+test "a mark between a consonant and its vowel doesn't add a letter" {
+  word = each("ph^i", "gr^a")
+  expect wylie_notes(word) == [(word, word, :unreadable(:misplaced("^")))]
+  expect parts_row(word) fails Unreadable.misplaced("^")
+}
