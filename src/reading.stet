@@ -67,6 +67,29 @@ pub spec fn token_of(glyph: Glyph) -> Token {
   }
 }
 
+// The letters and signs among some tokens, with an a-chen for each vowel that stands alone.
+spec fn with_a_chens(tokens: [Token]) -> [Token] {
+  last = tokens.last() else return []
+  earlier = tokens[..tokens.size - 1]
+  is_lone = last is :sign(sign) and sign.is_vowel and not awaits_vowel(earlier)
+  with_a_chens(earlier) + a_chen_if(is_lone) + typed([last])
+}
+
+spec fn a_chen_if(is_there: Bool) -> [Token] {
+  if is_there { [:letter(:a_chen)] } else { [] }
+}
+
+// Whether they end, apart from any marks, with a consonant or a plus. A virama says that its
+// consonant has no vowel.
+spec fn awaits_vowel(tokens: [Token]) -> Bool {
+  match tokens.last() {
+    some(:letter(_) | :plus) => true
+    some(:sign(:virama)) => false
+    some(:sign(sign)) => not sign.is_vowel and awaits_vowel(tokens[..tokens.size - 1])
+    else => false
+  }
+}
+
 // Whether the glyphs have just the letters and signs of the Wylie, in the same order.
 pub spec fn is_uncorrected(wylie: [u8], glyphs: [Glyph]) -> Bool {
   opaque
@@ -86,6 +109,9 @@ pub spec fn is_read_as(wylie: [u8], glyphs: [Glyph], stacks: Stacks) -> Bool {
 pub fn read(syllable: Str, stacks: Stacks) -> List<Glyph> fails Unreadable {
   // Whatever the tables say, no letter or sign is added, dropped, changed or moved.
   claim if succeeds { typed(unstacked(result)) == typed(tokenize(syllable)) }
+
+  // A-chen never takes a vowel from the consonant that it was typed after.
+  claim if succeeds { unstacked(result) == with_a_chens(tokenize(syllable)) }
   claim if succeeds { is_well_formed(result) }
   claim if succeeds { is_read_as(syllable, result, stacks) }
   claim every glyphs: List<Glyph> {
@@ -97,7 +123,11 @@ pub fn read(syllable: Str, stacks: Stacks) -> List<Glyph> fails Unreadable {
   claim terminates
 
   tokens = tokenize(syllable)
-  proof if all_fit(tokens) { reads_well_formed(tokens, tokens.size, stacks) }
+  proof if all_fit(tokens) {
+    reads_well_formed(tokens, tokens.size, stacks)
+    carries_lone_vowels(tokens, tokens.size, stacks)
+  }
+
   arrange(tokens, stacks)
 }
 

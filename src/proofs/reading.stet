@@ -122,3 +122,29 @@ proof fn keeps_one_token(reading: Reading, previous: Token?, token: Token, stack
   prove unstacked(stacked) == unstacked(reading.glyphs)
   cases token
 }
+
+proof fn carries_lone_vowels(tokens: [Token], count: Int, stacks: Stacks) {
+  require all_fit(tokens), not tokens.has(:letter(:a_chen)), 0 <= count <= tokens.size
+  claim unstacked(reading_of(tokens[..count], stacks).glyphs) == with_a_chens(tokens[..count])
+
+  if count > 0 {
+    earlier = tokens[..count - 1]
+    carries_lone_vowels(tokens, count - 1, stacks)
+    carries_one_token(reading_of(earlier, stacks), earlier.last(), tokens[count - 1], stacks)
+    if tokens[count - 1] is :sign(sign) and sign.is_vowel {
+      prove needs_a_chen(earlier.last(), sign) == not awaits_vowel(earlier)
+    }
+  }
+}
+
+proof fn carries_one_token(reading: Reading, previous: Token?, token: Token, stacks: Stacks) {
+  require token != :letter(:a_chen)
+  claim unstacked(reading.then(previous, token, stacks).glyphs)
+    == unstacked(reading.glyphs)
+      + a_chen_if(token is :sign(sign) and needs_a_chen(previous, sign))
+      + typed([token])
+
+  stacked = stacked_up(reading.glyphs, stacks.tallest_in(reading.row))
+  prove unstacked(stacked) == unstacked(reading.glyphs)
+  cases token
+}
