@@ -21,6 +21,7 @@
 - EWTS's `f` and `v` aren't read. Type `pha^` and `ba^`.
 - An escape gives its character and isn't judged by the tables, even if it's a Tibetan letter.
 - A Wylie syllable with a stray character or a misplaced separator is copied whole.
+- A mark goes after its vowel, as in `phi^`, so `ph^i` is copied and flagged. A vowel may directly follow only a virama (`k?a`) or a vowel's single mark (`oMAH`). After any other mark it needs a dot or a plus.
 - Tibetan is never normalized. A syllable with a one-piece form (U+0F00, U+0F57, U+0F75 and the like), a stack that has ཨ in it, or a sign with no letter, isn't accepted. It stays in Tibetan script, with a note.
 - Wylie to Tibetan and back gives the usual spelling, and not always the one that was typed: `r+ga` comes back as `rga`, and a real space as `_`.
 - Where Tibetan letters have two permitted readings and the tables list neither, the first letter is the root, and the syllable is flagged.

@@ -173,7 +173,7 @@ fn fits(previous: Token?, token: Token, next: Token?) -> Bool {
   follows_glyph = previous is some(:letter(_) | :sign(_))
   match token {
     :letter(letter) => previous == :plus or not letter.head.is_empty()
-    :sign(sign) => sign.is_vowel or follows_glyph
+    :sign(sign) => sign.is_vowel or (follows_glyph and not cuts_off_vowel(previous, sign, next))
     :dot => follows_glyph and next is not none
     :plus => match previous {
       some(:letter(_)) => next is some(:letter(_))
@@ -182,6 +182,14 @@ fn fits(previous: Token?, token: Token, next: Token?) -> Bool {
     }
   }
 }
+
+// A mark goes after its stack's vowel. In "ph^i", the i would start a stack of its own, as it
+// should in "oMAH" and "k?a".
+fn cuts_off_vowel(previous: Token?, mark: Sign, next: Token?) -> Bool {
+  is_vowel(next) and not is_vowel(previous) and mark != :virama
+}
+
+fn is_vowel(token: Token?) -> Bool { token is some(:sign(sign)) and sign.is_vowel }
 
 // A vowel that has no consonant of its own starts a new stack.
 fn needs_a_chen(previous: Token?, sign: Sign) -> Bool {

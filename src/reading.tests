@@ -44,3 +44,9 @@ test "a misplaced separator or mark is refused" {
   expect tibetan(each("M", "ka.M")) fails :misplaced("M")
   expect tibetan("Yul") fails :misplaced("Y")
 }
+
+test "a vowel follows a mark only where it plainly starts a stack" {
+  expect ["oMAH", "k?a", "ph^.i", "oMH.a"].map(tibetan) == ["ཨོཾཨཱཿ", "ཀ྄ཨ", "ཕ༹ཨི", "ཨོཾཿཨ"]
+  expect tibetan(each("hMU", "k^Ma")) fails :misplaced("M")
+  expect tibetan("oMHa") fails :misplaced("H")
+}
