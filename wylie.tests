@@ -332,3 +332,9 @@ test "a mark between a consonant and its vowel doesn't add a letter" {
   expect wylie_notes(word) == [(word, word, :unreadable(:misplaced("^")))]
   expect parts_row(word) fails Unreadable.misplaced("^")
 }
+
+test "a flagged word with a curled apostrophe can be added to the tables" {
+  var tables = classical.classical_tables()
+  tables.syllables.push("pa’ir")
+  expect Transliterator.new(tables).to_tibetan("pa’ir pa'ir").notes == []
+}
