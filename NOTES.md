@@ -17,7 +17,7 @@
 - A space in Wylie is a tsheg after a syllable or a digit, even with a marker or a note between. Anywhere else it's a real space, so `/ /` has no tsheg. EWTS would make it one.
 - `//` is two shads. EWTS makes it the one character ༎, which is `\u0F0E` here.
 - Line breaks, tabs, form feeds and a byte order mark are copied. No tsheg is added at the end of a line.
-- A curled apostrophe is read as `'`. Capitals are never folded, so `bKra` isn't converted.
+- A curled apostrophe is read as `'`, on a page and in the tables. Capitals are never folded, so `bKra` isn't converted.
 - EWTS's `f` and `v` aren't read. Type `pha^` and `ba^`.
 - An escape gives its character and isn't judged by the tables, even if it's a Tibetan letter.
 - A Wylie syllable with a stray character or a misplaced separator is copied whole.

@@ -4,12 +4,12 @@ must only panic explicitly
 
 import ./src/alphabet { Unreadable, split_stacks }
 import ./src/classical
-import ./src/from_wylie
 import ./src/ledger { is_accounted_for }
 import ./src/page { Conversion, are_located, convert, keeps_asides }
 import ./src/parts { Parts, has_a_vowel, parts_of, shape_of }
 import ./src/reading { read }
 import ./src/tables { BadEntry, Orthography, Tables }
+import ./src/tokens { straighten }
 
 // Converts pages by one set of tables. It never changes, so threads can share it.
 pub type Transliterator { rules: Orthography }
@@ -52,7 +52,7 @@ export fn Transliterator.to_wylie(self, page: Str) -> Conversion {
 
 // Returns the parts of one Wylie syllable, or none if it has no vowel.
 export fn Transliterator.parts(self, syllable: Str) -> Parts? fails Unreadable {
-  spec typed = from_wylie.straighten(syllable)
+  spec typed = straighten(syllable)
   claim succeeds == (read(typed, @rules.plain_stacks) succeeds)
 
   // The parts, put together, are the syllable.
@@ -69,6 +69,6 @@ export fn Transliterator.parts(self, syllable: Str) -> Parts? fails Unreadable {
   claim never panics
   claim terminates
 
-  glyphs = read(from_wylie.straighten(syllable), @rules.plain_stacks)
+  glyphs = read(straighten(syllable), @rules.plain_stacks)
   parts_of(try shape_of(glyphs), @rules.plain_stacks)
 }

@@ -5,6 +5,7 @@ import ./marks { is_layout, role_of, tibetan_mark, tsheg }
 import ./pieces { Piece, Role, copied_piece, run_of, run_size, syllable_piece }
 import ./syllable
 import ./tables { Orthography }
+import ./tokens { straighten }
 
 // Whether `piece` is what the start of `text` has to become. A word is taken whole, and is either
 // converted or copied with a concern. Anything else is one character, or is copied with a concern.
@@ -65,9 +66,6 @@ pub fn next_piece(text: Str, previous: Role, rules: Orthography) -> Piece {
     copied_piece(word, :syllable, :unreadable(why))
   }
 }
-
-// Word processors curl the apostrophe that stands for a-chung.
-pub fn straighten(word: Str) -> Text { word.replace("’", "'").replace("‘", "'") }
 
 fn is_in_word(char: Char) -> Bool {
   char is 'a'..='z'

@@ -3,7 +3,7 @@
 import ./alphabet { Glyph, Letter, Stack, is_well_formed, split_stacks, without_a }
 import ./reading { Stacks, is_read_as, is_row, read }
 import ./spelling { letter_tokens, spell_letters }
-import ./tokens { Token, tokenize, wylie_of }
+import ./tokens { Token, straighten, tokenize, wylie_of }
 
 // The letter combinations that are permitted. Every entry is in Wylie.
 pub data Tables {
@@ -89,7 +89,7 @@ spec fn lists_vowel(entries: [Text], signs: [Glyph]) -> Bool {
 }
 
 spec fn lists(entries: [Text], glyphs: [Glyph], stacks: Stacks) -> Bool {
-  any entry in entries { is_read_as(entry, glyphs, stacks) }
+  any entry in entries { is_read_as(straighten(entry), glyphs, stacks) }
 }
 
 pub fn Orthography.new(tables: Tables) -> Orthography fails BadEntry {
@@ -234,7 +234,7 @@ fn read_vowels(entries: [Text]) -> Set<List<Glyph>> fails BadEntry {
 fn read_entry(table: Table, entry: Str, stacks: Stacks) -> List<Glyph> fails BadEntry {
   claim if succeeds { result.size > 0 and is_well_formed(result) }
 
-  glyphs = read(entry, stacks) catch _ { fail BadEntry { table, entry } }
+  glyphs = read(straighten(entry), stacks) catch _ { fail BadEntry { table, entry } }
   if glyphs.is_empty() { fail BadEntry { table, entry } }
   glyphs
 }
@@ -245,19 +245,20 @@ fn stack_letters(entry: Str) -> List<Letter>? {
   claim if result is some(letters) and not entry.contains("+") { is_row(letters) }
 
   claim if result is some(letters) {
-    entry.bytes == wylie_of(letter_tokens(letters, true))
-      or entry.bytes == wylie_of(letter_tokens(letters, false))
+    straighten(entry).bytes == wylie_of(letter_tokens(letters, true))
+      or straighten(entry).bytes == wylie_of(letter_tokens(letters, false))
   }
 
   claim never panics
   claim terminates
 
-  tokens = tokenize(entry) catch _ { return none }
+  wylie = straighten(entry)
+  tokens = tokenize(wylie) catch _ { return none }
   letters = tokens.filter_map(token => if token is :letter(letter) { letter } else { none })
   if (try letters.first()).head.is_empty() { return none }
   is_plain = letters.size == tokens.size and letters.all(letter => not letter.head.is_empty())
   proof if is_plain { are_all_letters(tokens, letters) }
-  if is_plain or entry == spell_letters(letters, "+") { letters } else { none }
+  if is_plain or wylie == spell_letters(letters, "+") { letters } else { none }
 }
 
 fn stacked(letters: [Letter]) -> List<Glyph> {

@@ -113,3 +113,6 @@ pub fn tokenize(syllable: Str) -> List<Token> fails Unreadable {
 
   tokens
 }
+
+// Word processors curl the apostrophe that stands for a-chung.
+pub fn straighten(word: Str) -> Text { word.replace("’", "'").replace("‘", "'") }
