@@ -338,3 +338,5 @@ test "a flagged word with a curled apostrophe can be added to the tables" {
   tables.syllables.push("pa’ir")
   expect Transliterator.new(tables).to_tibetan("pa’ir pa'ir").notes == []
 }
+
+expect parts_row("R+nying") == "|R|ny||i|ng"
