@@ -1,6 +1,7 @@
 // The claims say that the parts add up to the syllable. These say which part each letter is in.
 
 import ../wylie { Transliterator }
+import /src/alphabet { Letter }
 import /src/classical { classical_tables }
 import /src/parts { Parts }
 import /src/tables { Tables }
@@ -97,6 +98,22 @@ test "an unusual syllable comes apart too" {
     vowel: "a",
     endings: [],
   }
+}
+
+test "a letter's fixed form is in the same part as its usual one" {
+  converter = Transliterator.new(classical_tables())
+  for top in Letter.all {
+    for second in Letter.all {
+      if top is :a_chen | :fixed_wa | :fixed_ya or second == :a_chen { continue }
+      fixed = "{top.wylie}+{second.wylie}a"
+      expect converter.parts(fixed).map(parts => in_usual_forms(parts.superscript))
+        == converter.parts(in_usual_forms(fixed)).map(parts => copy parts.superscript)
+    }
+  }
+}
+
+fn in_usual_forms(wylie: Str) -> Text {
+  wylie.replace("R", "r").replace("W", "w").replace("Y", "y")
 }
 
 // No two of these run together.
