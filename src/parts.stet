@@ -103,5 +103,6 @@ pub fn parts_of(shape: Shape, stacks: Stacks) -> Parts {
 
 // In "rla" and "sra", the top letter is the root, since the second is one that goes under roots.
 fn is_superscript(top: Letter, second: Letter) -> Bool {
-  top is :ra | :la | :sa and second is not :ya | :ra | :la | :wa | :fixed_wa | :fixed_ya | :fixed_ra
+  top is :ra | :fixed_ra | :la | :sa
+    and second is not :ya | :ra | :la | :wa | :fixed_wa | :fixed_ya | :fixed_ra
 }
