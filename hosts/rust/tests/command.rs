@@ -48,6 +48,14 @@ fn each_kind_of_row_reaches_its_table() {
 }
 
 #[test]
+fn files_may_have_a_byte_order_mark_and_windows_line_ends() {
+    let page = file("marked-page.txt", "\u{FEFF}kund oM\r\n");
+    let tables = file("marked-rows.txt", "\u{FEFF}endings nd\r\nvowels oM\r\n");
+    let converted = catalog(&["to-tibetan", &page, &tables]);
+    assert_eq!(converted, (0, "\u{FEFF}ཀུནད་ཨོཾ\r\n".into(), "".into()));
+}
+
+#[test]
 fn bad_input_converts_nothing() {
     let with_rows = |name, rows| catalog(&["to-wylie", "samples/page.txt", &file(name, rows)]);
     let failure = |message| (1, String::new(), format!("catalog: {message}\n"));
