@@ -4,11 +4,18 @@
 - **What does a page marker look like?** SPEC.md doesn't say. We take `[12a]`, `[12b.3]`, `[12]` and `@012A`.
 - **Which brackets do editors use?** We take square ones only, since Extended Wylie uses round and angle brackets for Tibetan punctuation.
 - **Which Wylie do the typists write?** We take Extended Wylie (EWTS), which includes the plain kind.
+- **Should an editor's note of several lines be flagged?** We don't flag it. So a forgotten `]`, and a stray one pages later, leave all the scripture between them unconverted, with no note. We could flag each one that has a line break, or a page marker inside it.
+- **Should a listed Sanskrit word win over a Tibetan one with the same letters?** It does. With `nama` listed, ནམ་མཁའ becomes `nama mkha'`, with no note. We could prefer the Tibetan word, or flag both.
+- **Should a reading that the tables settle still be flagged?** It isn't. So རི་དགས becomes `ri dgas`, with no note, where `ri dags` is meant.
+- **Should a needless final a-chung be flagged?** `pa'` and `mdo'` pass, though they're old spellings or slips for `pa'i` and `mdo'i`. The tables would have to say which roots and vowels an ending may follow.
+- **Should a digit directly after a syllable be flagged?** It isn't, so `rgya1`, a slip for `rgyal`, passes.
+- **Must something part `@012A` from the next word?** We don't ask for it. So `@12bkra` is `@12b` and `kra`, with no note, even if `bkra` was meant.
+- **Do the typists break lines with no space before the break?** We add no tsheg there, so syllables would run together if the Tibetan lines were joined.
 
 ## Rules that must always hold
 1. Every accepted syllable converts to Latin letters and back to the same code points, whatever the tables say.
 2. No spelling is ever corrected. The letters that were typed are the letters that come out, in the same order.
-3. A spelling that the tables don't permit is flagged, and one that they permit isn't.
+3. A spelling that the tables don't permit is flagged, and one that they permit isn't, unless its Tibetan letters could be read with another root.
 4. Page markers and editors' notes come out unchanged, between the same syllables.
 5. Nothing that can't be converted is dropped. It stays in the text, with a note.
 6. A note points at the very syllable that it's about.
@@ -31,8 +38,10 @@
 - In Tibetan script, a prefix letter is taken for one where the tables permit it, or where a permitted stack and ending follow, as in `gkar`. Otherwise it's the root, as in `mati`.
 - A prefix with one plain letter and no ending, such as `dga`, is flagged whatever the tables of prefixes and endings say.
 - A Sanskrit word is judged as one syllable, so all that follows its first vowel is its ending.
+- In Tibetan script, the last letters of an unlisted ending get no `a` if each is an ending by itself. So ཀུནད is `kund`, and ཀམལ is `kaml` until `kamala` is listed.
 - A syllable that directly follows a digit, or that a marker or a note cuts in two, is flagged. The halves are converted separately.
 - A `[` that's never closed is copied with the rest of its line, and a stray `]` is copied. Both are flagged. A backslash doesn't escape a bracket.
+- A page marker inside an editor's note, or after an unclosed `[` on its line, isn't taken for one. Later notes name the marker before it.
 - `@12`, with no side, is copied and flagged.
 - Text in another script on a Tibetan page is flagged, and escaped in the Wylie so that it comes back unchanged.
 - Only a line feed starts a new line in a note's line number. A carriage return by itself doesn't.
