@@ -52,7 +52,7 @@ Make one `Transliterator`, and use it for every page, from any thread. It conver
 | `prefixes` | Each prefix, and the letters and stacks that it may come before |
 | `vowels` | Vowels with any marks, such as `i` or `oM` |
 | `endings` | All that may follow the vowel, such as `g`, `gs` or `'i` |
-| `syllables` | Whole syllables that are never flagged. They also settle two readings, such as `dgas` and `dags` for དགས. |
+| `syllables` | Whole syllables that are never flagged. They also settle two readings, such as `dgas` and `dags` for དགས. **The first that's listed is always written for its letters,** so list `nam` before `nama`, or every ནམ becomes `nama`. |
 
 ## The Wylie that it reads and writes
 
@@ -67,23 +67,23 @@ It's Extended Wylie (EWTS). NOTES.md has the finer rules.
 
 **Proved,** for any page and any tables, unless memory runs out:
 - **The round trip of a syllable.** Each one that `to_wylie` accepts gives Wylie that converts back to the same code points. Each one that `to_tibetan` accepts gives Tibetan that's accepted on the way back.
-- **Nothing is dropped or moved.** A page is made of whole words, single marks, escapes, foreign text, page markers and editors' notes. The output is what each became, in the same order, and nothing else. So each marker or note that's found stays between the same syllables, byte for byte. No square bracket is taken for scripture.
-- **No spelling is corrected.** A converted syllable has the same letters and signs in both scripts, in the same order, apart from ཨ, which carries a lone vowel, and the vowel a, which Tibetan doesn't write.
+- **Nothing is skipped or moved.** A page is made of whole words, single marks, escapes, foreign text, page markers and editors' notes. The output is what each became, in the same order, and nothing else. So each marker or note that's found stays between the same syllables, byte for byte. No square bracket is taken for scripture.
+- **No spelling is corrected.** A converted syllable has the same letters and signs in both scripts, in the same order, apart from the vowel a, which Tibetan doesn't write, and ཨ, which is added just where a vowel has no consonant.
 - **What can't be converted stays.** A word is copied, with a note, just when it isn't accepted. Anything else that a note calls not converted is copied too.
 - **A spelling that the tables don't permit is flagged,** and what's permitted is just what the caller's tables list, and the thirty letters. Each part that's flagged is really unlisted. A syllable that's listed whole is never doubted. Any other permitted one is doubted only for the two reasons in NOTES.md: a prefix with no ending, or a second permitted reading.
-- **A note points at its syllable,** or whatever else it's about, both on the page and in the output. Its line, its column and its last page marker are right.
+- **A note points at its syllable,** or whatever else it's about, both on the page and in the output. Its line and column are right, and it names the last page marker that was found before it.
 - **The parts of a syllable, put together, are that syllable,** with the root in the first stack that has a vowel. `parts` returns none only if no stack has one.
 - **No call of a `Transliterator` panics or runs forever.**
 
-The claims are in wylie.stet, and those about a whole page are defined in src/ledger.stet. The round trip's are in src/syllable.stet. None rests on a check at run time.
+The claims are in wylie.stet, and those about a whole page are defined in src/ledger.stet. The round trip's are in src/syllable.stet, and the one on ཨ is in src/reading.stet. None rests on a check at run time.
 
 **Only tested,** since the proofs stop there:
-- The round trip of a whole page, with its punctuation, spaces and escapes. The tests try every two characters, every short page, and random pages and tables.
-- The alphabet, which the claims share with the code: the code point of each letter, mark and escape, and which characters end a word. Also which Wylie is accepted, which of its letters are stacked, and where ཨ goes.
+- The round trip of a whole page, with its punctuation, spaces and escapes. Of what `to_wylie` writes for punctuation, digits, spaces and foreign text, all that's proved is that it isn't empty. The tests try every two characters, every short page, and random pages and tables.
+- The alphabet, which the claims share with the code: the code point of each letter, mark and escape, and which characters end a word. Also which Wylie is accepted, and which of its letters are stacked.
 - Where a page marker or an editor's note starts and ends, and which of the two it is. Also spotting an unmatched bracket, a stray backslash or a marker with no side.
 - That good tables are accepted, and bad ones refused.
-- Which root is chosen for Tibetan script, and that no needless dot is written between letters.
-- That a prefix with no ending and a second reading are always flagged, that a syllable has a note for every unlisted part, and what the notes say.
+- Which root is chosen for Tibetan script, which other stacks get an a, and that no needless dot is written between letters.
+- That a prefix with no ending and a second possible root are flagged unless the syllable is listed whole, that a syllable has a note for every unlisted part, and what the notes say.
 - Which letter of a stack `parts` calls the root.
 
 The classical tables were written from the standard rules of spelling, and haven't been compared with a corpus or another converter.
