@@ -131,6 +131,8 @@ proof fn carries_lone_vowels(tokens: [Token], count: Int, stacks: Stacks) {
     earlier = tokens[..count - 1]
     carries_lone_vowels(tokens, count - 1, stacks)
     carries_one_token(reading_of(earlier, stacks), earlier.last(), tokens[count - 1], stacks)
+
+    // One token back is far enough to look, since a mark that would cut a vowel off doesn't fit.
     if tokens[count - 1] is :sign(sign) and sign.is_vowel {
       prove needs_a_chen(earlier.last(), sign) == not awaits_vowel(earlier)
     }
@@ -143,8 +145,4 @@ proof fn carries_one_token(reading: Reading, previous: Token?, token: Token, sta
     == unstacked(reading.glyphs)
       + a_chen_if(token is :sign(sign) and needs_a_chen(previous, sign))
       + typed([token])
-
-  stacked = stacked_up(reading.glyphs, stacks.tallest_in(reading.row))
-  prove unstacked(stacked) == unstacked(reading.glyphs)
-  cases token
 }

@@ -19,6 +19,7 @@ pub spec fn can_decode(previous: Glyph?, text: [u8]) -> Bool {
   }
 }
 
+// So it doesn't matter to what follows whether a long vowel is read as one sign or two.
 proof fn signs_are_alike(one: Sign, other: Sign, text: [u8]) {
   claim can_decode(:sign(one), text) == can_decode(:sign(other), text)
 }

@@ -164,6 +164,7 @@ proof fn adds_first_sign(
   claim spells(tokens + [Token.sign(sign)], stacked + [Glyph.sign(sign)], [], stacks)
 }
 
+// The dot keeps the vowel off the letter or mark before it.
 proof fn adds_lone_vowel(
   tokens: [Token],
   glyphs: [Glyph],
