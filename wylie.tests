@@ -340,3 +340,26 @@ test "a flagged word with a curled apostrophe can be added to the tables" {
 }
 
 expect parts_row("R+nying") == "|R|ny||i|ng"
+
+// Each note's line and column, and what it points at on the page.
+fn places(page: Str, converted: Conversion) -> List<(Int, Int, Text)> {
+  converted.notes.map(note => (note.line, note.column, at(page, note.source)))
+}
+
+test "scripture between a forgotten ] and a stray one is flagged" {
+  skipped = "[sic kha\n[1b] ga nga\n[2a] ca cha]"
+  page = "ka {skipped} ja"
+  there = standard().to_tibetan(page)
+  expect there.text == "ཀ་{skipped} ཇ"
+  expect places(page, there) == [(1, 4, skipped)]
+
+  back = standard().to_wylie(there.text)
+  expect back.text == "ka {skipped}_ja"
+  expect places(there.text, back) == [(1, 3, skipped)]
+}
+
+test "an editor's note is flagged only for a line break or a page marker" {
+  expect wylie_notes("ka [see [3a]] kha").size == 1
+  expect wylie_notes("ka [two\nlines] kha").size == 1
+  expect wylie_notes("ka [margin [very] torn] kha") == []
+}
