@@ -257,6 +257,49 @@ test "every aside is found, and is in the output" (chosen: [Fragment], is_wylie:
   expect converted.asides.map(aside => at(converted.text, aside.output)) == model_asides(page)
 }
 
+fn model_is_marker(text: [u8]) -> Bool {
+  var form = text.map(byte => if byte.is_digit() { u8('0') } else { byte.lower_ascii() })
+  while form.contains("00") { form = form.replace("00", "0") }
+  "@0a @0b [0] [0a] [0b] [0.0] [0a.0] [0b.0]".words().any(marker => marker.bytes == form)
+}
+
+fn model_has_marker(text: [u8]) -> Bool {
+  for start in 0..text.size {
+    if model_is_marker(text[start..start + model_aside_size(text[start..])]) { return true }
+  }
+
+  false
+}
+
+fn has_line_break(text: [u8]) -> Bool { text.has('\n') or text.has('\r') }
+
+// Every page of up to six of these pieces. Random pages seldom nest their brackets.
+fn bracket_pages() -> List<Text> {
+  var pages: List<Text> = [""]
+  for _ in 0..6 {
+    pages =
+      pages.flat_map(page => ["[", "]", "[2b]", "@1a", "3", "\n", "\r"].map(end => page + end))
+    pages.push("")
+  }
+
+  pages
+}
+
+test "just the editors' notes that pass a line's end or a page's are flagged, once and whole" {
+  converter = standard()
+  for page in bracket_pages() {
+    for converted in [converter.to_tibetan(page), converter.to_wylie(page)] {
+      for aside in converted.asides.filter(aside => aside.kind == :editors_note) {
+        text = at(page, aside.source)
+        inside =
+          converted.notes.filter(note => aside.source.start <= note.source.start < aside.source.end)
+        expect inside.size == if has_line_break(text) or model_has_marker(text) { 1 } else { 0 }
+        expect inside.all(note => note.source == aside.source and note.output == aside.output)
+      }
+    }
+  }
+}
+
 test "a note between two syllables moves nothing else" (
   before: [Fragment],
   after: [Fragment],
