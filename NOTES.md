@@ -4,7 +4,6 @@
 - **What does a page marker look like?** SPEC.md doesn't say. We take `[12a]`, `[12b.3]`, `[12]` and `@012A`.
 - **Which brackets do editors use?** We take square ones only, since Extended Wylie uses round and angle brackets for Tibetan punctuation.
 - **Which Wylie do the typists write?** We take Extended Wylie (EWTS), which includes the plain kind.
-- **Should an editor's note of several lines be flagged?** We don't flag it. So a forgotten `]`, and a stray one pages later, leave all the scripture between them unconverted, with no note. We could flag each one that has a line break, or a page marker inside it.
 - **Should a listed Sanskrit word win over a Tibetan one with the same letters?** It does. With `nama` listed, ནམ་མཁའ becomes `nama mkha'`, with no note. We could prefer the Tibetan word, or flag both.
 - **Should a reading that the tables settle still be flagged?** It isn't. So རི་དགས becomes `ri dgas`, with no note, where `ri dags` is meant.
 - **Should a needless final a-chung be flagged?** `pa'` and `mdo'` pass, though they're old spellings or slips for `pa'i` and `mdo'i`. The tables would have to say which roots and vowels an ending may follow.
@@ -40,6 +39,7 @@
 - A Sanskrit word is judged as one syllable, so all that follows its first vowel is its ending.
 - In Tibetan script, the last letters of an unlisted ending get no `a` if each is an ending by itself. So ཀུནད is `kund`, and ཀམལ is `kaml` until `kamala` is listed.
 - A syllable that directly follows a digit, or that a marker or a note cuts in two, is flagged. The halves are converted separately.
+- An editor's note that holds a line break (a line feed or a carriage return), or a page marker at any depth, is copied and flagged once, as a whole.
 - A `[` that's never closed is copied with the rest of its line, and a stray `]` is copied. Both are flagged. A backslash doesn't escape a bracket.
 - A page marker inside an editor's note, or after an unclosed `[` on its line, isn't taken for one. Later notes name the marker before it.
 - `@12`, with no side, is copied and flagged.

@@ -62,6 +62,7 @@ It's Extended Wylie (EWTS). NOTES.md has the finer rules.
 - Sanskrit has `T Th D N Sh R +W +Y`, the vowels `A I U ai au -i -I`, and the marks ``M ~M ~M` H ? & ^ X ~X``.
 - A space after a syllable is a tsheg, and `_` is a real space. The punctuation is `/ ; | ! : = * @ # $ % < > ( )`. `\u0F12` gives any code point, and `\k` is a Latin k.
 - Page markers (`[12a]`, `[12b.3]`, `@012A`) and editors' notes (anything else in square brackets) are copied. A note may have several lines, and other notes inside it.
+- An editor's note that holds a line break or a page marker is flagged, since it may be scripture between a forgotten `]` and a stray one. **Such a slip within one line, with no marker between, passes.**
 
 ## What's proved, and what's tested
 
@@ -80,7 +81,7 @@ The claims are in wylie.stet, and those about a whole page are defined in src/le
 **Only tested,** since the proofs stop there:
 - The round trip of a whole page, with its punctuation, spaces and escapes. Of what `to_wylie` writes for punctuation, digits, spaces and foreign text, all that's proved is that it isn't empty. The tests try every two characters, every short page, and random pages and tables.
 - The alphabet, which the claims share with the code: the code point of each letter, mark and escape, and which characters end a word. Also which Wylie is accepted, and which of its letters are stacked.
-- Where a page marker or an editor's note starts and ends, and which of the two it is. Also spotting an unmatched bracket, a stray backslash or a marker with no side.
+- Where a page marker or an editor's note starts and ends, which of the two it is, and whether a note holds a line break or a marker. Also spotting an unmatched bracket, a stray backslash or a marker with no side.
 - That good tables are accepted, and bad ones refused.
 - Which root is chosen for Tibetan script, which other stacks get an a, and that no needless dot is written between letters.
 - That a prefix with no ending and a second possible root are flagged unless the syllable is listed whole, that a syllable has a note for every unlisted part, and what the notes say.

@@ -101,9 +101,9 @@ test "a syllable that's cut by a marker or a digit is flagged" {
 test "a note has its line, its column and the last page marker" {
   page = "gkar [1a]\r\n[ཀ\n] gkar [1b][é] gkar"
   notes = standard().to_tibetan(page).notes
-  expect notes.map(note => (note.line, note.column)) == [(1, 1), (3, 3), (3, 16)]
+  expect notes.map(note => (note.line, note.column)) == [(1, 1), (2, 1), (3, 3), (3, 16)]
   expect notes.map(note => note.marker.map(span => at(page, span)) else "none")
-    == ["none", "[1a]", "[1b]"]
+    == ["none", "[1a]", "[1a]", "[1b]"]
 }
 
 fn wylie(page: Str) -> Text { standard().to_wylie(page).text }
@@ -329,7 +329,7 @@ test "each note says where it is, and what wasn't converted is copied" (
 
     (source, output) = (at(page, note.source), at(converted.text, note.output))
     match note.concern {
-      :unreadable(_) | :unmatched_bracket | :unfinished_marker | :bad_escape =>
+      :unreadable(_) | :unmatched_bracket | :long_note | :unfinished_marker | :bad_escape =>
         expect output == source
       :doubtful(_) | :runs_on | :foreign_text =>
         expect output == in_direction(source, is_wylie).text
@@ -349,7 +349,7 @@ test "a stray character is named, and only shown if it's safe to print" {
 }
 
 test "each note tells the proofreader what's wrong" {
-  page = "bsg s+t+ra gkar oM kund dga dags k+ 1o @12 \\ ]"
+  page = "bsg s+t+ra gkar oM kund dga dags k+ 1o @12 \\ ] [see @1a]"
   expect (wylie_notes(page) + tibetan_notes("p")).map(
     ((source, _, concern)) => "{source}: {concern}"
   )
@@ -366,6 +366,7 @@ test "each note tells the proofreader what's wrong" {
       `@12: not converted, since it looks like a page marker with no side`,
       `\: not converted, since it starts no escape`,
       `]: not converted, since its bracket has no partner`,
+      `[see @1a]: copied as an editor's note, though it holds a line break or a page marker`,
       `p: it isn't in Tibetan script`,
     ]
 }

@@ -15,6 +15,7 @@ pub data Found { kind: AsideKind, span: Span }
 
 pub const digits = ascii_set("0123456789")
 const sides = ascii_set("abAB")
+const brackets = ascii_set("[]")
 const line_breaks = ascii_set("\r\n")
 
 // Whether it starts at a bracket or an @, and ends between two characters.
@@ -84,16 +85,17 @@ fn aside_at(page: Str, start: Size, closers: Map<Int, Size>) -> Found? {
   claim if page[start] is '[' | ']' { result is not none }
   claim never panics
 
+  if marker_end(page, start) is some(end) {
+    return Found { kind: :page_marker, span: Span { start, end } }
+  }
+
   (kind, end) = match page[start] {
     '[' => if closers.get(start) is some(closer) {
-      inside = page.bytes.slice(start + 1, closer) else panic("a ] comes after its [")
-      is_marker = is_page_number(inside)
-      (if is_marker { AsideKind.page_marker } else { AsideKind.editors_note }, closer + 1)
+      (AsideKind.editors_note, closer + 1)
     } else {
       (AsideKind.unmatched_bracket, line_end(page, start + 1))
     }
     ']' => (AsideKind.unmatched_bracket, start + 1)
-    '@' => (AsideKind.page_marker, try marker_end(page, start + 1))
     else => return none
   }
 
@@ -106,12 +108,38 @@ fn line_end(page: [u8], from: Size) -> Int {
   if page[from..].find_in(line_breaks) is some(size) { from + size } else { page.size }
 }
 
-// A marker with no brackets has to have its side, since nothing else would show where it ends.
-fn marker_end(page: [u8], number_at: Size) -> Int? {
-  require number_at <= page.size
+// Whether an editor's note holds a line break, or a page marker at any depth. Such a note may
+// really be scripture, between a forgotten ] and a stray one.
+pub fn is_long_note(note: [u8]) -> Bool {
+  for at, byte in note {
+    if line_breaks.has(byte) or marker_end(note, at) is not none { return true }
+  }
 
-  side_at = page.skip(number_at, digits)
-  if side_at > number_at and sides.has(try page.get(side_at)) { side_at + 1 } else { none }
+  false
+}
+
+// Returns none if no page marker starts here.
+fn marker_end(page: [u8], start: Size) -> Int? {
+  require start < page.size
+
+  number_at = start + 1
+  match page[start] {
+    '[' => {
+      // Stopping at a [ too keeps a run of them from taking quadratic time.
+      closer = number_at + (try page[number_at..].find_in(brackets))
+      if page[closer] == ']' and is_page_number(page[number_at..closer]) {
+        closer + 1
+      } else {
+        none
+      }
+    }
+    // With no brackets it has to have its side, since nothing else would show where it ends.
+    '@' => {
+      side_at = page.skip(number_at, digits)
+      if side_at > number_at and sides.has(try page.get(side_at)) { side_at + 1 } else { none }
+    }
+    else => none
+  }
 }
 
 // A number, then perhaps a side, then perhaps a dot and a line's number.

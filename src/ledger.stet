@@ -1,7 +1,7 @@
 // What the claims about a whole page mean. A ledger cuts a page into segments, and says what each
 // became. It's only for proofs, so no call builds one.
 
-import ./asides { AsideKind, Span }
+import ./asides { AsideKind, Span, is_long_note }
 import ./direction { Direction }
 import ./page { Aside, Conversion, Note }
 import ./pieces { Concern, Piece, Role }
@@ -85,6 +85,7 @@ pub spec fn is_break(page: [u8], at: Int) -> Bool {
 pub spec fn Segment.concerns(self) -> [Concern] {
   match @content {
     :aside(:unmatched_bracket) => [:unmatched_bracket]
+    :aside(:editors_note) if is_long_note(@text) => [:long_note]
     :aside(_) => []
     :piece(piece, _) if piece.role == :syllable and @start.role != :gap =>
       [Concern.runs_on] + piece.concerns

@@ -1,6 +1,6 @@
 // Converts a whole page, keeping its asides in their places and saying where each note belongs.
 
-import ./asides { AsideKind, Found, Span, find_asides }
+import ./asides { AsideKind, Found, Span, find_asides, is_long_note }
 import ./direction { Direction }
 import ./ledger {
   Point, Segment, add_up, are_faithful, asides_of, end_of, is_accounted_for, is_break,
@@ -183,7 +183,7 @@ fn Draft.copy_aside(edit self, page: Str, found: Found) -> Aside {
   match found.kind {
     :page_marker => @notebook.marker = found.span
     :unmatched_bracket => @notebook.add(page, [:unmatched_bracket], found.span, output)
-    :editors_note => {}
+    :editors_note => if is_long_note(text) { @notebook.add(page, [:long_note], found.span, output) }
   }
 
   @at = found.span.end

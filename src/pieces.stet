@@ -17,6 +17,8 @@ pub type Concern =
   | runs_on
   // A ] or a [ with the rest of its line, which is in the output as it stands.
   | unmatched_bracket
+  // An editor's note that holds a line break or a page marker. It's in the output as it stands.
+  | long_note
   // An @ and a number with no side, which are in the output as they stand.
   | unfinished_marker
   // A backslash that starts no escape, which is in the output as it stands.
@@ -31,6 +33,7 @@ Concern is Shown {
       :unreadable(why) => "not converted, since {why}"
       :runs_on => "no tsheg comes between it and what's before it"
       :unmatched_bracket => "not converted, since its bracket has no partner"
+      :long_note => "copied as an editor's note, though it holds a line break or a page marker"
       :unfinished_marker => "not converted, since it looks like a page marker with no side"
       :bad_escape => "not converted, since it starts no escape"
       :foreign_text => "it isn't in Tibetan script"

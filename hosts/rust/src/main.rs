@@ -78,8 +78,10 @@ fn add_rows(tables: &mut Tables, rows: &str) -> Result<(), String> {
     Ok(())
 }
 
+/// Each note takes one line, even if what it's about has several.
 fn describe(note: &Note, page: &str) -> String {
     let quote = |span: &Span| &page[span.start..span.end];
     let marker = note.marker.as_ref().map_or(String::new(), |span| format!("{} ", quote(span)));
-    format!("{}:{}: {marker}{}: {}", note.line, note.column, quote(&note.source), note.concern)
+    let source = quote(&note.source).replace("\r\n", "⏎").replace(['\r', '\n'], "⏎");
+    format!("{}:{}: {marker}{source}: {}", note.line, note.column, note.concern)
 }

@@ -56,6 +56,14 @@ fn files_may_have_a_byte_order_mark_and_windows_line_ends() {
 }
 
 #[test]
+fn a_note_on_several_lines_is_listed_on_one() {
+    let page = file("long-note.txt", "ka [sic kha\r\nga\nnga]");
+    let concern = "copied as an editor's note, though it holds a line break or a page marker";
+    let note = format!("{page}:1:4: [sic kha⏎ga⏎nga]: {concern}\n");
+    assert_eq!(catalog(&["to-tibetan", &page]), (0, "ཀ་[sic kha\r\nga\nnga]".into(), note));
+}
+
+#[test]
 fn bad_input_converts_nothing() {
     let with_rows = |name, rows| catalog(&["to-wylie", "samples/page.txt", &file(name, rows)]);
     let failure = |message| (1, String::new(), format!("catalog: {message}\n"));

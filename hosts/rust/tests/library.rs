@@ -73,3 +73,11 @@ fn long_runs_of_one_thing_make_the_round_trip() {
         assert!(converter.to_tibetan(&wylie).unwrap().text == page, "{unit}");
     }
 }
+
+#[test]
+fn a_marker_is_found_at_any_depth_of_a_note() {
+    for (inside, notes) in [("torn", 0), ("3a", 1)] {
+        let page = format!("{}{inside}{}", "[".repeat(1_000_000), "]".repeat(1_000_000));
+        assert_eq!(standard().to_tibetan(&page).unwrap().notes.len(), notes);
+    }
+}
