@@ -407,3 +407,16 @@ test "an editor's note is flagged only for a line break or a page marker" {
   expect wylie_notes("ka [two\nlines] kha").size == 1
   expect wylie_notes("ka [margin [very] torn] kha") == []
 }
+
+test "a page marker after an unclosed [ counts" {
+  page = "ka [sic kha [1b] ga gkar"
+  there = standard().to_tibetan(page)
+  expect there.text == "ཀ་[sic kha [1b] ག་གཀར"
+  expect places(page, there) == [(1, 4, "[sic kha "), (1, 21, "gkar")]
+  expect there.notes[0].marker is none
+  expect there.notes[1].marker.map(span => at(page, span)) == "[1b]"
+
+  back = standard().to_wylie(there.text)
+  expect back.text == "ka [sic kha [1b]_ga gkar"
+  expect back.notes[1].marker.map(span => at(there.text, span)) == "[1b]"
+}
