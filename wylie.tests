@@ -231,6 +231,12 @@ fn model_asides(page: Str) -> List<Text> {
 
 fn model_aside_size(text: [u8]) -> Int {
   if text[0] == ']' { return 1 }
+  if model_whole_size(text) is some(size) { return size }
+  if text[0] == '[' { text.find_or_end('\n') } else { 0 }
+}
+
+// The size of the marker or the matched brackets that the text starts with.
+fn model_whole_size(text: [u8]) -> Int? {
   for size in 1..=text.size {
     start = text[..size]
     if text[0] == '[' and start.count(byte => byte == '[') == start.count(byte => byte == ']') {
@@ -243,7 +249,7 @@ fn model_aside_size(text: [u8]) -> Int {
     }
   }
 
-  if text[0] == '[' { text.find_or_end('\n') } else { 0 }
+  none
 }
 
 fn in_direction(page: Str, is_wylie: Bool) -> Conversion {
@@ -265,7 +271,8 @@ fn model_is_marker(text: [u8]) -> Bool {
 
 fn model_has_marker(text: [u8]) -> Bool {
   for start in 0..text.size {
-    if model_is_marker(text[start..start + model_aside_size(text[start..])]) { return true }
+    size = model_whole_size(text[start..]) else continue
+    if model_is_marker(text[start..start + size]) { return true }
   }
 
   false
@@ -295,6 +302,35 @@ test "just the editors' notes that pass a line's end or a page's are flagged, on
           converted.notes.filter(note => aside.source.start <= note.source.start < aside.source.end)
         expect inside.size == if has_line_break(text) or model_has_marker(text) { 1 } else { 0 }
         expect inside.all(note => note.source == aside.source and note.output == aside.output)
+      }
+    }
+  }
+}
+
+// The markers and the matched brackets that aren't inside others, whatever is left unclosed.
+fn model_whole_asides(page: [u8]) -> List<Span> {
+  var spans = List<Span>()
+  for start in 0..page.size {
+    if spans.last() is some(last) and start < last.end { continue }
+    if model_whole_size(page[start..]) is some(size) {
+      spans.push(Span { start, end: start + size })
+    }
+  }
+
+  spans
+}
+
+test "an unmatched bracket hides no page marker, and cuts no editor's note" {
+  converter = standard()
+  for page in bracket_pages() {
+    whole = model_whole_asides(page)
+    for converted in [converter.to_tibetan(page), converter.to_wylie(page)] {
+      expect converted.asides.filter(aside => aside.kind == :page_marker).map(aside => aside.source)
+        == whole.filter(span => model_is_marker(at(page, span)))
+      for span in whole {
+        expect converted.asides.any(
+          aside => aside.source.start <= span.start and span.end <= aside.source.end
+        )
       }
     }
   }
