@@ -1,6 +1,7 @@
 # Notes
 
 ## Open questions
+- **Where should an unclosed `[` stop if its line ends inside an editor's note,** as in `[sic ka [two⏎lines]`? Stopping at the line's end would convert the rest of that note, against rule 4. So we stop before the note, which is flagged by itself.
 - **What does a page marker look like?** SPEC.md doesn't say. We take `[12a]`, `[12b.3]`, `[12]` and `@012A`.
 - **Which brackets do editors use?** We take square ones only, since Extended Wylie uses round and angle brackets for Tibetan punctuation.
 - **Which Wylie do the typists write?** We take Extended Wylie (EWTS), which includes the plain kind.
@@ -40,8 +41,8 @@
 - In Tibetan script, the last letters of an unlisted ending get no `a` if each is an ending by itself. So ཀུནད is `kund`, and ཀམལ is `kaml` until `kamala` is listed.
 - A syllable that directly follows a digit, or that a marker or a note cuts in two, is flagged. The halves are converted separately.
 - An editor's note that holds a line break (a line feed or a carriage return), or a page marker at any depth, is copied and flagged once, as a whole.
-- A `[` that's never closed is copied with the rest of its line, and a stray `]` is copied. Both are flagged. A backslash doesn't escape a bracket.
-- A page marker inside an editor's note, or after an unclosed `[` on its line, isn't taken for one. Later notes name the marker before it.
+- A `[` that's never closed is copied with its line, up to the first page marker or else the line's end. That marker counts, and conversion goes on after it. A stray `]` is copied. Both are flagged. A backslash doesn't escape a bracket.
+- A page marker inside an editor's note isn't taken for one, even after an unclosed `[`. Later notes name the marker before it.
 - `@12`, with no side, is copied and flagged.
 - Text in another script on a Tibetan page is flagged, and escaped in the Wylie so that it comes back unchanged.
 - Only a line feed starts a new line in a note's line number. A carriage return by itself doesn't.

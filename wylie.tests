@@ -199,6 +199,11 @@ test "every short page makes the round trip" {
   }
 }
 
+test "every short page of brackets makes the round trip" {
+  converter = standard()
+  for page in bracket_pages() { expect_page_round_trip(page, converter) }
+}
+
 test "any Tibetan page makes the round trip" (chosen: [Fragment], other: Text) {
   expect_page_round_trip(page_of(chosen) + other, standard())
 }
@@ -232,7 +237,11 @@ fn model_asides(page: Str) -> List<Text> {
 fn model_aside_size(text: [u8]) -> Int {
   if text[0] == ']' { return 1 }
   if model_whole_size(text) is some(size) { return size }
-  if text[0] == '[' { text.find_or_end('\n') } else { 0 }
+  if text[0] != '[' { return 0 }
+  line_end = text.find_or_end('\n')
+  stop = model_whole_asides(text)
+    .first_where(span => model_is_marker(text[span.start..span.end]) or span.end > line_end)
+  min(stop?.start else line_end, line_end)
 }
 
 // The size of the marker or the matched brackets that the text starts with.

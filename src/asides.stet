@@ -8,7 +8,7 @@ pub type AsideKind =
   | page_marker
   // Anything else in square brackets. It may have several lines, and other notes inside it.
   | editors_note
-  // A [ that's never closed, with the rest of its line, or a ] that was never opened.
+  // A [ that's never closed, with its line up to any page marker, or a ] that was never opened.
   | unmatched_bracket
 
 pub data Found { kind: AsideKind, span: Span }
@@ -93,7 +93,7 @@ fn aside_at(page: Str, start: Size, closers: Map<Int, Size>) -> Found? {
     '[' => if closers.get(start) is some(closer) {
       (AsideKind.editors_note, closer + 1)
     } else {
-      (AsideKind.unmatched_bracket, line_end(page, start + 1))
+      (AsideKind.unmatched_bracket, unclosed_end(page, start, closers))
     }
     ']' => (AsideKind.unmatched_bracket, start + 1)
     else => return none
@@ -102,20 +102,40 @@ fn aside_at(page: Str, start: Size, closers: Map<Int, Size>) -> Found? {
   Found { kind, span: Span { start, end } }
 }
 
-fn line_end(page: [u8], from: Size) -> Int {
-  require from <= page.size
+// Where the text that's copied with an unclosed [ ends: at the next line break or page marker, but
+// never inside an editor's note, since the rest of that would be converted.
+fn unclosed_end(page: [u8], opener: Size, closers: Map<Int, Size>) -> Int {
+  require opener < page.size
+  proved require are_closers(closers, page)
+  claim opener < result <= page.size and page.is_boundary(result)
 
-  if page[from..].find_in(line_breaks) is some(size) { from + size } else { page.size }
+  var at = opener + 1
+  while at < page.size and not ends_line_or_page(page, at) {
+    if page[at] == '[' and closers.get(at) is some(closer) {
+      if page[at..closer].find_in(line_breaks) is not none { break }
+      at = closer
+    }
+
+    at += 1
+  }
+
+  at
 }
 
 // Whether an editor's note holds a line break, or a page marker at any depth. Such a note may
 // really be scripture, between a forgotten ] and a stray one.
 pub fn is_long_note(note: [u8]) -> Bool {
-  for at, byte in note {
-    if line_breaks.has(byte) or marker_end(note, at) is not none { return true }
+  for at in 0..note.size {
+    if ends_line_or_page(note, at) { return true }
   }
 
   false
+}
+
+fn ends_line_or_page(text: [u8], at: Size) -> Bool {
+  require at < text.size
+
+  line_breaks.has(text[at]) or marker_end(text, at) is not none
 }
 
 // Returns none if no page marker starts here.

@@ -17,9 +17,22 @@ expect found("@#/ @12 @a") == []
 expect found("[a][b]") == [(:editors_note, "[a]"), (:editors_note, "[b]")]
 
 test "an unmatched bracket spoils no more than its own line" {
-  expect found("ka [oops [1a] kha\r\nga [1b]")
-    == [(:unmatched_bracket, "[oops [1a] kha"), (:page_marker, "[1b]")]
+  expect found("ka [oops [sic] @12 kha\r\nga [1b]")
+    == [(:unmatched_bracket, "[oops [sic] @12 kha"), (:page_marker, "[1b]")]
   expect found("ka] [") == [(:unmatched_bracket, "]"), (:unmatched_bracket, "[")]
+}
+
+test "an unclosed bracket stops before a page marker" {
+  marker = each("[1a]", "@001A")
+  expect found("ka [oops {marker} kha\r\nga [1b]")
+    == [(:unmatched_bracket, "[oops "), (:page_marker, marker), (:page_marker, "[1b]")]
+}
+
+test "an unclosed bracket doesn't stop inside an editor's note" {
+  expect found("[oops [see [3a] too] ka [1b]")
+    == [(:unmatched_bracket, "[oops [see [3a] too] ka "), (:page_marker, "[1b]")]
+  expect found("[oops [two\nlines] ka")
+    == [(:unmatched_bracket, "[oops "), (:editors_note, "[two\nlines]")]
 }
 
 test "a marker may have any digit and either side" {

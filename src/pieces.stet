@@ -15,7 +15,7 @@ pub type Concern =
   // No tsheg or punctuation comes between this syllable and the syllable or digit before it. If an
   // aside cuts a syllable in two, this is the second half, and each half was converted by itself.
   | runs_on
-  // A ] or a [ with the rest of its line, which is in the output as it stands.
+  // A ], or a [ with its line up to any page marker, which is in the output as it stands.
   | unmatched_bracket
   // An editor's note that holds a line break or a page marker. It's in the output as it stands.
   | long_note

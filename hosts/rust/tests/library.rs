@@ -65,7 +65,8 @@ fn several_volumes_make_the_round_trip() {
 #[test]
 fn long_runs_of_one_thing_make_the_round_trip() {
     let converter = standard();
-    for unit in ["[\n", "[", "]", "@", "@1", "g", "g+", "ga", "\\", "ག", "\u{0FB1}", "གི", "ཊ", "q "]
+    let asides = ["[\n", "[", "]", "@", "@1", "[@1a", "[[1a]", "[[]", "[[\n]"];
+    for unit in asides.into_iter().chain(["g", "g+", "ga", "\\", "ག", "\u{0FB1}", "གི", "ཊ", "q "])
     {
         let page = format!("ག{}", unit.repeat(300_000));
         converter.to_tibetan(&page["ག".len()..]).unwrap();
