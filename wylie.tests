@@ -465,3 +465,18 @@ test "a page marker after an unclosed [ counts" {
   expect back.text == "ka [sic kha [1b]_ga gkar"
   expect back.notes[1].marker.map(span => at(there.text, span)) == "[1b]"
 }
+
+// The classical tables, with these words at the end of their list.
+fn approving(words: [Text]) -> Transliterator {
+  var tables = classical.classical_tables()
+  tables.syllables.extend(words)
+  Transliterator.new(tables)
+}
+
+fn unflagged(text: Str) -> Conversion { Conversion { text, notes: [], asides: [] } }
+
+test "approving a Sanskrit word leaves the Tibetan one with its letters alone" {
+  converter = approving(["nama", "kamala"])
+  expect converter.to_wylie("ནམ་མཁའ་ཀམལ") == unflagged("nam mkha' kamala")
+  expect converter.to_tibetan("nam nama") == unflagged("ནམ་ནམ")
+}
