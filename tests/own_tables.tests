@@ -3,6 +3,7 @@
 
 import random
 import ../wylie { Transliterator }
+import /src/page { Conversion }
 import /src/pieces { Concern }
 import /src/tables { Prefix, Tables }
 
@@ -126,4 +127,45 @@ test "what passes in Wylie passes in Tibetan script" (seed: u64) {
   }
 
   expect flagged == []
+}
+
+// Half of all the syllables, in any order, so that many have the same Tibetan letters.
+fn long_list(seed: u64) -> List<Syllable> {
+  var rng = random.new(seed), list = copy syllables
+  rng.shuffle(edit list)
+  list.first_items(list.size / 2)
+}
+
+test "approving more words changes no syllable that had no note" (seed: u64) {
+  model = Model.random(seed)
+  before = model.converter()
+  after = Model { ..model, syllables: model.syllables + long_list(seed) }.converter()
+  for syllable in syllables {
+    there = before.to_tibetan(syllable.typed())
+    if there.notes.is_empty() { expect after.to_tibetan(syllable.typed()) == there }
+    back = before.to_wylie(there.text)
+    if back.notes.is_empty() { expect after.to_wylie(there.text) == back }
+  }
+}
+
+fn has_sound_parts(converted: Conversion) -> Bool {
+  converted.notes.all(note => note.concern is :doubtful(:other_reading(_)))
+}
+
+test "the first listed word settles a doubt, unless its parts are worse" (seed: u64) {
+  model = Model { ..Model.random(seed), syllables: long_list(seed) }
+  (listing, bare) = (model.converter(), Model { ..model, syllables: [] }.converter())
+  by_script = model.syllables.map(word => word.typed()).group_by(word => bare.to_tibetan(word).text)
+  for tibetan, words in by_script {
+    (usual, written) = (bare.to_wylie(tibetan), listing.to_wylie(tibetan))
+    settler = words.first_where(
+      word => has_sound_parts(bare.to_tibetan(word)) or not has_sound_parts(usual)
+    )
+
+    if not usual.notes.is_empty() and settler is some(word) {
+      expect bare.parts(written.text) == bare.parts(word) and written.notes == []
+    } else {
+      expect written == usual
+    }
+  }
 }
