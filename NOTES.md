@@ -5,7 +5,7 @@
 - **What does a page marker look like?** SPEC.md doesn't say. We take `[12a]`, `[12b.3]`, `[12]` and `@012A`.
 - **Which brackets do editors use?** We take square ones only, since Extended Wylie uses round and angle brackets for Tibetan punctuation.
 - **Which Wylie do the typists write?** We take Extended Wylie (EWTS), which includes the plain kind.
-- **Should a listed Sanskrit word win over a Tibetan one with the same letters?** It does. With `nama` listed, ནམ་མཁའ becomes `nama mkha'`, with no note. We could prefer the Tibetan word, or flag both.
+- **Should listing settle two readings that have the same root?** With the endings `m` and `ma`, ནམ is `nam` with no note, so by rule 7 listing `nama` mustn't change it. We let the order of the endings decide. We could instead flag such letters until one reading is listed.
 - **Should a reading that the tables settle still be flagged?** It isn't. So རི་དགས becomes `ri dgas`, with no note, where `ri dags` is meant.
 - **Should a needless final a-chung be flagged?** `pa'` and `mdo'` pass, though they're old spellings or slips for `pa'i` and `mdo'i`. The tables would have to say which roots and vowels an ending may follow.
 - **Should a digit directly after a syllable be flagged?** It isn't, so `rgya1`, a slip for `rgyal`, passes.
@@ -19,6 +19,7 @@
 4. Page markers and editors' notes come out unchanged, between the same syllables.
 5. Nothing that can't be converted is dropped. It stays in the text, with a note.
 6. A note points at the very syllable that it's about.
+7. Approving one more word, at the end of the list, never changes the Wylie written for a syllable that had no note.
 
 ## Other rules
 - A space in Wylie is a tsheg after a syllable or a digit, even with a marker or a note between. Anywhere else it's a real space, so `/ /` has no tsheg. EWTS would make it one.
@@ -33,7 +34,8 @@
 - Wylie to Tibetan and back gives the usual spelling, and not always the one that was typed: `r+ga` comes back as `rga`, and a real space as `_`.
 - Where Tibetan letters have two permitted readings and the tables list neither, the first letter is the root, and the syllable is flagged.
 - Where the tables permit only one of the first two stacks as the root, that one is the root.
-- A syllable that's listed whole is the one written for its letters. Unless its parts are permitted too, it doesn't make their other reading doubtful: with `daga` listed, `dag` passes, and comes back as `daga`.
+- A reading whose parts raise no doubt wins over one that passes only by being listed whole, whatever the list's order, and neither is flagged on account of the other. With `nama` listed, both `nam` and `nama` pass, and ནམ is `nam`.
+- Of two readings whose parts raise no doubt, the first that's listed whole is written. Where there's no such reading, the first word that's listed with those letters is.
 - Tibetan script is judged by the Wylie that's written for it, so tables should list `I` and not only `A+i`.
 - In Tibetan script, a prefix letter is taken for one where the tables permit it, or where a permitted stack and ending follow, as in `gkar`. Otherwise it's the root, as in `mati`.
 - A prefix with one plain letter and no ending, such as `dga`, is flagged whatever the tables of prefixes and endings say.

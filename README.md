@@ -52,7 +52,7 @@ Make one `Transliterator`, and use it for every page, from any thread. It conver
 | `prefixes` | Each prefix, and the letters and stacks that it may come before |
 | `vowels` | Vowels with any marks, such as `i` or `oM` |
 | `endings` | All that may follow the vowel, such as `g`, `gs` or `'i` |
-| `syllables` | Whole syllables that are never flagged. They also settle two readings, such as `dgas` and `dags` for དགས. **The first that's listed is always written for its letters,** so list `nam` before `nama`, or every ནམ becomes `nama`. |
+| `syllables` | Whole syllables that are never flagged. They also settle two readings, such as `dgas` and `dags` for དགས. The first that's listed is written. But a reading whose parts raise no doubt, such as `nam`, wins over one that passes only by being listed, such as `nama`. |
 
 ## The Wylie that it reads and writes
 
@@ -84,6 +84,7 @@ The claims are in wylie.stet, and those about a whole page are defined in src/le
 - Where a page marker or an editor's note starts and ends, which of the two it is, and whether a note holds a line break or a marker. Also spotting an unmatched bracket, a stray backslash or a marker with no side.
 - That good tables are accepted, and bad ones refused.
 - Which root is chosen for Tibetan script, which other stacks get an a, and that no needless dot is written between letters.
+- Which listed word is written, and that approving one more at the end of the list changes no syllable that had no note.
 - That a prefix with no ending and a second possible root are flagged unless the syllable is listed whole, that a syllable has a note for every unlisted part, and what the notes say.
 - Which letter of a stack `parts` calls the root.
 

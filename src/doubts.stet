@@ -102,6 +102,11 @@ pub fn doubts_about(glyphs: [Glyph], rules: Orthography) -> List<Doubt> {
   doubts
 }
 
+// Whether its parts raise no doubt, whether or not it's listed whole.
+pub fn is_sound(glyphs: [Glyph], rules: Orthography) -> Bool {
+  shape_of(glyphs) is some(shape) and doubts_about_parts(shape, rules).is_empty()
+}
+
 fn doubts_about_parts(shape: Shape, rules: Orthography) -> List<Doubt> {
   claim has_permitted_parts(shape, rules) == (result is [] | [:missing_ending])
   claim every doubt in result { is_true_of_parts(doubt, shape, rules) }
@@ -148,7 +153,7 @@ pub fn other_reading(glyphs: [Glyph], rules: Orthography) -> List<Glyph>? {
   prove is_voicing(written[..0], written[..0])
   other = voice_from(written, if shape.prefix.is_empty() { 1 } else { 0 }, rules)
   proof shows_its_root(glyphs, shape)
-  if doubts_about_parts(try shape_of(other), rules).is_empty() { other } else { none }
+  if is_sound(other, rules) { other } else { none }
 }
 
 // If the script starts with two letters side by side, an a between them is what makes the first the

@@ -1,11 +1,11 @@
 // Converts one syllable, in either direction.
 
-import ./alphabet { Glyph, Unreadable, script_of }
-import ./doubts { Doubt, doubts_about, is_judged, other_reading }
+import ./alphabet { Glyph, Unreadable, is_in_script, script_of }
+import ./doubts { Doubt, doubts_about, is_judged, is_sound, other_reading }
 import ./reading { is_read_as, is_uncorrected, read, reading_corrects_nothing }
 import ./script
 import ./spelling { spell }
-import ./tables { Orthography }
+import ./tables { Orthography, is_voicing }
 import ./voicing { voice }
 
 pub data Converted { text: Text, doubts: List<Doubt> }
@@ -57,7 +57,7 @@ pub fn to_wylie(tibetan: Str, rules: Orthography) -> Converted fails Unreadable 
   claim succeeds == is_accepted_tibetan(tibetan)
   claim never panics
 
-  var glyphs = voice(script.decode(tibetan), rules)
+  var glyphs = choose_reading(script.decode(tibetan), rules)
   var doubts = doubts_about(glyphs, rules)
 
   // If the tables permit only the other root, the spelling isn't at fault.
@@ -74,6 +74,23 @@ pub fn to_wylie(tibetan: Str, rules: Orthography) -> Converted fails Unreadable 
   }
 
   Converted { text: wylie, doubts }
+}
+
+// The list of whole syllables decides only what the parts leave in doubt. So adding a word at its
+// end can't change a syllable that had no note.
+fn choose_reading(written: [Glyph], rules: Orthography) -> List<Glyph> {
+  proved require is_in_script(written)
+  claim is_voicing(result, written)
+  claim never panics
+
+  usual = voice(written, rules)
+  listed = rules.syllables.find_all(written) else return usual
+  match (is_sound(usual, rules), other_reading(usual, rules)) {
+    (true, none) => usual
+    (false, some(other)) => other
+    (true, some(_)) => listed.first_where(entry => is_sound(entry, rules)) else usual
+    (false, none) => listed.first() else usual
+  }
 }
 
 // What's accepted in Wylie is accepted on the way back, and then gives the same code points again.

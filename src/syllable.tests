@@ -177,6 +177,12 @@ test "Tibetan letters with just one permitted reading are given that one" {
   expect to_wylie("དགེ", Orthography.new(no_a)) == Converted { text: "dge", doubts: [] }
 }
 
+test "where the tables allow two roots, the listed syllable is written" {
+  rules = Orthography.new(classical_tables())
+  expect ["དགས", "དམས", "མངས", "བགས", "འགས"].map(tibetan => to_wylie(tibetan, rules).text)
+    == ["dgas", "dmas", "mangs", "bags", "'gas"]
+}
+
 test "of two permitted readings that aren't listed, the first letter is the root" {
   rules = Orthography.new(Tables { ..classical_tables(), syllables: [] })
   expect to_wylie("དགས", rules) == Converted { text: "dags", doubts: [:other_reading("dgas")] }
@@ -189,8 +195,34 @@ test "Tibetan script is judged by the Wylie that's written for it" {
     == Converted { text: "kI", doubts: [:unlisted_vowel("I")] }
 }
 
-test "a listed syllable is written for its letters, and doesn't make their usual reading doubtful" {
-  rules = Orthography.new(Tables { ..classical_tables(), syllables: ["daga"] })
-  expect to_tibetan("dag", rules) == Converted { text: "དག", doubts: [] }
-  expect to_wylie("དག", rules) == Converted { text: "daga", doubts: [] }
+fn listing(syllables: [Text]) -> Orthography {
+  Orthography.new(Tables { ..classical_tables(), syllables })
+}
+
+test "a reading with sound parts wins over one that's only listed, and neither is doubted" {
+  for syllables in ["daga", "daga dag", "dag daga", "dga daga"] {
+    rules = listing(syllables.words().map(word => copy word))
+    expect to_tibetan("dag", rules) == Converted { text: "དག", doubts: [] }
+    expect to_tibetan("daga", rules) == Converted { text: "དག", doubts: [] }
+    expect to_wylie("དག", rules) == Converted { text: "dag", doubts: [] }
+  }
+}
+
+test "only a listed word with sound parts settles two readings" {
+  expect to_wylie("དགས", listing(["dagasa"]))
+    == Converted { text: "dags", doubts: [:other_reading("dgas")] }
+  expect to_wylie("དགས", listing(["dagasa", "dgas", "dags"]))
+    == Converted { text: "dgas", doubts: [] }
+}
+
+test "where no reading has sound parts, the first that's listed is written" {
+  expect to_wylie("ཀམལ", listing(["kamala", "kaml"])) == Converted { text: "kamala", doubts: [] }
+}
+
+test "the first of two endings with the same letters is written, whatever is listed whole" {
+  var tables = classical_tables()
+  tables.endings.push("ma")
+  expect to_wylie("ནམ", Orthography.new(tables)) == Converted { text: "nam", doubts: [] }
+  tables.syllables.push("nama")
+  expect to_wylie("ནམ", Orthography.new(tables)) == Converted { text: "nam", doubts: [] }
 }

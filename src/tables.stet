@@ -17,7 +17,8 @@ pub data Tables {
   // All that may follow the vowel, such as "g", "gs" or "'i".
   endings: List<Text>,
   // Whole syllables that are never flagged. Where Tibetan letters have two readings, as "dags" and
-  // "dgas" do, the first that's listed here is the one that's written.
+  // "dgas" do, the first that's listed here is the one that's written. But a reading whose parts
+  // raise no doubt, such as "nam", wins over one that passes only by being here, such as "nama".
   syllables: List<Text>,
 }
 
@@ -122,8 +123,10 @@ pub fn Orthography.permits_prefix(self, prefix_and_letters: [Glyph]) -> Bool {
 pub fn Orthography.permits_vowel(self, signs: [Glyph]) -> Bool { @vowels.has(signs) }
 
 // Endings or whole syllables, which can also be found by what Tibetan script shows of them.
-pub type Spellings { all: Set<List<Glyph>>, by_script: Map<List<Glyph>, List<Glyph>> }
-  claim every written, glyphs in @by_script { is_voicing(glyphs, written) }
+pub type Spellings { all: Set<List<Glyph>>, by_script: Map<List<Glyph>, List<List<Glyph>>> }
+  claim every written, entries in @by_script {
+    every glyphs in entries { is_voicing(glyphs, written) }
+  }
 
 // Whether `glyphs` is a well-formed syllable that differs from `written` only by its a's.
 pub spec fn is_voicing(glyphs: [Glyph], written: [Glyph]) -> Bool {
@@ -135,10 +138,10 @@ fn Spellings.new(table: Table, entries: [Text], stacks: Stacks) -> Spellings fai
     every glyphs: List<Glyph> { result.has(glyphs) == lists(entries, glyphs, stacks) }
   }
 
-  var all = Set<List<Glyph>>(), by_script = Map<List<Glyph>, List<Glyph>>()
+  var all = Set<List<Glyph>>(), by_script = Map<List<Glyph>, List<List<Glyph>>>()
   for entry in entries {
     glyphs = read_entry(table, entry, stacks)
-    _ = by_script.get_or_insert(as_written(glyphs), glyphs)
+    by_script.get_or_insert(as_written(glyphs), []).push(glyphs)
     all.add(glyphs)
   }
 
@@ -147,8 +150,16 @@ fn Spellings.new(table: Table, entries: [Text], stacks: Stacks) -> Spellings fai
 
 pub fn Spellings.has(self, glyphs: [Glyph]) -> Bool { @all.has(glyphs) }
 
-// Returns the first entry that's `written` once its a's are left out.
-pub fn Spellings.find(self, written: [Glyph]) -> read List<Glyph>? { @by_script.get(written) }
+// Returns the entries that are `written` once their a's are left out, in the table's order.
+pub fn Spellings.find_all(self, written: [Glyph]) -> read List<List<Glyph>>? {
+  @by_script.get(written)
+}
+
+pub fn Spellings.find(self, written: [Glyph]) -> read List<Glyph>? {
+  claim if result is some(glyphs) { is_voicing(glyphs, written) }
+
+  (try @find_all(written)).first()
+}
 
 // Leaves out the vowel a, as Tibetan script does.
 pub fn as_written(glyphs: [Glyph]) -> List<Glyph> { glyphs.filter(glyph => glyph != :sign(:a)) }

@@ -9,13 +9,11 @@ import ./alphabet {
 }
 import ./tables { Orthography, is_voicing }
 
-// Adds the a's to a syllable that was read from Tibetan script.
+// Adds the a's to a syllable that was read from Tibetan script, going by the tables of parts.
 pub fn voice(written: [Glyph], rules: Orthography) -> List<Glyph> {
   // It adds nothing else, and drops nothing.
   claim if is_in_script(written) { is_voicing(result, written) }
   claim never panics
-
-  if rules.syllables.find(written) is some(listed) { return listed }
 
   // If all but the first stack is an ending, the first is the root, as in "bags".
   first = first_stack(written) else return []

@@ -21,10 +21,6 @@ test "the tables show the root of three or four plain letters" {
     == ["bdag", "dga'", "lags", "gnas", "g.yag", "bsags"]
 }
 
-test "where the tables allow two roots, the listed syllable is written" {
-  expect ["དགས", "དམས", "མངས", "བགས", "འགས"].map(wylie) == ["dgas", "dmas", "mangs", "bags", "'gas"]
-}
-
 test "a particle isn't taken for the root" {
   expect ["བའི", "དགའི", "བའམ", "མདའང", "ལེའུར"].map(wylie)
     == ["ba'i", "dga'i", "ba'am", "mda'ang", "le'ur"]

@@ -116,12 +116,18 @@ test "a page comes back with the same code points and the same concerns" (seed: 
 }
 
 test "what passes in Wylie passes in Tibetan script" (seed: u64) {
-  converter = Model.random(seed).converter()
+  model = Model.random(seed)
+  (converter, bare) = (model.converter(), Model { ..model, syllables: [] }.converter())
   var flagged = List<(Text, Text)>()
   for syllable in syllables {
     there = converter.to_tibetan(syllable.typed())
     back = converter.to_wylie(there.text)
     if there.notes.is_empty() and not back.notes.is_empty() {
+      // A word that passes only by being listed doesn't settle two better readings of its letters.
+      if not has_sound_parts(bare.to_tibetan(syllable.typed())) and has_sound_parts(back) {
+        continue
+      }
+
       flagged.push((syllable.typed(), "{back.text}: {back.notes[0].concern}"))
     }
   }
