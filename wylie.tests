@@ -480,3 +480,12 @@ test "approving a Sanskrit word leaves the Tibetan one with its letters alone" {
   expect converter.to_wylie("ནམ་མཁའ་ཀམལ") == unflagged("nam mkha' kamala")
   expect converter.to_tibetan("nam nama") == unflagged("ནམ་ནམ")
 }
+
+test "the deer's two readings are left for a catalog to settle" {
+  expect wylie("རི་དགས") == "ri dags"
+  expect tibetan_notes("རི་དགས") == [("དགས", "dags", :doubtful(:other_reading("dgas")))]
+  expect wylie_notes("dgas") == [("dgas", "དགས", :doubtful(:other_reading("dags")))]
+  expect approving(["dags"]).to_wylie("རི་དགས") == unflagged("ri dags")
+  expect approving(["dgas"]).to_wylie("རི་དགས") == unflagged("ri dgas")
+  expect standard().to_wylie("དམས་མངས") == unflagged("dmas mangs")
+}
