@@ -46,6 +46,19 @@ test "every classical syllable comes back as it was typed, or else is doubted" {
   expect with_two_readings.sorted() == tables.syllables.sorted()
 }
 
+test "the classical tables silently turn no word into another" {
+  // Of the syllables whose letters have two readings, these are in use.
+  words = "dags dgas dangs dbas dmas bags mags mangs 'gas 'bas"
+  tables = classical_tables()
+  expect tables.syllables.all(listed => words.words().has(listed))
+
+  rules = Orthography.new(tables)
+  for word in words.words() {
+    back = to_wylie(to_tibetan(word, rules).text, rules)
+    if back.text != word { expect back.doubts == [:other_reading(word)] }
+  }
+}
+
 test "any three letters make the round trip, side by side or stacked" {
   rules = Orthography.new(classical_tables())
   heads = Letter.all.map(letter => letter.head).filter(form => not form.is_empty())
