@@ -6,7 +6,6 @@
 - **Which brackets do editors use?** We take square ones only, since Extended Wylie uses round and angle brackets for Tibetan punctuation.
 - **Which Wylie do the typists write?** We take Extended Wylie (EWTS), which includes the plain kind.
 - **Should listing settle two readings that have the same root?** With the endings `m` and `ma`, ནམ is `nam` with no note, so by rule 7 listing `nama` mustn't change it. We let the order of the endings decide. We could instead flag such letters until one reading is listed.
-- **Should a reading that the tables settle still be flagged?** It isn't. So རི་དགས becomes `ri dgas`, with no note, where `ri dags` is meant.
 - **Should a needless final a-chung be flagged?** `pa'` and `mdo'` pass, though they're old spellings or slips for `pa'i` and `mdo'i`. The tables would have to say which roots and vowels an ending may follow.
 - **Should a digit directly after a syllable be flagged?** It isn't, so `rgya1`, a slip for `rgyal`, passes.
 - **Must something part `@012A` from the next word?** We don't ask for it. So `@12bkra` is `@12b` and `kra`, with no note, even if `bkra` was meant.
@@ -33,6 +32,7 @@
 - Tibetan is never normalized. A syllable with a one-piece form (U+0F00, U+0F57, U+0F75 and the like), a stack that has ཨ in it, or a sign with no letter, isn't accepted. It stays in Tibetan script, with a note.
 - Wylie to Tibetan and back gives the usual spelling, and not always the one that was typed: `r+ga` comes back as `rga`, and a real space as `_`.
 - Where Tibetan letters have two permitted readings and the tables list neither, the first letter is the root, and the syllable is flagged.
+- A reading that the tables settle isn't flagged. The classical tables settle every pair but `dags` and `dgas`, which a catalog can settle either way.
 - Where the tables permit only one of the first two stacks as the root, that one is the root.
 - A reading whose parts raise no doubt wins over one that passes only by being listed whole, whatever the list's order, and neither is flagged on account of the other. With `nama` listed, both `nam` and `nama` pass, and ནམ is `nam`.
 - Of two readings whose parts raise no doubt, the first that's listed whole is written. Where there's no such reading, the first word that's listed with those letters is.

@@ -52,7 +52,7 @@ Make one `Transliterator`, and use it for every page, from any thread. It conver
 | `prefixes` | Each prefix, and the letters and stacks that it may come before |
 | `vowels` | Vowels with any marks, such as `i` or `oM` |
 | `endings` | All that may follow the vowel, such as `g`, `gs` or `'i` |
-| `syllables` | Whole syllables that are never flagged. They also settle two readings, such as `dgas` and `dags` for དགས. The first that's listed is written. But a reading whose parts raise no doubt, such as `nam`, wins over one that passes only by being listed, such as `nama`. |
+| `syllables` | Whole syllables that are never flagged. They also settle two readings, such as `dags` and `dgas` for དགས, which the classical tables leave open. The first that's listed is written. But a reading whose parts raise no doubt, such as `nam`, wins over one that passes only by being listed, such as `nama`. |
 
 ## The Wylie that it reads and writes
 

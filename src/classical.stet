@@ -36,8 +36,9 @@ export fn classical_tables() -> Tables {
       'i 'o 'am 'ang 'is 'i'o
       'u 'ur 'us 'u'i 'u'o 'u'am 'u'ang 'u'is
       """),
-    // These are all the syllables whose letters have two readings by the tables above.
-    syllables: entries("dgas dangs dbas dmas bags mags mangs 'gas 'bas"),
+    // These settle all the letters that have two readings by the tables above, except དགས. Both
+    // "dags" and "dgas" are in use, so that's for a catalog to settle.
+    syllables: entries("dangs dbas dmas bags mags mangs 'gas 'bas"),
   }
 }
 

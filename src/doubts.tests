@@ -8,7 +8,7 @@ fn doubts(wylie: Str, tables: Tables = classical_tables()) -> List<Doubt> {
 }
 
 test "ordinary syllables raise no doubt" {
-  for wylie in "bsgrubs g.yag gyang dag dga' dge bkra a 'od dwags ba'i spre'u'i mangs dgas".words() {
+  for wylie in "bsgrubs g.yag gyang dag dga' dge bkra a 'od dwags ba'i spre'u'i mangs dmas".words() {
     expect doubts(wylie) == []
   }
 }
