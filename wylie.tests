@@ -489,3 +489,16 @@ test "the deer's two readings are left for a catalog to settle" {
   expect approving(["dgas"]).to_wylie("རི་དགས") == unflagged("ri dgas")
   expect standard().to_wylie("དམས་མངས") == unflagged("dmas mangs")
 }
+
+test "a needless final a-chung is converted, and flagged" {
+  page = "pa' mdo' brda' dge'"
+  script = "པའ་མདོའ་བརྡའ་དགེའ"
+  expect tibetan(page) == script and wylie(script) == page
+  expect wylie_notes(page).map(note => note.0) == ["pa'", "mdo'", "brda'", "dge'"]
+  expect tibetan_notes(script).map(note => note.1) == ["pa'", "mdo'", "brda'", "dge'"]
+  expect approving(["brda'"]).to_tibetan(page).notes.size == 3
+  expect approving(["brda'"]).to_wylie(script).notes.size == 3
+
+  sound = "dga' mkha' g.ya' pa'i mdo'i"
+  expect wylie_notes(sound) == [] and tibetan_notes(tibetan(sound)) == []
+}
