@@ -48,11 +48,23 @@ spec fn has_permitted_parts(shape: Shape, rules: Orthography) -> Bool {
     and (shape.ending.is_empty() or rules.endings.has(shape.ending))
 }
 
-// A spelling that isn't permitted is doubted, one that's listed whole isn't, and no doubt is idle.
+// An ending that's just a-chung is needed only after a prefix and one plain letter with the vowel
+// a.
+spec fn has_needless_a_chung(shape: Shape) -> Bool {
+  shape.ending is [:head(:a_chung)]
+    and (shape.prefix.is_empty() or shape.root.glyphs() is not [_, :sign(:a)])
+}
+
+// A spelling that's listed whole isn't doubted. Any other is, if it isn't permitted or has a
+// needless a-chung. No doubt is idle.
 pub spec fn is_judged(glyphs: [Glyph], doubts: [Doubt], rules: Orthography) -> Bool {
   opaque
   (is_permitted(glyphs, rules) or not doubts.is_empty())
     and (doubts.is_empty() or not rules.syllables.has(glyphs))
+    and (rules.syllables.has(glyphs)
+      or shape_of(glyphs) is not some(shape)
+      or not has_needless_a_chung(shape)
+      or not doubts.is_empty())
     and every doubt in doubts { is_true_of(doubt, glyphs, rules) }
 }
 
