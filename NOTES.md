@@ -6,7 +6,6 @@
 - **Which brackets do editors use?** We take square ones only, since Extended Wylie uses round and angle brackets for Tibetan punctuation.
 - **Which Wylie do the typists write?** We take Extended Wylie (EWTS), which includes the plain kind.
 - **Should listing settle two readings that have the same root?** With the endings `m` and `ma`, ནམ is `nam` with no note, so by rule 7 listing `nama` mustn't change it. We let the order of the endings decide. We could instead flag such letters until one reading is listed.
-- **Should a needless final a-chung be flagged?** `pa'` and `mdo'` pass, though they're old spellings or slips for `pa'i` and `mdo'i`. The tables would have to say which roots and vowels an ending may follow.
 - **Should a digit directly after a syllable be flagged?** It isn't, so `rgya1`, a slip for `rgyal`, passes.
 - **Must something part `@012A` from the next word?** We don't ask for it. So `@12bkra` is `@12b` and `kra`, with no note, even if `bkra` was meant.
 - **Do the typists break lines with no space before the break?** We add no tsheg there, so syllables would run together if the Tibetan lines were joined.
@@ -14,7 +13,7 @@
 ## Rules that must always hold
 1. Every accepted syllable converts to Latin letters and back to the same code points, whatever the tables say.
 2. No spelling is ever corrected. The letters that were typed are the letters that come out, in the same order.
-3. A spelling that the tables don't permit is flagged, and one that they permit isn't, unless its Tibetan letters could be read with another root.
+3. A spelling that the tables don't permit is flagged, and one that they permit isn't, unless its Tibetan letters could be read with another root, or it ends in a needless `'`.
 4. Page markers and editors' notes come out unchanged, between the same syllables.
 5. Nothing that can't be converted is dropped. It stays in the text, with a note.
 6. A note points at the very syllable that it's about.
@@ -39,6 +38,7 @@
 - Tibetan script is judged by the Wylie that's written for it, so tables should list `I` and not only `A+i`.
 - In Tibetan script, a prefix letter is taken for one where the tables permit it, or where a permitted stack and ending follow, as in `gkar`. Otherwise it's the root, as in `mati`.
 - A prefix with one plain letter and no ending, such as `dga`, is flagged whatever the tables of prefixes and endings say.
+- An ending that's just `'` is needed only after a prefix and one plain letter with the vowel a and no mark, as in `dga'`. Anywhere else, as in `pa'`, the syllable is converted and flagged, unless it's listed whole.
 - A Sanskrit word is judged as one syllable, so all that follows its first vowel is its ending.
 - In Tibetan script, the last letters of an unlisted ending get no `a` if each is an ending by itself. So ཀུནད is `kund`, and ཀམལ is `kaml` until `kamala` is listed.
 - A syllable that directly follows a digit, or that a marker or a note cuts in two, is flagged. The halves are converted separately.

@@ -71,7 +71,7 @@ It's Extended Wylie (EWTS). NOTES.md has the finer rules.
 - **Nothing is skipped or moved.** A page is made of whole words, single marks, escapes, foreign text, page markers and editors' notes. The output is what each became, in the same order, and nothing else. So each marker or note that's found stays between the same syllables, byte for byte. No square bracket is taken for scripture.
 - **No spelling is corrected.** A converted syllable has the same letters and signs in both scripts, in the same order, apart from the vowel a, which Tibetan doesn't write, and ཨ, which is added just where a vowel has no consonant.
 - **What can't be converted stays.** A word is copied, with a note, just when it isn't accepted. Anything else that a note calls not converted is copied too.
-- **A spelling that the tables don't permit is flagged,** and what's permitted is just what the caller's tables list, and the thirty letters. Each part that's flagged is really unlisted. A syllable that's listed whole is never doubted. Any other permitted one is doubted only for the two reasons in NOTES.md: a prefix with no ending, or a second permitted reading.
+- **A spelling that the tables don't permit is flagged,** and what's permitted is just what the caller's tables list, and the thirty letters. Each part that's flagged is really unlisted. A syllable that's listed whole is never doubted. Any other is flagged if it ends in a needless `'`, as `pa'` does. A permitted one is doubted only for that, for a prefix with no ending, or for a second permitted reading.
 - **A note points at its syllable,** or whatever else it's about, both on the page and in the output. Its line and column are right, and it names the last page marker that was found before it.
 - **The parts of a syllable, put together, are that syllable,** with the root in the first stack that has a vowel. `parts` returns none only if no stack has one.
 - **No call of a `Transliterator` panics or runs forever.**

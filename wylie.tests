@@ -394,7 +394,7 @@ test "a stray character is named, and only shown if it's safe to print" {
 }
 
 test "each note tells the proofreader what's wrong" {
-  page = "bsg s+t+ra gkar oM kund dga dags k+ 1o @12 \\ ] [see @1a]"
+  page = "bsg s+t+ra gkar oM kund dga pa' dags k+ 1o @12 \\ ] [see @1a]"
   expect (wylie_notes(page) + tibetan_notes("p")).map(
     ((source, _, concern)) => "{source}: {concern}"
   )
@@ -405,6 +405,7 @@ test "each note tells the proofreader what's wrong" {
       `oM: the tables don't list the vowel "oM"`,
       `kund: the tables don't list the ending "nd"`,
       `dga: with no ending, its prefix will be read as the root`,
+      `pa': a final "'" is needed only after a prefix and one plain letter with the vowel a`,
       `dags: its Tibetan letters can also be read as "dgas"`,
       `k+: not converted, since "+" can't stand there`,
       `o: no tsheg comes between it and what's before it`,

@@ -18,6 +18,8 @@ pub type Doubt =
   | unlisted_ending(Text)
   // A prefix and one plain letter need an ending to show which is the root, as in "dga'".
   | missing_ending
+  // The ending is just a-chung, where nothing needs it to show the root, as in "pa'".
+  | needless_a_chung
   // The same Tibetan letters also spell this permitted syllable.
   | other_reading(Text)
 
@@ -30,6 +32,8 @@ Doubt is Shown {
       :unlisted_vowel(vowel) => "the tables don't list the vowel \"{vowel}\""
       :unlisted_ending(ending) => "the tables don't list the ending \"{ending}\""
       :missing_ending => "with no ending, its prefix will be read as the root"
+      :needless_a_chung =>
+        "a final \"'\" is needed only after a prefix and one plain letter with the vowel a"
       :other_reading(other) => "its Tibetan letters can also be read as \"{other}\""
     }
   }
@@ -64,7 +68,7 @@ pub spec fn is_judged(glyphs: [Glyph], doubts: [Doubt], rules: Orthography) -> B
     and (rules.syllables.has(glyphs)
       or shape_of(glyphs) is not some(shape)
       or not has_needless_a_chung(shape)
-      or not doubts.is_empty())
+      or doubts.has(:needless_a_chung))
     and every doubt in doubts { is_true_of(doubt, glyphs, rules) }
 }
 
@@ -89,6 +93,7 @@ spec fn is_true_of_parts(doubt: Doubt, shape: Shape, rules: Orthography) -> Bool
     :missing_ending => not shape.prefix.is_empty()
       and shape.root.glyphs() is [_, :sign(:a)]
       and shape.ending.is_empty()
+    :needless_a_chung => has_needless_a_chung(shape)
   }
 }
 
@@ -100,8 +105,12 @@ pub fn doubts_about(glyphs: [Glyph], rules: Orthography) -> List<Doubt> {
   proved require is_well_formed(glyphs)
   claim is_judged(glyphs, result, rules)
 
-  // A permitted spelling is doubted only if its Tibetan letters could be misread.
-  claim if is_permitted(glyphs, rules) { result is [] | [:missing_ending] | [:other_reading(_)] }
+  // A permitted spelling is doubted only if its Tibetan letters could be misread, or for a needless
+  // a-chung.
+  claim if is_permitted(glyphs, rules) {
+    result is [] | [:missing_ending] | [:other_reading(_)] | [:needless_a_chung]
+  }
+
   claim never panics
 
   if rules.syllables.has(glyphs) { return [] }
@@ -116,20 +125,23 @@ pub fn doubts_about(glyphs: [Glyph], rules: Orthography) -> List<Doubt> {
 
 // Whether its parts raise no doubt, whether or not it's listed whole.
 pub fn is_sound(glyphs: [Glyph], rules: Orthography) -> Bool {
+  proved require is_well_formed(glyphs)
+
   shape_of(glyphs) is some(shape) and doubts_about_parts(shape, rules).is_empty()
 }
 
 fn doubts_about_parts(shape: Shape, rules: Orthography) -> List<Doubt> {
-  claim has_permitted_parts(shape, rules) == (result is [] | [:missing_ending])
+  proved require shape.root.is_whole()
+  claim has_permitted_parts(shape, rules)
+    == (result is [] | [:missing_ending] | [:needless_a_chung])
+  claim if has_needless_a_chung(shape) { result.has(:needless_a_chung) }
   claim every doubt in result { is_true_of_parts(doubt, shape, rules) }
 
   var doubts = List<Doubt>()
   if not shape.prefix.is_empty() {
     if not rules.permits_prefix(shape.onset) {
       doubts.push(:unlisted_prefix(spell(shape.prefix, rules.plain_stacks)))
-    } else if shape.root.letters.size == 1
-        and shape.root.signs == [:sign(:a)]
-        and shape.ending.is_empty() {
+    } else if needs_an_ending(shape) and shape.ending.is_empty() {
       doubts.push(:missing_ending)
     }
   }
@@ -148,24 +160,41 @@ fn doubts_about_parts(shape: Shape, rules: Orthography) -> List<Doubt> {
     doubts.push(:unlisted_ending(spell(shape.ending, rules.plain_stacks)))
   }
 
+  if shape.ending is [:head(:a_chung)] and not needs_an_ending(shape) {
+    doubts.push(:needless_a_chung)
+  }
+
   doubts
 }
 
-// Moves the root from the first stack to the second, or back, and returns that if it's permitted.
+// Whether only an ending would show a reader of the script that the first letter isn't the root.
+fn needs_an_ending(shape: Shape) -> Bool {
+  not shape.prefix.is_empty() and shape.root.letters.size == 1 and shape.root.signs == [:sign(:a)]
+}
+
+// Returns the same letters with the other root, if its parts raise no doubt.
 pub fn other_reading(glyphs: [Glyph], rules: Orthography) -> List<Glyph>? {
   proved require is_well_formed(glyphs)
   claim if result is some(other) {
     is_well_formed(other) and is_other_reading(other, glyphs, rules)
   }
 
+  other = try with_other_root(glyphs, rules)
+  if is_sound(other, rules) { other } else { none }
+}
+
+// Moves the root from the first stack to the second, or back, if the first may be a prefix.
+pub fn with_other_root(glyphs: [Glyph], rules: Orthography) -> List<Glyph>? {
+  proved require is_well_formed(glyphs)
+  claim if result is some(other) { other != glyphs and is_voicing(other, without_a(glyphs)) }
+
   proof is_in_script_without_a(glyphs, glyphs.size)
   written = as_written(glyphs)
   if not may_have_prefix(written, rules) { return none }
   shape = try shape_of(glyphs)
   prove is_voicing(written[..0], written[..0])
-  other = voice_from(written, if shape.prefix.is_empty() { 1 } else { 0 }, rules)
   proof shows_its_root(glyphs, shape)
-  if is_sound(other, rules) { other } else { none }
+  voice_from(written, if shape.prefix.is_empty() { 1 } else { 0 }, rules)
 }
 
 // If the script starts with two letters side by side, an a between them is what makes the first the

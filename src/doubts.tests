@@ -31,6 +31,13 @@ test "a spelling that a reader of the script would take for another is doubted" 
   expect doubts("mngas") == [:other_reading("mangs")]
 }
 
+test "a final a-chung is judged apart from the other parts" {
+  expect doubts("a'") == [:needless_a_chung]
+  expect doubts("gka'") == [:unlisted_prefix("g")]
+  expect doubts("gko'") == [:unlisted_prefix("g"), :needless_a_chung]
+  expect doubts("dgaM'") == [:unlisted_vowel("aM"), :needless_a_chung]
+}
+
 test "both readings are doubted if neither is listed" {
   tables = Tables { ..classical_tables(), syllables: [] }
   expect doubts("dgas", tables) == [:other_reading("dags")]

@@ -1,7 +1,7 @@
 // Converts one syllable, in either direction.
 
 import ./alphabet { Glyph, Unreadable, is_in_script, script_of }
-import ./doubts { Doubt, doubts_about, is_judged, is_sound, other_reading }
+import ./doubts { Doubt, doubts_about, is_judged, is_sound, other_reading, with_other_root }
 import ./reading { is_read_as, is_uncorrected, read, reading_corrects_nothing }
 import ./script
 import ./spelling { spell }
@@ -61,9 +61,12 @@ pub fn to_wylie(tibetan: Str, rules: Orthography) -> Converted fails Unreadable 
   var doubts = doubts_about(glyphs, rules)
 
   // If the tables permit only the other root, the spelling isn't at fault.
-  if doubts is not [] | [:other_reading(_)] and other_reading(glyphs, rules) is some(other) {
-    glyphs = other
-    doubts = doubts_about(glyphs, rules)
+  if doubts is not [] | [:other_reading(_)] and with_other_root(glyphs, rules) is some(other) {
+    other_doubts = doubts_about(other, rules)
+    if other_doubts is [] | [:needless_a_chung] {
+      glyphs = other
+      doubts = other_doubts
+    }
   }
 
   wylie = spell(glyphs, rules.plain_stacks)

@@ -31,8 +31,13 @@ test "every classical syllable comes back as it was typed, or else is doubted" {
         wylie = onset + vowel + ending
         there = to_tibetan(wylie, rules)
         back = to_wylie(there.text, rules)
+
+        // An a-chung is needless just where the syllable would pass without it.
+        expect there.doubts.has(:needless_a_chung)
+          == (ending == "'" and passes(onset + vowel, rules))
         match there.doubts {
           [] => expect back == Converted { text: wylie, doubts: [] }
+          [:needless_a_chung] => expect back == Converted { text: wylie, doubts: there.doubts }
           [:other_reading("dags" | "dgas")] => expect back
             == Converted { text: "dags", doubts: [:other_reading("dgas")] }
           [:other_reading(other)] => {
@@ -170,7 +175,8 @@ test "a spelling that the tables don't permit is never passed in silence" {
         letters_in_row = first + second + third
         expect passes(letters_in_row + "og", rules) == permitted_onsets.has(letters_in_row)
         expect passes("ko" + letters_in_row, rules)
-          == (letters_in_row == "" or tables.endings.has(letters_in_row))
+          == (letters_in_row == ""
+            or (tables.endings.has(letters_in_row) and letters_in_row != "'"))
         expect passes("b{letters_in_row}og", rules) == permitted_onsets.has("b" + letters_in_row)
       }
     }
@@ -190,6 +196,12 @@ test "Tibetan letters with just one permitted reading are given that one" {
 
   no_a = Tables { ..classical_tables(), vowels: ["e"], endings: ["ge"] }
   expect to_wylie("དགེ", Orthography.new(no_a)) == Converted { text: "dge", doubts: [] }
+}
+
+test "a needless a-chung doesn't change which root is chosen" {
+  no_a = Tables { ..classical_tables(), vowels: ["e"], endings: ["ge'", "'"] }
+  expect to_wylie("དགེའ", Orthography.new(no_a))
+    == Converted { text: "dge'", doubts: [:needless_a_chung] }
 }
 
 test "where the tables allow two roots, the listed syllable is written" {
