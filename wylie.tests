@@ -503,3 +503,14 @@ test "a needless final a-chung is converted, and flagged" {
   sound = "dga' mkha' g.ya' pa'i mdo'i"
   expect wylie_notes(sound) == [] and tibetan_notes(tibetan(sound)) == []
 }
+
+test "a digit directly after a syllable is converted, and flagged" {
+  there = standard().to_tibetan("rgya1 po")
+  expect there.text == "རྒྱ༡་པོ" and places("rgya1 po", there) == [(1, 5, "1")]
+  back = standard().to_wylie(there.text)
+  expect back.text == "rgya1 po" and places(there.text, back) == [(1, 4, "༡")]
+
+  expect wylie_notes("ka12").map(note => note.0) == ["1"]
+  expect wylie_notes("ka[1b]2").map(note => note.0) == ["2"]
+  expect wylie_notes("le'u 12 pa/3") == []
+}
