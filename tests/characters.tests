@@ -3,6 +3,7 @@
 
 import ../wylie { Transliterator }
 import /src/alphabet { Letter }
+import /src/asides { Span }
 import /src/classical { classical_tables }
 
 const layout = "\n\r\t\u{0C}\u{FEFF}"
@@ -72,5 +73,27 @@ test "an escape gives its code point, and isn't judged" {
   for char in characters() {
     converted = converter.to_tibetan("\\U{Int(char).hex(8)}")
     expect converted.text == "{char}" and converted.notes == []
+  }
+}
+
+test "a syllable that touches another, or a digit on either side, has a note on the second" {
+  converter = Transliterator.new(classical_tables())
+  digits = "0123456789".chars.map(char => "{char}")
+  keys = "{wylie_marks}{layout} ".chars.map(char => "{char}").filter(key => key != "@") + ["ka"]
+  between = each("", "[1b]", "@1b", "[sic]", "[1b][sic]")
+  for first in keys {
+    for second in keys {
+      page = "{first}{between}{second}"
+      if page == "kaka" { continue }  // That's one word.
+      touches = (first == "ka" or second == "ka")
+        and [first, second].all(key => key == "ka" or digits.has(key))
+
+      there = converter.to_tibetan(page)
+      back = converter.to_wylie(there.text)
+      on_second = Span { start: page.size - second.size, end: page.size }
+      expected: List<Span> = if touches { [on_second] } else { [] }
+      expect there.notes.map(note => note.source) == expected
+      expect back.notes.map(note => note.source) == there.notes.map(note => note.output)
+    }
   }
 }
