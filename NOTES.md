@@ -6,7 +6,6 @@
 - **Which brackets do editors use?** We take square ones only, since Extended Wylie uses round and angle brackets for Tibetan punctuation.
 - **Which Wylie do the typists write?** We take Extended Wylie (EWTS), which includes the plain kind.
 - **Should listing settle two readings that have the same root?** With the endings `m` and `ma`, ནམ is `nam` with no note, so by rule 7 listing `nama` mustn't change it. We let the order of the endings decide. We could instead flag such letters until one reading is listed.
-- **Should a digit directly after a syllable be flagged?** It isn't, so `rgya1`, a slip for `rgyal`, passes.
 - **Must something part `@012A` from the next word?** We don't ask for it. So `@12bkra` is `@12b` and `kra`, with no note, even if `bkra` was meant.
 - **Do the typists break lines with no space before the break?** We add no tsheg there, so syllables would run together if the Tibetan lines were joined.
 
@@ -42,6 +41,7 @@
 - A Sanskrit word is judged as one syllable, so all that follows its first vowel is its ending.
 - In Tibetan script, the last letters of an unlisted ending get no `a` if each is an ending by itself. So ཀུནད is `kund`, and ཀམལ is `kaml` until `kamala` is listed.
 - A syllable that directly follows a digit, or that a marker or a note cuts in two, is flagged. The halves are converted separately.
+- A digit that directly follows a syllable is converted and flagged, even with a marker, a note or an unmatched bracket between, and even if it's typed as an escape (`\u0F21`). The note points at that one digit.
 - An editor's note that holds a line break (a line feed or a carriage return), or a page marker at any depth, is copied and flagged once, as a whole.
 - A `[` that's never closed is copied with its line, up to the first page marker or else the line's end. That marker counts, and conversion goes on after it. A stray `]` is copied. Both are flagged. A backslash doesn't escape a bracket.
 - A page marker inside an editor's note isn't taken for one, even after an unclosed `[`. Later notes name the marker before it.

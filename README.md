@@ -82,6 +82,7 @@ The claims are in wylie.stet, and those about a whole page are defined in src/le
 - The round trip of a whole page, with its punctuation, spaces and escapes. Of what `to_wylie` writes for punctuation, digits, spaces and foreign text, all that's proved is that it isn't empty. The tests try every two characters, every short page, and random pages and tables.
 - The alphabet, which the claims share with the code: the code point of each letter, mark and escape, and which characters end a word. Also which Wylie is accepted, and which of its letters are stacked.
 - Where a page marker or an editor's note starts and ends, which of the two it is, and whether a note holds a line break or a marker. Also spotting an unmatched bracket, a stray backslash or a marker with no side.
+- That a syllable or a digit with no tsheg before it is flagged where NOTES.md says.
 - That good tables are accepted, and bad ones refused.
 - Which root is chosen for Tibetan script, which other stacks get an a, and that no needless dot is written between letters.
 - Which listed word is written, and that approving one more at the end of the list changes no syllable that had no note.

@@ -376,7 +376,7 @@ test "each note says where it is, and what wasn't converted is copied" (
     match note.concern {
       :unreadable(_) | :unmatched_bracket | :long_note | :unfinished_marker | :bad_escape =>
         expect output == source
-      :doubtful(_) | :runs_on | :foreign_text =>
+      :doubtful(_) | :runs_on | :digit_after_syllable | :foreign_text =>
         expect output == in_direction(source, is_wylie).text
     }
   }
@@ -394,7 +394,7 @@ test "a stray character is named, and only shown if it's safe to print" {
 }
 
 test "each note tells the proofreader what's wrong" {
-  page = "bsg s+t+ra gkar oM kund dga pa' dags k+ 1o @12 \\ ] [see @1a]"
+  page = "bsg s+t+ra gkar oM kund dga pa' dags k+ 1o ka2 @12 \\ ] [see @1a]"
   expect (wylie_notes(page) + tibetan_notes("p")).map(
     ((source, _, concern)) => "{source}: {concern}"
   )
@@ -409,6 +409,7 @@ test "each note tells the proofreader what's wrong" {
       `dags: its Tibetan letters can also be read as "dgas"`,
       `k+: not converted, since "+" can't stand there`,
       `o: no tsheg comes between it and what's before it`,
+      `2: no tsheg comes between this digit and the syllable before it`,
       `@12: not converted, since it looks like a page marker with no side`,
       `\: not converted, since it starts no escape`,
       `]: not converted, since its bracket has no partner`,
@@ -512,5 +513,6 @@ test "a digit directly after a syllable is converted, and flagged" {
 
   expect wylie_notes("ka12").map(note => note.0) == ["1"]
   expect wylie_notes("ka[1b]2").map(note => note.0) == ["2"]
+  expect wylie_notes(`ka\u0F21`) == [(`\u0F21`, "༡", :digit_after_syllable)]
   expect wylie_notes("le'u 12 pa/3") == []
 }

@@ -63,7 +63,7 @@ fn spell_mark(char: Char, previous: Role, next: Char?) -> Text {
 
 fn is_in_syllable(char: Char) -> Bool { role_of(char) == :syllable }
 
-fn is_foreign(char: Char) -> Bool { role_of(char) == :figure and not is_tibetan_digit(char) }
+fn is_foreign(char: Char) -> Bool { role_of(char) == :foreign }
 
 fn foreign_piece(foreign: Str) -> Piece {
   claim result.size == foreign.size and result.concerns == [:foreign_text]
@@ -71,7 +71,7 @@ fn foreign_piece(foreign: Str) -> Piece {
 
   var text = ""
   for char in foreign.chars { text.add(escaped(char)) }
-  Piece { size: foreign.size, text, role: :figure, concerns: [:foreign_text] }
+  Piece { size: foreign.size, text, role: :foreign, concerns: [:foreign_text] }
 }
 
 // After a backslash, a u would start a longer escape, and an @ could start a page marker.

@@ -10,7 +10,7 @@ test "a syllable ends at a space, a mark, a digit, an escape or a line break" {
 }
 
 test "a space is a tsheg unless it follows a gap" {
-  expect first(" ", each(Role.syllable, Role.figure)).text == "་"
+  expect first(" ", each(Role.syllable, Role.digit, Role.foreign)).text == "་"
   expect first(" ", :gap).text == " "
   expect first("_", :syllable).text == " "
 }
@@ -23,8 +23,8 @@ test "a syllable with a stray character is copied whole" {
 test "an escape gives any character" {
   expect first(`\u0F0E1`) == Piece { size: 6, text: "༎", role: :gap }
   expect first(`\u0f00`) == Piece { size: 6, text: "ༀ", role: :syllable }
-  expect first(`\U00020000`) == Piece { size: 10, text: "𠀀", role: :figure }
-  expect first(`\ka`) == Piece { size: 2, text: "k", role: :figure }
+  expect first(`\U00020000`) == Piece { size: 10, text: "𠀀", role: :foreign }
+  expect first(`\ka`) == Piece { size: 2, text: "k", role: :foreign }
 }
 
 test "a backslash that starts no escape is copied" {

@@ -89,6 +89,8 @@ pub spec fn Segment.concerns(self) -> [Concern] {
     :aside(_) => []
     :piece(piece, _) if piece.role == :syllable and @start.role != :gap =>
       [Concern.runs_on] + piece.concerns
+    :piece(piece, _) if piece.role == :digit and @start.role == :syllable =>
+      [Concern.digit_after_syllable] + piece.concerns
     :piece(piece, _) => piece.concerns
   }
 }

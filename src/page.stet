@@ -147,6 +147,8 @@ fn Draft.add_piece(edit self, page: Str, piece: Piece, ahead: Str) {
   output = append(edit @text, piece.text)
   if piece.role == :syllable and @previous != :gap {
     @notebook.add(page, [:runs_on], source, output)
+  } else if piece.role == :digit and @previous == :syllable {
+    @notebook.add(page, [:digit_after_syllable], source, output)
   }
 
   @notebook.add(page, piece.concerns, source, output)

@@ -15,6 +15,8 @@ pub type Concern =
   // No tsheg or punctuation comes between this syllable and the syllable or digit before it. If an
   // aside cuts a syllable in two, this is the second half, and each half was converted by itself.
   | runs_on
+  // This digit directly follows a syllable, so it may be a slip for a letter. It was converted.
+  | digit_after_syllable
   // A ], or a [ with its line up to any page marker, which is in the output as it stands.
   | unmatched_bracket
   // An editor's note that holds a line break or a page marker. It's in the output as it stands.
@@ -32,6 +34,7 @@ Concern is Shown {
       :doubtful(doubt) => "{doubt}"
       :unreadable(why) => "not converted, since {why}"
       :runs_on => "no tsheg comes between it and what's before it"
+      :digit_after_syllable => "no tsheg comes between this digit and the syllable before it"
       :unmatched_bracket => "not converted, since its bracket has no partner"
       :long_note => "copied as an editor's note, though it holds a line break or a page marker"
       :unfinished_marker => "not converted, since it looks like a page marker with no side"
@@ -41,9 +44,9 @@ Concern is Shown {
   }
 }
 
-// A space in Wylie is a tsheg after a syllable or a figure, and a real space after a gap. A figure
-// is a digit or a foreign character, and a gap is white space or punctuation.
-pub type Role = syllable | figure | gap
+// A gap is white space or punctuation. A space in Wylie is a real space after a gap, and a tsheg
+// after anything else.
+pub type Role = syllable | digit | foreign | gap
 
 // `size` bytes of the page, and what they become.
 pub data Piece { size: Size, text: Text, role: Role, concerns: List<Concern> = [] }
