@@ -2,26 +2,25 @@
 
 ## Open questions
 - **Where should an unclosed `[` stop if its line ends inside an editor's note,** as in `[sic ka [two⏎lines]`? Stopping at the line's end would convert the rest of that note, against rule 4. So we stop before the note, which is flagged by itself.
-- **What does a page marker look like?** SPEC.md doesn't say. We take `[12a]`, `[12b.3]`, `[12]` and `@012A`.
-- **Which brackets do editors use?** We take square ones only, since Extended Wylie uses round and angle brackets for Tibetan punctuation.
-- **Which Wylie do the typists write?** We take Extended Wylie (EWTS), which includes the plain kind.
 - **Should listing settle two readings that have the same root?** With the endings `m` and `ma`, ནམ is `nam` with no note, so by rule 7 listing `nama` mustn't change it. We let the order of the endings decide. We could instead flag such letters until one reading is listed.
-- **Must something part `@012A` from the next word?** We don't ask for it. So `@12bkra` is `@12b` and `kra`, with no note, even if `bkra` was meant.
-- **Do the typists break lines with no space before the break?** We add no tsheg there, so syllables would run together if the Tibetan lines were joined.
 
 ## Rules that must always hold
-1. Every accepted syllable converts to Latin letters and back to the same code points, whatever the tables say.
+1. Any page of Tibetan script, and so every accepted syllable, converts to Wylie and back to the same code points, whatever the tables say.
 2. No spelling is ever corrected. The letters that were typed are the letters that come out, in the same order.
 3. A spelling that the tables don't permit is flagged, and one that they permit isn't, unless its Tibetan letters could be read with another root, or it ends in a needless `'`.
-4. Page markers and editors' notes come out unchanged, between the same syllables.
+4. Page markers and editors' notes, flagged or not, come out unchanged, between the same syllables.
 5. Nothing that can't be converted is dropped. It stays in the text, with a note.
 6. A note points at the very syllable that it's about.
 7. Approving one more word, at the end of the list, never changes the Wylie written for a syllable that had no note.
 
 ## Other rules
+- The typists' Wylie is Extended Wylie (EWTS), which includes the plain kind.
+- A page marker has one of the forms `[12a]`, `[12b.3]`, `[12]` and `@012A`.
+- Nothing has to part `@012A` from the next word. So `@12bkra` is `@12b` and `kra`, with no note.
+- Editors' notes are in square brackets only, since EWTS uses round and angle brackets for Tibetan punctuation.
 - A space in Wylie is a tsheg after a syllable or a digit, even with a marker or a note between. Anywhere else it's a real space, so `/ /` has no tsheg. EWTS would make it one.
 - `//` is two shads. EWTS makes it the one character ༎, which is `\u0F0E` here.
-- Line breaks, tabs, form feeds and a byte order mark are copied. No tsheg is added at the end of a line.
+- Line breaks, tabs, form feeds and a byte order mark are copied. No tsheg is added at a line break, even with no space before it.
 - A curled apostrophe is read as `'`, on a page and in the tables. Capitals are never folded, so `bKra` isn't converted.
 - EWTS's `f` and `v` aren't read. Type `pha^` and `ba^`.
 - An escape gives its character and isn't judged by the tables, even if it's a Tibetan letter.

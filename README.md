@@ -16,7 +16,7 @@ hosts/rust is a small caller. It writes the page to standard output, and the not
     samples/page.txt:2:26: [1b] pad+ma: the tables don't list the ending "d+ma"
     samples/page.txt:2:38: [1b] shiq: not converted, since Wylie has no "q" (U+0071)
 
-`to-wylie` converts the other way. A last argument such as `samples/tables.txt` adds rows to the classical tables, and `cargo test` runs the caller's tests.
+`to-wylie` converts the other way. A last argument such as `samples/tables.txt` adds rows to the classical tables. Its syllables go before the classical ones, so it can settle their readings the other way. `cargo test` runs the caller's tests.
 
 ## Call it
 
