@@ -192,7 +192,6 @@ pub fn with_other_root(glyphs: [Glyph], rules: Orthography) -> List<Glyph>? {
   written = as_written(glyphs)
   if not may_have_prefix(written, rules) { return none }
   shape = try shape_of(glyphs)
-  prove is_voicing(written[..0], written[..0])
   proof shows_its_root(glyphs, shape)
   voice_from(written, if shape.prefix.is_empty() { 1 } else { 0 }, rules)
 }
