@@ -33,6 +33,7 @@
 - Where the tables permit only one of the first two stacks as the root, that one is the root.
 - A reading whose parts raise no doubt wins over one that passes only by being listed whole, whatever the list's order, and neither is flagged on account of the other. With `nama` listed, both `nam` and `nama` pass, and ནམ is `nam`.
 - Of two readings whose parts raise no doubt, the first that's listed whole is written. Where there's no such reading, the first word that's listed with those letters is.
+- Only another root makes a second reading. Of two listed endings with the same Tibetan letters, such as `m` and `ma`, just the first is tried.
 - Tibetan script is judged by the Wylie that's written for it, so tables should list `I` and not only `A+i`.
 - In Tibetan script, a prefix letter is taken for one where the tables permit it, or where a permitted stack and ending follow, as in `gkar`. Otherwise it's the root, as in `mati`.
 - A prefix with one plain letter and no ending, such as `dga`, is flagged whatever the tables of prefixes and endings say.
