@@ -1,17 +1,20 @@
 # Notes
 
 ## Open questions
-- **Where should an unclosed `[` stop if its line ends inside an editor's note,** as in `[sic ka [two⏎lines]`? Stopping at the line's end would convert the rest of that note, against rule 4. So we stop before the note, which is flagged by itself.
-- **Should listing settle two readings that have the same root?** With the endings `m` and `ma`, ནམ is `nam` with no note, so by rule 7 listing `nama` mustn't change it. We let the order of the endings decide. We could instead flag such letters until one reading is listed.
+- **Is `Ta` a longer Sanskrit ending than `T`?** We measure an ending in Tibetan script, so they tie, and the first that's listed and makes the syllable Sanskrit is written. The standard tables have no such pair.
+- **Should the standard Sanskrit tables list `ng` by itself?** It's one of Sanskrit's letters, so they do. But then ཌང and སཱངས pass as `Danga` and `sAngas`, though `Dang` and `sAngs` are flagged in Wylie. Without it, they'd be flagged in both scripts, and so would `ngaM`.
 
 ## Rules that must always hold
 1. Any page of Tibetan script, and so every accepted syllable, converts to Wylie and back to the same code points, whatever the tables say.
 2. No spelling is ever corrected. The letters that were typed are the letters that come out, in the same order.
-3. A spelling that the tables don't permit is flagged, and one that they permit isn't, unless its Tibetan letters could be read with another root, or it ends in a needless `'`.
+3. A spelling that the Tibetan tables don't permit is flagged, and one that they permit isn't, unless its Tibetan letters could be read with another root, or it ends in a needless `'`. But a Sanskrit syllable has no note on its spelling.
 4. Page markers and editors' notes, flagged or not, come out unchanged, between the same syllables.
 5. Nothing that can't be converted is dropped. It stays in the text, with a note.
 6. A note points at the very syllable that it's about.
-7. Approving one more word, at the end of the list, never changes the Wylie written for a syllable that had no note.
+7. Approving one more word, at the end of the list, never changes the Wylie written for a syllable that had no note and wasn't Sanskrit.
+8. Sanskrit tables hide nothing. Whatever has a note without them keeps it, or is a Sanskrit syllable and lies in exactly one passage. They add no note.
+9. Sanskrit tables never change the Tibetan script that's written, nor the Wylie of a syllable that isn't Sanskrit.
+10. A syllable that's Sanskrit in Wylie is never flagged for its spelling on the way back.
 
 ## Other rules
 - The typists' Wylie is Extended Wylie (EWTS), which includes the plain kind.
@@ -33,8 +36,8 @@
 - Where the tables permit only one of the first two stacks as the root, that one is the root.
 - A reading whose parts raise no doubt wins over one that passes only by being listed whole, whatever the list's order, and neither is flagged on account of the other. With `nama` listed, both `nam` and `nama` pass, and ནམ is `nam`.
 - Of two readings whose parts raise no doubt, the first that's listed whole is written. Where there's no such reading, the first word that's listed with those letters is.
-- Only another root makes a second reading. Of two listed endings with the same Tibetan letters, such as `m` and `ma`, just the first is tried.
-- Tibetan script is judged by the Wylie that's written for it, so tables should list `I` and not only `A+i`.
+- Only another root makes a second reading. Of two listed endings with the same Tibetan letters, such as `m` and `ma`, just the first is tried, and listing a word whole doesn't choose between them.
+- Tibetan script is judged by the Wylie that's written for it, so the Tibetan tables should list `I` and not only `A+i`.
 - In Tibetan script, a prefix letter is taken for one where the tables permit it, or where a permitted stack and ending follow, as in `gkar`. Otherwise it's the root, as in `mati`.
 - A prefix with one plain letter and no ending, such as `dga`, is flagged whatever the tables of prefixes and endings say.
 - An ending that's just `'` is needed only after a prefix and one plain letter with the vowel a and no mark, as in `dga'`. Anywhere else, as in `pa'`, the syllable is converted and flagged, unless it's listed whole.
@@ -44,8 +47,19 @@
 - A digit that directly follows a syllable is converted and flagged, even with a marker, a note or an unmatched bracket between, and even if it's typed as an escape (`\u0F21`). The note points at that one digit.
 - An editor's note that holds a line break (a line feed or a carriage return), or a page marker at any depth, is copied and flagged once, as a whole.
 - A `[` that's never closed is copied with its line, up to the first page marker or else the line's end. That marker counts, and conversion goes on after it. A stray `]` is copied. Both are flagged. A backslash doesn't escape a bracket.
+- If the line of an unclosed `[` ends inside an editor's note, as in `[sic ka [two⏎lines]`, the copy stops before that note, which is flagged by itself.
 - A page marker inside an editor's note isn't taken for one, even after an unclosed `[`. Later notes name the marker before it.
 - `@12`, with no side, is copied and flagged.
 - Text in another script on a Tibetan page is flagged, and escaped in the Wylie so that it comes back unchanged.
 - Only a line feed starts a new line in a note's line number. A carriage return by itself doesn't.
 - A bad entry in the tables is refused, and nothing is converted.
+- A syllable is Sanskrit if all of these hold. It then loses the notes on its spelling, and keeps any others.
+  1. Without the Sanskrit tables, its spelling would be flagged.
+  2. It's one or more Sanskrit stacks, each with a Sanskrit vowel, and then at most one Sanskrit ending. It has no prefix.
+  3. No ending directly follows a mark, and a vowel lacks a consonant only at the start or directly after a mark. That goes for a vowel in an ending too.
+  4. The Tibetan tables don't permit one of those stacks or vowels, or that ending.
+- Every sign that isn't a vowel is a mark. If a word can be cut into Sanskrit parts in several ways, one that meets those rules is enough.
+- Tibetan letters that would be flagged are Sanskrit if any reading of them meets the last three of those rules. The one with the longest ending is written.
+- A Sanskrit vowel or ending is written as it's listed, even `A+i`. Of two vowels with the same code points, the first that the Tibetan tables don't permit is written, or else the first.
+- A passage starts and ends with a Sanskrit syllable. Two are joined if at most five other words, and no page marker, come between them.
+- A word that can't be converted counts toward those five, and so does each half of one that an editor's note cuts. Nothing but a word counts, and nothing but a page marker ends a passage early: not an escaped letter, foreign text, `@12`, or what's copied with an unmatched bracket.
