@@ -20,12 +20,32 @@ pub data Tables {
   // "dgas" do, the first that's listed here is the one that's written. But a reading whose parts
   // raise no doubt, such as "nam", wins over one that passes only by being here, such as "nama".
   syllables: List<Text>,
+  // While these are empty, no syllable is Sanskrit.
+  sanskrit: SanskritTables = SanskritTables {},
+}
+
+// The parts of Sanskrit words. They judge only what the Tibetan tables would flag.
+pub data SanskritTables {
+  // Stacks such as "d+m", and single letters too. They never decide which letters are stacked.
+  stacks: List<Text> = [],
+  // Vowels along with any marks, such as "a", "I" or "oM".
+  vowels: List<Text> = [],
+  // All that may follow the last stack's vowel, such as "T" or "'i".
+  endings: List<Text> = [],
 }
 
 // A prefix, and the letters and stacks that it may come before.
 pub data Prefix { letter: Text, before: List<Text> }
 
-pub type Table = stacks | prefixes | vowels | endings | syllables
+pub type Table =
+  | stacks
+  | prefixes
+  | vowels
+  | endings
+  | syllables
+  | sanskrit_stacks
+  | sanskrit_vowels
+  | sanskrit_endings
 
 // An entry that isn't Wylie, or isn't the kind of thing that its table lists.
 pub data BadEntry { table: Table, entry: Text }
@@ -42,6 +62,7 @@ pub type Orthography {
   vowels: Set<List<Glyph>>,
   pub readonly endings: Spellings,
   pub readonly syllables: Spellings,
+  pub readonly sanskrit: SanskritParts,
 }
   // A-chen is never a prefix, since Wylie can't write it with no vowel.
   claim not @prefixes.has(:a_chen)
@@ -57,6 +78,7 @@ pub spec fn Orthography.follows(self, tables: Tables) -> Bool {
         and @endings.has(glyphs) == lists(tables.endings, glyphs, @plain_stacks)
         and @syllables.has(glyphs) == lists(tables.syllables, glyphs, @plain_stacks)
     }
+    and @sanskrit.follows(tables.sanskrit, @plain_stacks)
 }
 
 spec fn is_one_of_thirty(glyphs: [Glyph]) -> Bool { glyphs is [:head(letter)] and letter.is_native }
@@ -97,15 +119,16 @@ pub fn Orthography.new(tables: Tables) -> Orthography fails BadEntry {
   claim if succeeds { result.follows(tables) }
   claim never panics
 
-  (plain_stacks, stacks) = read_stacks(tables.stacks)
+  (plain_stacks, stacks) = read_stacks(:stacks, tables.stacks)
   (prefixes, prefixed) = read_prefixes(tables.prefixes)
   Orthography {
     stacks,
     prefixes,
     prefixed,
-    vowels: read_vowels(tables.vowels),
+    vowels: read_vowels(:vowels, tables.vowels),
     endings: Spellings.new(:endings, tables.endings, plain_stacks),
     syllables: Spellings.new(:syllables, tables.syllables, plain_stacks),
+    sanskrit: SanskritParts.new(tables.sanskrit, plain_stacks),
     plain_stacks,
   }
 }
@@ -121,6 +144,30 @@ pub fn Orthography.permits_prefix(self, prefix_and_letters: [Glyph]) -> Bool {
 }
 
 pub fn Orthography.permits_vowel(self, signs: [Glyph]) -> Bool { @vowels.has(signs) }
+
+pub type SanskritParts {
+  pub readonly stacks: Set<List<Glyph>>,
+  pub readonly vowels: Set<List<Glyph>>,
+  pub readonly endings: Set<List<Glyph>>,
+}
+
+spec fn SanskritParts.follows(self, tables: SanskritTables, plain_stacks: Stacks) -> Bool {
+  every glyphs: List<Glyph> {
+    @stacks.has(glyphs) == lists_stack(tables.stacks, glyphs)
+      and @vowels.has(glyphs) == lists_vowel(tables.vowels, glyphs)
+      and @endings.has(glyphs) == lists(tables.endings, glyphs, plain_stacks)
+  }
+}
+
+// `plain_stacks` are the Tibetan ones, since the endings have to be read as a page is.
+fn SanskritParts.new(tables: SanskritTables, plain_stacks: Stacks) -> SanskritParts fails BadEntry {
+  claim if succeeds { result.follows(tables, plain_stacks) }
+
+  (_, stacks) = read_stacks(:sanskrit_stacks, tables.stacks)
+  vowels = read_vowels(:sanskrit_vowels, tables.vowels)
+  endings = Spellings.new(:sanskrit_endings, tables.endings, plain_stacks).all
+  SanskritParts { stacks, vowels, endings }
+}
 
 // Endings or whole syllables, which can also be found by what Tibetan script shows of them.
 pub type Spellings { all: Set<List<Glyph>>, by_script: Map<List<Glyph>, List<List<Glyph>>> }
@@ -164,7 +211,7 @@ pub fn Spellings.find(self, written: [Glyph]) -> read List<Glyph>? {
 // Leaves out the vowel a, as Tibetan script does.
 pub fn as_written(glyphs: [Glyph]) -> List<Glyph> { glyphs.filter(glyph => glyph != :sign(:a)) }
 
-fn read_stacks(entries: [Text]) -> (Stacks, Set<List<Glyph>>) fails BadEntry {
+fn read_stacks(table: Table, entries: [Text]) -> (Stacks, Set<List<Glyph>>) fails BadEntry {
   claim if succeeds {
     every row: List<Letter> { result.0.lists(row) == lists_row(entries, row) }
   }
@@ -180,7 +227,7 @@ fn read_stacks(entries: [Text]) -> (Stacks, Set<List<Glyph>>) fails BadEntry {
       stacks.has(glyphs) == lists_stack(entries[..done], glyphs)
     }
 
-    letters = stack_letters(entry) else fail BadEntry { table: :stacks, entry }
+    letters = stack_letters(entry) else fail BadEntry { table, entry }
     if not entry.contains("+") { plain_stacks.add(letters) }
     stacks.add(stacked(letters))
   }
@@ -222,7 +269,7 @@ fn read_prefixes(rows: [Prefix]) -> (Set<Letter>, Set<List<Glyph>>) fails BadEnt
   (prefixes, prefixed)
 }
 
-fn read_vowels(entries: [Text]) -> Set<List<Glyph>> fails BadEntry {
+fn read_vowels(table: Table, entries: [Text]) -> Set<List<Glyph>> fails BadEntry {
   claim if succeeds {
     every signs: List<Glyph> { result.has(signs) == lists_vowel(entries, signs) }
   }
@@ -231,9 +278,9 @@ fn read_vowels(entries: [Text]) -> Set<List<Glyph>> fails BadEntry {
   for done, entry in entries {
     invariant every signs: List<Glyph> { vowels.has(signs) == lists_vowel(entries[..done], signs) }
 
-    glyphs = read_entry(:vowels, entry, Stacks.new())
+    glyphs = read_entry(table, entry, Stacks.new())
     if glyphs[0] != :head(:a_chen) or split_stacks(glyphs).size > 1 {
-      fail BadEntry { table: :vowels, entry }
+      fail BadEntry { table, entry }
     }
 
     vowels.add(glyphs[1..])

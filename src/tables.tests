@@ -72,3 +72,31 @@ test "an entry may be as long as its kind allows" {
     syllables: ["bg.r+k+Sh+m+YA+u~M`d+mas"],
   }) succeeds
 }
+
+fn with_sanskrit(sanskrit: SanskritTables) -> Orthography {
+  Orthography.new(Tables { ..empty, sanskrit })
+}
+
+test "a bad Sanskrit entry is reported with its table" {
+  expect with_sanskrit(SanskritTables { stacks: [each("", "q", "ka", "d.m")] }) fails BadEntry {
+    table: :sanskrit_stacks,
+    ..,
+  }
+
+  expect with_sanskrit(SanskritTables { vowels: [each("", "k", "M", "oMAH")] }) fails BadEntry {
+    table: :sanskrit_vowels,
+    ..,
+  }
+
+  expect with_sanskrit(SanskritTables { endings: [each("", "q", "M")] }) fails BadEntry {
+    table: :sanskrit_endings,
+    ..,
+  }
+}
+
+test "a Sanskrit stack isn't a Tibetan one, and doesn't change how a row is read" {
+  rules = with_sanskrit(SanskritTables { stacks: [each("dm", "d+m")] })
+  expect rules.sanskrit.stacks.has(stacked([:da, :ma]))
+  expect not rules.permits_stack(stacked([:da, :ma]))
+  expect rules.plain_stacks.height([:da, :ma]) == 1
+}
