@@ -84,6 +84,8 @@ pub fn Glyph.script(self) -> Str {
 
 pub fn Glyph.is_vowel(self) -> Bool { self is :sign(sign) and sign.is_vowel }
 
+pub fn Glyph.is_mark(self) -> Bool { self is :sign(sign) and not sign.is_vowel }
+
 pub fn Glyph.letter(self) -> Letter? {
   match self {
     :head(letter) | :below(letter) => letter

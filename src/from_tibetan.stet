@@ -1,7 +1,7 @@
 // Converts the next piece of a Tibetan page, so that from_wylie gives the same code points back.
 
 import ./marks { is_layout, is_tibetan_digit, role_of, tsheg, wylie_mark }
-import ./pieces { Piece, Role, copied_piece, run_of, run_size, syllable_piece }
+import ./pieces { Piece, Role, run_of, run_size, syllable_piece, unreadable_piece }
 import ./syllable
 import ./tables { Orthography }
 
@@ -11,6 +11,7 @@ pub spec fn is_faithful(piece: Piece, text: Str, rules: Orthography) -> Bool {
   opaque
   first = text.chars.first() else return false
   if not piece.is_in(text) { return false }
+  if (piece.word is not none) != is_in_syllable(first) { return false }
   source = text.bytes[..piece.size]
   if is_in_syllable(first) {
     return piece.size == run_size(text, is_in_syllable)
@@ -18,7 +19,7 @@ pub spec fn is_faithful(piece: Piece, text: Str, rules: Orthography) -> Bool {
       and if syllable.is_accepted_tibetan(source) {
         piece.is_syllable(piece.text, source, rules)
       } else {
-        piece.text.bytes == source and piece.concerns is [:unreadable(_)]
+        piece.text.bytes == source and piece.concerns is [:unreadable(_)] and piece.word == :other
       }
   }
 
@@ -42,7 +43,7 @@ pub fn next_piece(text: Str, previous: Role, rules: Orthography) -> Piece {
   if role == :syllable {
     word = run_of(text, is_in_syllable)
     return syllable_piece(word.size, syllable.to_wylie(word, rules)) catch why {
-      copied_piece(word, :syllable, :unreadable(why))
+      unreadable_piece(word, why)
     }
   }
 

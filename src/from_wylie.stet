@@ -2,7 +2,7 @@
 
 import ./asides { digits }
 import ./marks { is_layout, role_of, tibetan_mark, tsheg }
-import ./pieces { Piece, Role, copied_piece, run_of, run_size, syllable_piece }
+import ./pieces { Piece, Role, copied_piece, run_of, run_size, syllable_piece, unreadable_piece }
 import ./syllable
 import ./tables { Orthography }
 import ./tokens { straighten }
@@ -13,6 +13,7 @@ pub spec fn is_faithful(piece: Piece, text: Str, previous: Role, rules: Orthogra
   opaque
   first = text.chars.first() else return false
   if not piece.is_in(text) { return false }
+  if (piece.word is not none) != is_in_word(first) { return false }
   source = text.bytes[..piece.size]
   if is_in_word(first) {
     typed = source.replace("’", "'").replace("‘", "'")
@@ -21,7 +22,7 @@ pub spec fn is_faithful(piece: Piece, text: Str, previous: Role, rules: Orthogra
       and if syllable.is_accepted_wylie(typed, rules) {
         piece.is_syllable(typed, piece.text, rules)
       } else {
-        piece.text.bytes == source and piece.concerns is [:unreadable(_)]
+        piece.text.bytes == source and piece.concerns is [:unreadable(_)] and piece.word == :other
       }
   }
 
@@ -63,7 +64,7 @@ pub fn next_piece(text: Str, previous: Role, rules: Orthography) -> Piece {
   // A stray character spoils its whole syllable, since the rest might be stacked wrongly.
   word = run_of(text, is_in_word)
   syllable_piece(word.size, syllable.to_tibetan(straighten(word), rules)) catch why {
-    copied_piece(word, :syllable, :unreadable(why))
+    unreadable_piece(word, why)
   }
 }
 

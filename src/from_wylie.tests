@@ -6,7 +6,7 @@ fn first(text: Str, previous: Role = :gap) -> Piece {
 
 test "a syllable ends at a space, a mark, a digit, an escape or a line break" {
   expect first("bkra" + each("", " shis", "/", "1", "\\k", "\r\n"))
-    == Piece { size: 4, text: "བཀྲ", role: :syllable }
+    == Piece { size: 4, text: "བཀྲ", role: :syllable, word: :other }
 }
 
 test "a space is a tsheg unless it follows a gap" {
@@ -16,8 +16,8 @@ test "a space is a tsheg unless it follows a gap" {
 }
 
 test "a syllable with a stray character is copied whole" {
-  expect first("bqra shis") == copied_piece("bqra", :syllable, :unreadable(:unknown('q')))
-  expect first("kཀ ") == copied_piece("kཀ", :syllable, :unreadable(:unknown('ཀ')))
+  expect first("bqra shis") == unreadable_piece("bqra", :unknown('q'))
+  expect first("kཀ ") == unreadable_piece("kཀ", :unknown('ཀ'))
 }
 
 test "an escape gives any character" {

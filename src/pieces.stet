@@ -48,8 +48,17 @@ Concern is Shown {
 // after anything else.
 pub type Role = syllable | digit | foreign | gap
 
-// `size` bytes of the page, and what they become.
-pub data Piece { size: Size, text: Text, role: Role, concerns: List<Concern> = [] }
+pub type Word = sanskrit | other
+
+// `size` bytes of the page, and what they become. An escaped letter has the role of a syllable, but
+// isn't a word.
+pub data Piece {
+  size: Size,
+  text: Text,
+  role: Role,
+  word: Word? = none,
+  concerns: List<Concern> = [],
+}
 
 // Whether it takes up one or more whole characters at the start of the text.
 pub spec fn Piece.is_in(self, text: [u8]) -> Bool {
@@ -59,14 +68,19 @@ pub spec fn Piece.is_in(self, text: [u8]) -> Bool {
 // Whether it's this syllable, with a concern for each doubt and no others.
 pub spec fn Piece.is_syllable(self, wylie: [u8], tibetan: [u8], rules: Orthography) -> Bool {
   any doubts: List<Doubt> {
-    are_one_syllable(wylie, tibetan, doubts, rules)
+    are_one_syllable(wylie, tibetan, doubts, @word == :sanskrit, rules)
       and @concerns == doubts.map(doubt => Concern.doubtful(doubt))
   }
 }
 
 pub fn syllable_piece(size: Size, take converted: Converted) -> Piece {
   concerns = converted.doubts.map(doubt => Concern.doubtful(doubt))
-  Piece { size, text: take converted.text, role: :syllable, concerns }
+  word = if converted.is_sanskrit { Word.sanskrit } else { Word.other }
+  Piece { size, text: take converted.text, role: :syllable, word, concerns }
+}
+
+pub fn unreadable_piece(source: Str, take why: Unreadable) -> Piece {
+  Piece { ..copied_piece(source, :syllable, :unreadable(why)), word: :other }
 }
 
 pub fn copied_piece(source: Str, role: Role, take concern: Concern) -> Piece {

@@ -3,19 +3,22 @@
 import ./alphabet { Glyph, Unreadable, is_in_script, script_of }
 import ./doubts { Doubt, doubts_about, is_judged, is_sound, other_reading, with_other_root }
 import ./reading { is_read_as, is_uncorrected, read, reading_corrects_nothing }
+import ./sanskrit { has_sanskrit_form, looks_sanskrit }
 import ./script
 import ./spelling { spell }
 import ./tables { Orthography, is_voicing }
 import ./voicing { voice }
 
-pub data Converted { text: Text, doubts: List<Doubt> }
+pub data Converted { text: Text, doubts: List<Doubt>, is_sanskrit: Bool = false }
 
 // Whether the Wylie and the Tibetan are one syllable, letter for letter, and the doubts are those
-// that the tables raise about it. It's the same in both directions, so each undoes the other.
+// that the tables raise about it, or none if it's Sanskrit. It's the same in both directions, so
+// each undoes the other.
 pub spec fn are_one_syllable(
   wylie: [u8],
   tibetan: [u8],
   doubts: [Doubt],
+  is_sanskrit: Bool,
   rules: Orthography,
 ) -> Bool {
   opaque
@@ -24,7 +27,11 @@ pub spec fn are_one_syllable(
       and is_uncorrected(wylie, glyphs)
       and script_of(glyphs) == tibetan
       and is_accepted_tibetan(tibetan)
-      and is_judged(glyphs, doubts, rules)
+      and if is_sanskrit {
+        doubts.is_empty() and has_sanskrit_form(glyphs, rules)
+      } else {
+        is_judged(glyphs, doubts, rules)
+      }
   }
 }
 
@@ -40,20 +47,38 @@ pub fn to_tibetan(wylie: Str, rules: Orthography) -> Converted fails Unreadable 
     result.text.bytes == script_of(read(wylie, rules.plain_stacks))
   }
 
-  claim if succeeds { are_one_syllable(wylie, result.text, result.doubts, rules) }
+  // It's Sanskrit just if it would be doubted and has that form. Otherwise it keeps every doubt.
+  claim if succeeds and read(wylie, rules.plain_stacks) returns typed {
+    result.is_sanskrit == (doubts_about(typed, rules) != [] and has_sanskrit_form(typed, rules))
+      and (result.is_sanskrit or result.doubts == doubts_about(typed, rules))
+  }
+
+  claim if succeeds {
+    are_one_syllable(wylie, result.text, result.doubts, result.is_sanskrit, rules)
+  }
+
   claim succeeds == is_accepted_wylie(wylie, rules)
   claim never panics
 
   glyphs = read(wylie, rules.plain_stacks)
   proof { script.well_formed_can_be_decoded(glyphs) }
 
-  Converted { text: script.encode(glyphs), doubts: doubts_about(glyphs, rules) }
+  text = script.encode(glyphs)
+  doubts = doubts_about(glyphs, rules)
+  if not doubts.is_empty() and looks_sanskrit(glyphs, rules) {
+    return Converted { text, doubts: [], is_sanskrit: true }
+  }
+
+  Converted { text, doubts }
 }
 
 pub fn to_wylie(tibetan: Str, rules: Orthography) -> Converted fails Unreadable {
   // The Wylie converts back to the same code points.
   claim if succeeds { to_tibetan(result.text, rules).text == tibetan }
-  claim if succeeds { are_one_syllable(result.text, tibetan, result.doubts, rules) }
+  claim if succeeds {
+    are_one_syllable(result.text, tibetan, result.doubts, result.is_sanskrit, rules)
+  }
+
   claim succeeds == is_accepted_tibetan(tibetan)
   claim never panics
 
