@@ -1,11 +1,11 @@
-// Converts pages between Wylie and Tibetan script, and points out doubtful syllables.
+// Converts pages between Wylie and Tibetan script, and points out doubtful syllables and Sanskrit.
 
 must only panic explicitly
 
 import ./src/alphabet { Unreadable, split_stacks }
 import ./src/classical
 import ./src/ledger { is_accounted_for }
-import ./src/page { Conversion, are_located, convert, keeps_asides }
+import ./src/page { Conversion, are_located, are_passages_located, convert, keeps_asides }
 import ./src/parts { Parts, has_a_vowel, parts_of, shape_of }
 import ./src/reading { read }
 import ./src/tables { BadEntry, Orthography, Tables }
@@ -31,6 +31,7 @@ export fn Transliterator.to_tibetan(self, page: Str) -> Conversion {
   // Each word is converted letter for letter or copied, in its place, and has its own notes.
   claim is_accounted_for(page, result, :to_tibetan, @rules)
   claim are_located(result.notes, page)
+  claim are_passages_located(result.passages, page)
   claim never panics
   claim terminates
 
@@ -44,6 +45,7 @@ export fn Transliterator.to_wylie(self, page: Str) -> Conversion {
   // Each syllable is converted letter for letter or copied, in its place, and has its own notes.
   claim is_accounted_for(page, result, :to_wylie, @rules)
   claim are_located(result.notes, page)
+  claim are_passages_located(result.passages, page)
   claim never panics
   claim terminates
 

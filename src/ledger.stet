@@ -3,8 +3,8 @@
 
 import ./asides { AsideKind, Span, is_long_note }
 import ./direction { Direction }
-import ./page { Aside, Conversion, Note }
-import ./pieces { Concern, Piece, Role }
+import ./page { Aside, Conversion, Note, Passage }
+import ./pieces { Concern, Piece, Role, Word }
 import ./tables { Orthography }
 
 // A point between segments: its byte on the page and in the output, the role of the last piece
@@ -37,12 +37,13 @@ pub spec fn are_faithful(segments: [Segment], direction: Direction, rules: Ortho
   }
 }
 
-// The segments are the whole page, in order. The converted text, the notes and the asides are
-// theirs, in the same order, with nothing added and nothing left out.
+// The segments are the whole page, in order. The converted text, the notes, the asides and the
+// passages are theirs, in the same order, with nothing added and nothing left out.
 pub spec fn Ledger.accounts_for(self, page: [u8], conversion: Conversion) -> Bool {
   end_of(@segments).source == page.size
     and add_up(@segments, page, conversion.text, conversion.notes)
     and conversion.asides == asides_of(@segments)
+    and extents_in(conversion.passages) == passages_of(@segments)
 }
 
 pub spec fn add_up(segments: [Segment], page: [u8], text: [u8], notes: [Note]) -> Bool {
@@ -121,6 +122,50 @@ pub spec fn asides_of(segments: [Segment]) -> [Aside] {
 
 pub spec fn Segment.asides(self) -> [Aside] {
   if @content is :aside(kind) { [Aside { kind, source: @source(), output: @output() }] } else { [] }
+}
+
+// A passage without its line and column, which have a claim of their own.
+pub spec data Extent { source: Span, output: Span, marker: Span? }
+
+pub spec fn extents_in(passages: [Passage]) -> [Extent] {
+  passages.map(passage => Extent {
+    source: passage.source,
+    output: passage.output,
+    marker: passage.marker,
+  })
+}
+
+pub spec fn Segment.word(self) -> Word? {
+  if @content is :piece(piece, _) { piece.word } else { none }
+}
+
+// The number of words after the last Sanskrit syllable, unless a page marker comes after it too.
+pub spec fn words_since_sanskrit(segments: [Segment]) -> Int? {
+  last = try segments.last()
+  if last.content == :aside(:page_marker) { return none }
+  if last.word() == :sanskrit { return 0 }
+  earlier = try words_since_sanskrit(segments[..segments.size - 1])
+  if last.word() == :other { earlier + 1 } else { earlier }
+}
+
+pub spec fn passages_of(segments: [Segment]) -> [Extent] {
+  last = segments.last() else return []
+  earlier = segments[..segments.size - 1]
+  passages = passages_of(earlier)
+  if last.word() != :sanskrit { return passages }
+  if words_since_sanskrit(earlier) is some(count) and count <= 5 and passages.last() is some(open) {
+    passages[..passages.size - 1] + [open.extended_to(last.end)]
+  } else {
+    passages + [Extent { source: last.source(), output: last.output(), marker: last.start.marker }]
+  }
+}
+
+spec fn Extent.extended_to(self, end: Point) -> Extent {
+  Extent {
+    source: Span { start: @source.start, end: end.source },
+    output: Span { start: @output.start, end: end.output },
+    marker: @marker,
+  }
 }
 
 pub proof fn one_more_adds_up(

@@ -3,14 +3,19 @@
 import ./asides { AsideKind, Found, Span, find_asides, is_long_note }
 import ./direction { Direction }
 import ./ledger {
-  Point, Segment, add_up, are_faithful, asides_of, end_of, is_accounted_for, is_break,
-  one_more_adds_up, remarks_in, remarks_on,
+  Point, Segment, add_up, are_faithful, asides_of, end_of, is_accounted_for, is_break, extents_in,
+  one_more_adds_up, passages_of, remarks_in, remarks_on, words_since_sanskrit,
 }
-import ./pieces { Concern, Piece, Role }
+import ./pieces { Concern, Piece, Role, Word }
 import ./tables { Orthography }
 
-// A converted page. Its notes and asides are each in the page's order.
-pub data Conversion { text: Text, notes: List<Note>, asides: List<Aside> }
+// A converted page. Its notes, asides and passages are each in the page's order.
+pub data Conversion {
+  text: Text,
+  notes: List<Note>,
+  asides: List<Aside>,
+  passages: List<Passage> = [],
+}
 
 // A page marker or an editor's note. `source` is its place on the page, and `output` is its place
 // in the converted text.
@@ -29,6 +34,13 @@ pub data Note {
   // The place on the page of the last page marker before it.
   marker: Span?,
 }
+
+// A stretch of Sanskrit for someone to read through, such as a mantra. It starts and ends with a
+// Sanskrit syllable, and is located as a note is.
+pub data Passage { source: Span, output: Span, line: Int, column: Int, marker: Span? }
+
+// How many other words may come between two Sanskrit syllables of one passage.
+const max_words_between = 5
 
 // Each aside that's found on the page is in the output, byte for byte, and they're in the same
 // order.
@@ -53,6 +65,12 @@ pub spec fn are_located(notes: [Note], page: [u8]) -> Bool {
   every note in notes { is_position(page, note.source.start, note.line, note.column) }
 }
 
+pub spec fn are_passages_located(passages: [Passage], page: [u8]) -> Bool {
+  every passage in passages {
+    is_position(page, passage.source.start, passage.line, passage.column)
+  }
+}
+
 spec fn is_position(page: [u8], at: Int, line: Int, column: Int) -> Bool {
   0 <= at <= page.size
     and line == 1 + page[..at].count_of('\n')
@@ -70,6 +88,7 @@ pub fn convert(page: Str, direction: Direction, rules: Orthography) -> Conversio
   claim keeps_asides(page, result)
   claim is_accounted_for(page, result, direction, rules)
   claim are_located(result.notes, page)
+  claim are_passages_located(result.passages, page)
   claim never panics
 
   var draft = Draft {}, asides = List<Aside>()
@@ -87,7 +106,12 @@ pub fn convert(page: Str, direction: Direction, rules: Orthography) -> Conversio
   }
 
   draft.convert_until(page, page.size, direction, rules)
-  Conversion { text: take draft.text, notes: take draft.notebook.notes, asides }
+  Conversion {
+    text: take draft.text,
+    notes: take draft.notebook.notes,
+    asides,
+    passages: take draft.notebook.passages,
+  }
 }
 
 // The conversion of a page up to byte `at`. An aside leaves `previous` alone, so the space in
@@ -107,6 +131,8 @@ spec fn Draft.point(self) -> Point {
 spec fn Draft.is_of(self, page: [u8]) -> Bool {
   add_up(@segments, page, @text, @notebook.notes)
     and @point() == end_of(@segments)
+    and extents_in(@notebook.passages) == passages_of(@segments)
+    and @notebook.words_since_sanskrit == words_since_sanskrit(@segments)
     and page.is_boundary(@at)
     and @notebook.is_of(page, @at)
 }
@@ -152,6 +178,7 @@ fn Draft.add_piece(edit self, page: Str, piece: Piece, ahead: Str) {
   }
 
   @notebook.add(page, piece.concerns, source, output)
+  if piece.word is some(word) { @notebook.add_word(page, word, source, output) }
   @previous = piece.role
   @at = source.end
 
@@ -183,7 +210,10 @@ fn Draft.copy_aside(edit self, page: Str, found: Found) -> Aside {
   text = slice(page, found.span)
   output = append(edit @text, text)
   match found.kind {
-    :page_marker => @notebook.marker = found.span
+    :page_marker => {
+      @notebook.marker = found.span
+      @notebook.words_since_sanskrit = none
+    }
     :unmatched_bracket => @notebook.add(page, [:unmatched_bracket], found.span, output)
     :editors_note => if is_long_note(text) { @notebook.add(page, [:long_note], found.span, output) }
   }
@@ -211,6 +241,9 @@ fn slice(page: Str, span: Span) -> Str {
 // `line` and `column` are those of byte `at`, so that the page is counted only once.
 type Notebook {
   notes: List<Note> = [],
+  passages: List<Passage> = [],
+  // It's none if there's been no Sanskrit since the last page marker.
+  words_since_sanskrit: Int? = none,
   marker: Span? = none,
   at: Size = 0,
   line: Int = 1,
@@ -219,7 +252,10 @@ type Notebook {
 
 // Whether it's right about the page, and hasn't counted past byte `limit`.
 spec fn Notebook.is_of(self, page: [u8], limit: Int) -> Bool {
-  @at <= limit and is_position(page, @at, @line, @column) and are_located(@notes, page)
+  @at <= limit
+    and is_position(page, @at, @line, @column)
+    and are_located(@notes, page)
+    and are_passages_located(@passages, page)
 }
 
 fn Notebook.add(edit self, page: Str, concerns: [Concern], source: Span, output: Span) {
@@ -235,6 +271,28 @@ fn Notebook.add(edit self, page: Str, concerns: [Concern], source: Span, output:
     @count_to(page, source.start)
     @notes.push(Note { concern, source, output, line: @line, column: @column, marker: @marker })
   }
+}
+
+// A Sanskrit syllable joins the last passage if that's near enough, and otherwise starts one.
+fn Notebook.add_word(edit self, page: Str, word: Word, source: Span, output: Span) {
+  proved require @is_of(page, source.start), source.start <= page.size
+  claim @is_of(page, source.start)
+
+  if word == :other {
+    if edit @words_since_sanskrit is some(count) { count += 1 }
+    return
+  }
+
+  is_near = @words_since_sanskrit is some(count) and count <= max_words_between
+  if is_near and edit @passages.last() is some(passage) {
+    passage.source.end = source.end
+    passage.output.end = output.end
+  } else {
+    @count_to(page, source.start)
+    @passages.push(Passage { source, output, line: @line, column: @column, marker: @marker })
+  }
+
+  @words_since_sanskrit = 0
 }
 
 fn Notebook.count_to(edit self, page: Str, end: Size) {

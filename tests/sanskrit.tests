@@ -30,32 +30,77 @@ fn flagged(page: Str, converted: Conversion) -> List<(Text, Concern)> {
   converted.notes.map(note => (at(page, note.source), note.concern))
 }
 
-test "a mantra has no notes" {
+// Each passage's line and column, and what it covers on the page.
+fn passages(page: Str, converted: Conversion) -> List<(Int, Int, Text)> {
+  converted.passages.map(passage => (passage.line, passage.column, at(page, passage.source)))
+}
+
+test "a mantra is one passage, with no notes" {
   page = "oM ma Ni pad+me hU~M/"
   there = converter().to_tibetan(page)
   expect there.text == "ཨོཾ་མ་ཎི་པདྨེ་ཧཱུྃ།" and there.notes == []
-  expect without_sanskrit().to_tibetan(page).notes.size == 4
+  expect passages(page, there) == [(1, 1, "oM ma Ni pad+me hU~M")]
+  expect at(there.text, there.passages[0].output) == "ཨོཾ་མ་ཎི་པདྨེ་ཧཱུྃ"
+
+  plain = without_sanskrit().to_tibetan(page)
+  expect plain.notes.size == 4 and plain.passages == []
 }
 
 test "a Sanskrit word may have an ending, or run on after a mark" {
   page = "pad+ma'i pad+mas phaT paN oM.AHhU~M"
   there = converter().to_tibetan(page)
   expect there.text == "པདྨའི་པདྨས་ཕཊ་པཎ་ཨོཾཨཱཿཧཱུྃ" and there.notes == []
+  expect passages(page, there) == [(1, 1, page)]
 }
 
 test "slips keep their notes" {
   page = "padma sAngs bkA kapa karma zhA pad+ba pAa haMs"
   there = converter().to_tibetan(page)
   expect there.text == "པདམ་སཱངས་བཀཱ་ཀཔ་ཀརྨ་ཞཱ་པདྦ་པཱཨ་ཧཾས" and there.notes.size == 10
-  expect there == without_sanskrit().to_tibetan(page)
+  expect there == without_sanskrit().to_tibetan(page) and there.passages == []
 }
 
 test "a Sanskrit syllable keeps the notes that aren't on its spelling" {
   expect flagged("oM1", converter().to_tibetan("oM1")) == [("1", :digit_after_syllable)]
   expect flagged("12oM", converter().to_tibetan("12oM")) == [("oM", :runs_on)]
+  expect passages("oM1", converter().to_tibetan("oM1")) == [(1, 1, "oM")]
+  expect passages("12oM", converter().to_tibetan("12oM")) == [(1, 3, "oM")]
 }
 
 test "Sanskrit tables don't change a syllable's parts" {
   word = each("pad+ma'i", "padma", "phaT", "oM.AHhU~M")
   expect converter().parts(word) == without_sanskrit().parts(word)
+}
+
+test "five other words may come inside a passage, and six part it" {
+  five = "oM ka kha gkar nga ca/\n[sic] phaT"
+  six = five.replace("ca/", "ca cha/")
+  expect passages(five, converter().to_tibetan(five)) == [(1, 1, five)]
+  expect passages(six, converter().to_tibetan(six)) == [(1, 1, "oM"), (2, 7, "phaT")]
+  for page in [copy five, six] {
+    expect flagged(page, converter().to_tibetan(page))
+      == [("gkar", :doubtful(:unlisted_prefix("g")))]
+  }
+}
+
+test "a page marker parts two passages, and each names its own" {
+  page = "[1a] oM [1b] phaT"
+  there = converter().to_tibetan(page)
+  expect passages(page, there) == [(1, 6, "oM"), (1, 14, "phaT")]
+  expect there.passages.filter_map(passage => passage.marker.map(span => at(page, span)))
+    == ["[1a]", "[1b]"]
+}
+
+test "only words count between two Sanskrit syllables, even those that can't be read" {
+  no_word =
+    each("/_/", "108", `\u0F40`, `\k`, `\`, "\r\n", "[sic ka]", "[see [3a]]", "@12", "]", "[ka\n")
+  expect converter().to_tibetan("oM ka ka ka ka ka {no_word} phaT").passages.size == 1
+  expect converter().to_tibetan("oM ka ka ka ka ka bqra {no_word} phaT").passages.size == 2
+}
+
+test "a word that's listed whole isn't Sanskrit" {
+  listing = converter(listed: "pad+ma phaTa")
+  page = "pad+ma dang pad+ma'i"
+  there = listing.to_tibetan(page)
+  expect there.notes == [] and passages(page, there) == [(1, 13, "pad+ma'i")]
 }
