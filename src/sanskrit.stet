@@ -1,6 +1,7 @@
 // Tells a Sanskrit word from a slip, by the Sanskrit tables.
 
-import ./alphabet { Glyph, Stack, split_stacks }
+import ./alphabet { Glyph, Stack, is_well_formed, script_of, split_stacks }
+import ./script { decode, encode }
 import ./tables { Orthography }
 
 // Whether a word is made of Sanskrit parts that aren't all Tibetan. Such a word is Sanskrit if its
@@ -74,4 +75,48 @@ fn has_stray_vowel(glyphs: [Glyph]) -> Bool {
   }
 
   false
+}
+
+// Of the readings of a Tibetan syllable that look Sanskrit, returns the one with the longest
+// ending.
+pub fn sanskrit_reading(tibetan: Str, rules: Orthography) -> List<Glyph>? {
+  claim if result is some(glyphs) {
+    is_well_formed(glyphs)
+      and script_of(glyphs) == tibetan.bytes
+      and has_sanskrit_form(glyphs, rules)
+  }
+
+  claim never panics
+
+  if rules.sanskrit.vowels.is_empty() { return none }  // This only saves time.
+  for script, endings in rules.sanskrit.endings_by_script {
+    stem = tibetan.strip_suffix(script) else continue
+    for ending in endings {
+      if reading_with(stem, ending, rules) is some(glyphs) { return glyphs }
+    }
+  }
+
+  reading_with(tibetan, [], rules)
+}
+
+// Gives each stack of the stem a vowel, and adds the ending. Returns none unless that looks
+// Sanskrit.
+fn reading_with(stem: Str, ending: [Glyph], rules: Orthography) -> List<Glyph>? {
+  written = decode(stem) catch _ { return none }
+  var glyphs = List<Glyph>()
+  for stack in split_stacks(written) {
+    vowel = try sanskrit_vowel(encode(stack.signs), rules)
+    glyphs.extend(stack.letters)
+    glyphs.extend(vowel)
+  }
+
+  glyphs.extend(ending)
+  if looks_sanskrit_with(glyphs, ending, rules) { glyphs } else { none }
+}
+
+// Of vowels with the same script, one that isn't Tibetan wins, as it may be all that makes a word
+// Sanskrit.
+fn sanskrit_vowel(script: Str, rules: Orthography) -> read List<Glyph>? {
+  vowels = try rules.sanskrit.vowels_by_script.get(script)
+  vowels.first_where(vowel => not rules.permits_vowel(vowel)) else vowels.first()
 }

@@ -3,7 +3,7 @@
 import ./alphabet { Glyph, Unreadable, is_in_script, script_of }
 import ./doubts { Doubt, doubts_about, is_judged, is_sound, other_reading, with_other_root }
 import ./reading { is_read_as, is_uncorrected, read, reading_corrects_nothing }
-import ./sanskrit { has_sanskrit_form, looks_sanskrit }
+import ./sanskrit { has_sanskrit_form, looks_sanskrit, sanskrit_reading }
 import ./script
 import ./spelling { spell }
 import ./tables { Orthography, is_voicing }
@@ -94,6 +94,13 @@ pub fn to_wylie(tibetan: Str, rules: Orthography) -> Converted fails Unreadable 
     }
   }
 
+  var is_sanskrit = false
+  if not doubts.is_empty() and sanskrit_reading(tibetan, rules) is some(reading) {
+    glyphs = reading
+    doubts = []
+    is_sanskrit = true
+  }
+
   wylie = spell(glyphs, rules.plain_stacks)
   proof {
     reading_corrects_nothing(wylie, glyphs, rules.plain_stacks)
@@ -101,11 +108,11 @@ pub fn to_wylie(tibetan: Str, rules: Orthography) -> Converted fails Unreadable 
     script.a_is_unwritten(glyphs)
   }
 
-  Converted { text: wylie, doubts }
+  Converted { text: wylie, doubts, is_sanskrit }
 }
 
 // The list of whole syllables decides only what the parts leave in doubt. So adding a word at its
-// end can't change a syllable that had no note.
+// end can't change a syllable that had no note and wasn't Sanskrit.
 fn choose_reading(written: [Glyph], rules: Orthography) -> List<Glyph> {
   proved require is_in_script(written)
   claim is_voicing(result, written)

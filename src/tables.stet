@@ -2,6 +2,7 @@
 
 import ./alphabet { Glyph, Letter, Stack, is_well_formed, split_stacks, without_a }
 import ./reading { Stacks, is_read_as, is_row, read }
+import ./script { encode }
 import ./spelling { letter_tokens, spell_letters }
 import ./tokens { Token, straighten, tokenize, wylie_of }
 
@@ -149,6 +150,10 @@ pub type SanskritParts {
   pub readonly stacks: Set<List<Glyph>>,
   pub readonly vowels: Set<List<Glyph>>,
   pub readonly endings: Set<List<Glyph>>,
+  // These go by code points and not glyphs, since the script of "A+i" is decoded as "I".
+  pub readonly vowels_by_script: Map<Text, List<List<Glyph>>>,
+  // The longest script comes first.
+  pub readonly endings_by_script: Map<Text, List<List<Glyph>>>,
 }
 
 spec fn SanskritParts.follows(self, tables: SanskritTables, plain_stacks: Stacks) -> Bool {
@@ -166,7 +171,14 @@ fn SanskritParts.new(tables: SanskritTables, plain_stacks: Stacks) -> SanskritPa
   (_, stacks) = read_stacks(:sanskrit_stacks, tables.stacks)
   vowels = read_vowels(:sanskrit_vowels, tables.vowels)
   endings = Spellings.new(:sanskrit_endings, tables.endings, plain_stacks).all
-  SanskritParts { stacks, vowels, endings }
+  longest_first = endings.keys().sorted_by(ending => -encode(ending).size)
+  SanskritParts {
+    stacks,
+    vowels_by_script: vowels.keys().group_by(vowel => encode(vowel)),
+    endings_by_script: longest_first.group_by(ending => encode(ending)),
+    vowels,
+    endings,
+  }
 }
 
 // Endings or whole syllables, which can also be found by what Tibetan script shows of them.

@@ -42,6 +42,10 @@ test "a mantra is one passage, with no notes" {
   expect passages(page, there) == [(1, 1, "oM ma Ni pad+me hU~M")]
   expect at(there.text, there.passages[0].output) == "ཨོཾ་མ་ཎི་པདྨེ་ཧཱུྃ"
 
+  back = converter().to_wylie(there.text)
+  expect back.text == page and back.notes == []
+  expect passages(there.text, back) == [(1, 1, "ཨོཾ་མ་ཎི་པདྨེ་ཧཱུྃ")]
+
   plain = without_sanskrit().to_tibetan(page)
   expect plain.notes.size == 4 and plain.passages == []
 }
@@ -51,6 +55,10 @@ test "a Sanskrit word may have an ending, or run on after a mark" {
   there = converter().to_tibetan(page)
   expect there.text == "པདྨའི་པདྨས་ཕཊ་པཎ་ཨོཾཨཱཿཧཱུྃ" and there.notes == []
   expect passages(page, there) == [(1, 1, page)]
+
+  back = converter().to_wylie(there.text)
+  expect back.text == page and back.notes == []
+  expect passages(there.text, back) == [(1, 1, there.text)]
 }
 
 test "slips keep their notes" {
@@ -103,4 +111,51 @@ test "a word that's listed whole isn't Sanskrit" {
   page = "pad+ma dang pad+ma'i"
   there = listing.to_tibetan(page)
   expect there.notes == [] and passages(page, there) == [(1, 13, "pad+ma'i")]
+  expect listing.to_wylie("ཕཊ") == Conversion { text: "phaTa", notes: [], asides: [], passages: [] }
+}
+
+test "Tibetan letters that would be flagged are given their Sanskrit reading" {
+  page = "ཕཊ་པཎ་ཆེན་གཏཱི་ན་མཿས"
+  back = converter().to_wylie(page)
+  expect back.text == "phaT paN chen gatI na maHsa" and back.notes == []
+  expect passages(page, back) == [(1, 1, page)]
+
+  plain = without_sanskrit().to_wylie(page)
+  expect plain.text == "phaTa paNa chen gtI na maHs" and plain.notes.size == 4
+}
+
+test "the reading with the longest ending is written, and of two as long, the first listed" {
+  for (endings, wylie) in [
+    ("s Ts", "phaTs"),
+    ("Ts s", "phaTs"),
+    ("s", "phaTas"),
+    ("", "phaTasa"),
+    ("s sa", "phaTas"),
+    ("sa s", "phaTasa"),
+  ] {
+    sanskrit = SanskritTables { stacks: words("ph T s"), vowels: ["a"], endings: words(endings) }
+    back = converter(sanskrit).to_wylie("ཕཊས")
+    expect back.text == wylie and back.notes == []
+  }
+}
+
+test "a word that's Sanskrit only by a later ending with the same letters comes back" {
+  back = converter(SanskritTables { ..few, endings: ["s", "sa"] }).to_wylie("ཀཔས")
+  expect back.text == "kapasa" and back.notes == []
+}
+
+test "a Sanskrit vowel comes back, even if a Tibetan one has its code points" {
+  (usual, odd) = each(("I", "A+i"), ("i", "a+i"))
+  var tables = Tables { ..classical_tables(), sanskrit: few }
+  tables.vowels.push(usual)
+  tables.sanskrit.vowels.push(odd)
+  both = Transliterator.new(tables)
+  there = both.to_tibetan("kap{odd}")
+  back = both.to_wylie(there.text)
+  expect there.notes == [] and back.notes == [] and back.text == "kap{odd}"
+}
+
+test "on a Tibetan page, a syllable that can't be read is a word, and foreign text isn't" {
+  expect converter().to_wylie("ཨོཾ་ཀ་ཀ་ཀ་ཀ་ཀ་ༀ་ཕཊ").passages.size == 2
+  expect converter().to_wylie("ཨོཾ་ཀ་ཀ་ཀ་ཀ་ཀ་sic་ཕཊ").passages.size == 1
 }
