@@ -8,6 +8,7 @@ import ./src/ledger { is_accounted_for }
 import ./src/page { Conversion, are_located, are_passages_located, convert, keeps_asides }
 import ./src/parts { Parts, has_a_vowel, parts_of, shape_of }
 import ./src/reading { read }
+import ./src/standard_sanskrit
 import ./src/tables { BadEntry, Orthography, Tables }
 import ./src/tokens { straighten }
 

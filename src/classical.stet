@@ -44,4 +44,4 @@ export fn classical_tables() -> Tables {
 
 fn prefix(letter: Str, before: Str) -> Prefix { Prefix { letter, before: entries(before) } }
 
-fn entries(words: Str) -> List<Text> { words.words().map(word => copy word) }
+pub fn entries(words: Str) -> List<Text> { words.words().map(word => copy word) }

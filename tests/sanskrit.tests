@@ -5,6 +5,7 @@ import /src/asides { Span }
 import /src/classical { classical_tables }
 import /src/page { Conversion }
 import /src/pieces { Concern }
+import /src/standard_sanskrit { standard_sanskrit_tables }
 import /src/tables { SanskritTables, Tables }
 
 fn words(text: Str) -> List<Text> { text.words().map(word => copy word) }
@@ -158,4 +159,49 @@ test "a Sanskrit vowel comes back, even if a Tibetan one has its code points" {
 test "on a Tibetan page, a syllable that can't be read is a word, and foreign text isn't" {
   expect converter().to_wylie("ཨོཾ་ཀ་ཀ་ཀ་ཀ་ཀ་ༀ་ཕཊ").passages.size == 2
   expect converter().to_wylie("ཨོཾ་ཀ་ཀ་ཀ་ཀ་ཀ་sic་ཕཊ").passages.size == 1
+}
+
+const hundred_syllables = """
+  oM badz+ra sat+t+wa sa ma ya ma nu pA la ya/_badz+ra sat+t+wa twe no pa tiSh+Tha/
+  dr-i D+ho me b+ha wa/_su to Sh+yo me b+ha wa/_su po Sh+yo me b+ha wa/_a nu rak+to me b+ha wa/
+  sarba sid+d+him+me pra yats+tsha/_sarba karma su tsa me/_tsit+taM shrI yaM ku ru hU~M/
+  ha ha ha ha hoH b+ha ga wAn/_sarba ta thA ga ta badz+ra mA me muny+tsa/
+  badz+rI b+ha wa ma hA sa ma ya sat+t+wa AH
+  """
+
+test "in the hundred-syllable mantra, only the words that could be Tibetan are flagged" {
+  page = hundred_syllables
+  there = converter(standard_sanskrit_tables()).to_tibetan(page)
+  expect flagged(page, there).map(note => note.0) == ["sarba", "sarba", "karma", "sarba"]
+  expect passages(page, there) == [(1, 1, page)]
+}
+
+test "the standard tables pass well-known Sanskrit, both ways" {
+  page = each(
+    "oM AH hU~M badz+ra gu ru pad+ma sid+d+hi hU~M/",
+    "b+ha ga ba tI pradz+nyA pA ra mi tA hr-i da ya/",
+    "tad+ya thA/ oM ga te ga te pA ra ga te pA ra saM ga te bo d+hi swA hA/",
+    "shAkya'i paN+Di ta/ maN+Dal/ ut+pal/ rat+na/ many+dzu shrI/ tiSh+Tha/ sat+t+wa/ lak+Sh+mI/",
+  )
+  standard = converter(standard_sanskrit_tables())
+  there = standard.to_tibetan(page)
+  back = standard.to_wylie(there.text)
+  expect there.notes == [] and there.passages.size == 1
+  expect back.notes == [] and back.passages.size == 1
+  expect back.text == page.replace("/ ", "/_")
+}
+
+test "the standard tables leave slips flagged" {
+  slip = each("padma", "badzra", "sAngs", "Dang", "zhA", "sangsrgyas", "pad+zha")
+  there = converter(standard_sanskrit_tables()).to_tibetan(slip)
+  expect there.notes != [] and there.passages == []
+}
+
+test "a slip that makes good Sanskrit is a passage, with no note" {
+  standard = converter(standard_sanskrit_tables())
+  there = standard.to_tibetan("byas pA yin")
+  expect there.notes == [] and passages("byas pA yin", there) == [(1, 6, "pA")]
+
+  back = standard.to_wylie("བཀཱ་ཌང་སཱངས")
+  expect back.text == "bakA Danga sAngas" and back.notes == [] and back.passages.size == 1
 }
