@@ -1,16 +1,21 @@
-//! A small stand-in for the catalog program. It converts a file, and lists the notes on it.
+//! A small stand-in for the catalog program. It converts a file, and lists its notes and
+//! its Sanskrit passages.
 use std::io::{self, BufWriter, Write};
 use std::{env, error::Error, fs, process::ExitCode};
-use stet_wylie::{classical_tables, Note, Prefix, Span, Tables, Transliterator};
+use stet_wylie::{
+    classical_tables, standard_sanskrit_tables, Prefix, Span, Tables, Transliterator,
+};
 
-const USAGE: &str = "usage: catalog to-tibetan|to-wylie PAGE [TABLES]";
+const USAGE: &str = "usage: catalog to-tibetan|to-wylie [--sanskrit] PAGE [TABLES]";
 
 fn main() -> ExitCode {
     let args: Vec<String> = env::args().skip(1).collect();
-    let args: Vec<&str> = args.iter().map(String::as_str).collect();
+    let has_sanskrit = args.iter().any(|arg| arg == "--sanskrit");
+    let args: Vec<&str> =
+        args.iter().map(String::as_str).filter(|&arg| arg != "--sanskrit").collect();
     let outcome = match args[..] {
         [command @ ("to-tibetan" | "to-wylie"), page, ref tables @ ..] if tables.len() <= 1 => {
-            convert(command == "to-tibetan", page, tables.first().copied())
+            convert(command == "to-tibetan", page, tables.first().copied(), has_sanskrit)
         }
         _ => {
             eprintln!("{USAGE}");
@@ -27,9 +32,17 @@ fn main() -> ExitCode {
     }
 }
 
-/// Writes the converted page to standard output, and its notes to standard error.
-fn convert(is_wylie: bool, path: &str, tables_path: Option<&str>) -> Result<(), Box<dyn Error>> {
+/// Writes the converted page to standard output, and its notes and passages to standard error.
+fn convert(
+    is_wylie: bool,
+    path: &str,
+    tables_path: Option<&str>,
+    has_sanskrit: bool,
+) -> Result<(), Box<dyn Error>> {
     let mut tables = classical_tables()?;
+    if has_sanskrit {
+        tables.sanskrit = standard_sanskrit_tables()?;
+    }
     if let Some(tables_path) = tables_path {
         add_rows(&mut tables, &read(tables_path)?)?;
     }
@@ -45,7 +58,12 @@ fn convert(is_wylie: bool, path: &str, tables_path: Option<&str>) -> Result<(), 
 
     let mut notes = BufWriter::new(io::stderr().lock());
     for note in &converted.notes {
-        writeln!(notes, "{path}:{}", describe(note, &page))?;
+        let text = quote(&page, &note.marker, &note.source);
+        writeln!(notes, "{path}:{}:{}: {text}: {}", note.line, note.column, note.concern)?;
+    }
+    for passage in &converted.passages {
+        let text = quote(&page, &passage.marker, &passage.source);
+        writeln!(notes, "{path}:{}:{}: {text}: a Sanskrit passage", passage.line, passage.column)?;
     }
     Ok(notes.flush()?)
 }
@@ -65,6 +83,9 @@ fn add_rows(tables: &mut Tables, rows: &str) -> Result<(), String> {
             "vowels" => tables.vowels.extend(words),
             "endings" => tables.endings.extend(words),
             "syllables" => syllables.extend(words),
+            "sanskrit_stacks" => tables.sanskrit.stacks.extend(words),
+            "sanskrit_vowels" => tables.sanskrit.vowels.extend(words),
+            "sanskrit_endings" => tables.sanskrit.endings.extend(words),
             "prefixes" => {
                 let letter = words.next().ok_or("a row of prefixes has no prefix")?;
                 tables.prefixes.push(Prefix { letter, before: words.collect() });
@@ -78,10 +99,9 @@ fn add_rows(tables: &mut Tables, rows: &str) -> Result<(), String> {
     Ok(())
 }
 
-/// Each note takes one line, even if what it's about has several.
-fn describe(note: &Note, page: &str) -> String {
-    let quote = |span: &Span| &page[span.start..span.end];
-    let marker = note.marker.as_ref().map_or(String::new(), |span| format!("{} ", quote(span)));
-    let source = quote(&note.source).replace("\r\n", "⏎").replace(['\r', '\n'], "⏎");
-    format!("{}:{}: {marker}{source}: {}", note.line, note.column, note.concern)
+/// Gives any page marker and then a part of the page, on one line, even if that part has several.
+fn quote(page: &str, marker: &Option<Span>, source: &Span) -> String {
+    let at = |span: &Span| &page[span.start..span.end];
+    let marker = marker.as_ref().map_or(String::new(), |span| format!("{} ", at(span)));
+    marker + &at(source).replace("\r\n", "⏎").replace(['\r', '\n'], "⏎")
 }

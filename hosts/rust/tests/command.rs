@@ -71,9 +71,48 @@ fn bad_input_converts_nothing() {
         with_rows("entry.txt", "stacks rq"),
         failure("\"rq\" can't be in the table of stacks")
     );
+    assert_eq!(
+        with_rows("vowel.txt", "sanskrit_vowels k"),
+        failure("\"k\" can't be in the table of sanskrit_vowels")
+    );
     assert_eq!(with_rows("table.txt", "roots k"), failure("there's no table of roots"));
 
     let (code, output, _) = catalog(&["to-tibetan", &file("latin-1.txt", b"ka \xe9")]);
     assert_eq!((code, output.as_str()), (1, ""));
     assert_eq!(catalog(&["to-latin", "samples/page.txt"]).0, 2);
+}
+
+#[test]
+fn the_sample_ritual_lists_its_passages_after_its_note() {
+    let (code, output, notes) = catalog(&["to-tibetan", "--sanskrit", "samples/ritual.txt"]);
+    assert_eq!(
+        notes.lines().collect::<Vec<_>>(),
+        [
+            r#"samples/ritual.txt:2:16: [1a] padma'i: the tables don't list the ending "dma'i""#,
+            "samples/ritual.txt:1:17: [1a] oM ma Ni pad+me hU~M: a Sanskrit passage",
+            "samples/ritual.txt:2:38: [1b] phaT: a Sanskrit passage",
+        ]
+    );
+
+    let (_, plain_output, plain_notes) = catalog(&["to-tibetan", "samples/ritual.txt"]);
+    assert_eq!((code, output), (0, plain_output));
+    assert_eq!(plain_notes.lines().count(), 6);
+}
+
+#[test]
+fn a_passage_on_several_lines_is_listed_on_one() {
+    let page = file("long-passage.txt", "ཨོཾ\r\nཕཊ");
+    let passage = format!("{page}:1:1: ཨོཾ⏎ཕཊ: a Sanskrit passage\n");
+    assert_eq!(catalog(&["to-wylie", "--sanskrit", &page]), (0, "oM\r\nphaT".into(), passage));
+}
+
+#[test]
+fn sanskrit_rows_make_tables_or_add_to_the_standard_ones() {
+    let tables =
+        file("sanskrit.txt", "sanskrit_stacks zh\nsanskrit_vowels A\nsanskrit_endings k\n");
+    let page = file("sanskrit-page.txt", "zhAk oM");
+    let note = format!("{page}:1:6: oM: the tables don't list the vowel \"oM\"\n");
+    let passage = |text| format!("{page}:1:1: {text}: a Sanskrit passage\n");
+    assert_eq!(catalog(&["to-tibetan", &page, &tables]).2, note + &passage("zhAk"));
+    assert_eq!(catalog(&["to-tibetan", "--sanskrit", &page, &tables]).2, passage("zhAk oM"));
 }

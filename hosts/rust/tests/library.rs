@@ -1,5 +1,8 @@
 //! Calls the library as a catalog program would.
-use stet_wylie::{classical_tables, stet, BadEntry, Concern, Doubt, Table, Transliterator};
+use stet_wylie::{
+    classical_tables, standard_sanskrit_tables, stet, BadEntry, Concern, Doubt, Table,
+    Transliterator,
+};
 
 fn standard() -> Transliterator {
     Transliterator::new(&classical_tables().unwrap()).unwrap()
@@ -80,5 +83,21 @@ fn a_marker_is_found_at_any_depth_of_a_note() {
     for (inside, notes) in [("torn", 0), ("3a", 1)] {
         let page = format!("{}{inside}{}", "[".repeat(1_000_000), "]".repeat(1_000_000));
         assert_eq!(standard().to_tibetan(&page).unwrap().notes.len(), notes);
+    }
+}
+
+/// One long word, one long passage or many short ones would each take hours in quadratic time.
+#[test]
+fn long_runs_of_sanskrit_make_the_round_trip() {
+    let mut tables = classical_tables().unwrap();
+    tables.sanskrit = standard_sanskrit_tables().unwrap();
+    let converter = Transliterator::new(&tables).unwrap();
+    for (unit, passages) in [("d+hI", 1), ("oM ma ", 1), ("[1a]phaT/", 300_000)] {
+        let page = unit.repeat(300_000);
+        let there = converter.to_tibetan(&page).unwrap();
+        let back = converter.to_wylie(&there.text).unwrap();
+        assert_eq!((there.notes.len(), there.passages.len()), (0, passages), "{unit}");
+        assert_eq!((back.notes.len(), back.passages.len()), (0, passages), "{unit}");
+        assert!(back.text == page, "{unit}");
     }
 }
