@@ -133,6 +133,7 @@ spec fn Draft.is_of(self, page: [u8]) -> Bool {
     and @point() == end_of(@segments)
     and extents_in(@notebook.passages) == passages_of(@segments)
     and @notebook.words_since_sanskrit == words_since_sanskrit(@segments)
+    and (@notebook.words_since_sanskrit is not some(count) or count <= @at)
     and page.is_boundary(@at)
     and @notebook.is_of(page, @at)
 }
@@ -276,6 +277,7 @@ fn Notebook.add(edit self, page: Str, concerns: [Concern], source: Span, output:
 // A Sanskrit syllable joins the last passage if that's near enough, and otherwise starts one.
 fn Notebook.add_word(edit self, page: Str, word: Word, source: Span, output: Span) {
   proved require @is_of(page, source.start), source.start <= page.size
+  proved require if @words_since_sanskrit is some(count) { count <= source.start }
   claim @is_of(page, source.start)
 
   if word == :other {

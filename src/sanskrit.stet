@@ -2,7 +2,7 @@
 
 import ./alphabet { Glyph, Stack, is_well_formed, script_of, split_stacks }
 import ./script { decode, encode }
-import ./tables { Orthography }
+import ./tables { Orthography, is_one_vowel }
 
 // Whether a word is made of Sanskrit parts that aren't all Tibetan. Such a word is Sanskrit if its
 // spelling would otherwise be flagged.
@@ -102,10 +102,22 @@ pub fn sanskrit_reading(tibetan: Str, rules: Orthography) -> List<Glyph>? {
 // Gives each stack of the stem a vowel, and adds the ending. Returns none unless that looks
 // Sanskrit.
 fn reading_with(stem: Str, ending: [Glyph], rules: Orthography) -> List<Glyph>? {
+  proved require is_well_formed(ending)
+  claim if result is some(glyphs) {
+    is_well_formed(glyphs)
+      and script_of(glyphs) == stem.bytes + script_of(ending)
+      and has_form_with(glyphs, ending, rules)
+  }
+
   written = decode(stem) catch _ { return none }
   var glyphs = List<Glyph>()
-  for stack in split_stacks(written) {
+  stacks = split_stacks(written)
+  for done, stack in stacks {
+    invariant is_well_formed(glyphs)
+    invariant script_of(glyphs) == script_of(stacks[..done].flat_map(earlier => earlier.glyphs()))
+
     vowel = try sanskrit_vowel(encode(stack.signs), rules)
+    proof takes_any_vowel(glyphs, stack, vowel)
     glyphs.extend(stack.letters)
     glyphs.extend(vowel)
   }
@@ -117,6 +129,16 @@ fn reading_with(stem: Str, ending: [Glyph], rules: Orthography) -> List<Glyph>? 
 // Of vowels with the same script, one that isn't Tibetan wins, as it may be all that makes a word
 // Sanskrit.
 fn sanskrit_vowel(script: Str, rules: Orthography) -> read List<Glyph>? {
+  claim if result is some(signs) { script_of(signs) == script.bytes and is_one_vowel(signs) }
+
   vowels = try rules.sanskrit.vowels_by_script.get(script)
   vowels.first_where(vowel => not rules.permits_vowel(vowel)) else vowels.first()
+}
+
+proof fn takes_any_vowel(before: [Glyph], stack: Stack, vowel: [Glyph]) {
+  require is_well_formed(before), stack.is_whole_in_script(), is_one_vowel(vowel)
+  claim is_well_formed(before + stack.letters + vowel)
+
+  prove every at, glyph in stack.letters { stack.glyphs()[at] == glyph }
+  prove is_well_formed(stack.letters + vowel)
 }

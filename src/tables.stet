@@ -1,6 +1,6 @@
 // The caller's tables of permitted letter combinations, and the form that they're looked up in.
 
-import ./alphabet { Glyph, Letter, Stack, is_well_formed, split_stacks, without_a }
+import ./alphabet { Glyph, Letter, Stack, is_well_formed, script_of, split_stacks, without_a }
 import ./reading { Stacks, is_read_as, is_row, read }
 import ./script { encode }
 import ./spelling { letter_tokens, spell_letters }
@@ -155,6 +155,21 @@ pub type SanskritParts {
   // The longest script comes first.
   pub readonly endings_by_script: Map<Text, List<List<Glyph>>>,
 }
+  claim every script, entries in @vowels_by_script {
+    every signs in entries { script_of(signs) == script.bytes and is_one_vowel(signs) }
+  }
+  claim every script, entries in @endings_by_script {
+    every glyphs in entries {
+      script_of(glyphs) == script.bytes and is_well_formed(glyphs) and @endings.has(glyphs)
+    }
+  }
+
+// Whether these are signs that can go on any stack, even on a-chen.
+pub spec fn is_one_vowel(signs: [Glyph]) -> Bool {
+  signs.first() is some(first)
+    and first.is_vowel()
+    and every at in 1..signs.size { signs[at] is :sign(sign) and sign != :a }
+}
 
 spec fn SanskritParts.follows(self, tables: SanskritTables, plain_stacks: Stacks) -> Bool {
   every glyphs: List<Glyph> {
@@ -174,15 +189,26 @@ fn SanskritParts.new(tables: SanskritTables, plain_stacks: Stacks) -> SanskritPa
   longest_first = endings.keys().sorted_by(ending => -encode(ending).size)
   SanskritParts {
     stacks,
-    vowels_by_script: vowels.keys().group_by(vowel => encode(vowel)),
-    endings_by_script: longest_first.group_by(ending => encode(ending)),
+    vowels_by_script: group_by_script(vowels.keys()),
+    endings_by_script: group_by_script(longest_first),
     vowels,
     endings,
   }
 }
 
+fn group_by_script(entries: [List<Glyph>]) -> Map<Text, List<List<Glyph>>> {
+  claim every script, group in result {
+    every glyphs in group { script_of(glyphs) == script.bytes and entries.has(glyphs) }
+  }
+
+  var groups = Map<Text, List<List<Glyph>>>()
+  for glyphs in entries { groups.get_or_insert(encode(glyphs), []).push(glyphs) }
+  groups
+}
+
 // Endings or whole syllables, which can also be found by what Tibetan script shows of them.
 pub type Spellings { all: Set<List<Glyph>>, by_script: Map<List<Glyph>, List<List<Glyph>>> }
+  claim every glyphs in @all { is_well_formed(glyphs) }
   claim every written, entries in @by_script {
     every glyphs in entries { is_voicing(glyphs, written) }
   }
@@ -284,6 +310,10 @@ fn read_prefixes(rows: [Prefix]) -> (Set<Letter>, Set<List<Glyph>>) fails BadEnt
 fn read_vowels(table: Table, entries: [Text]) -> Set<List<Glyph>> fails BadEntry {
   claim if succeeds {
     every signs: List<Glyph> { result.has(signs) == lists_vowel(entries, signs) }
+  }
+
+  claim if succeeds {
+    every signs in result { is_one_vowel(signs) }
   }
 
   var vowels = Set<List<Glyph>>()
