@@ -1,6 +1,8 @@
 // What the claims about a whole page mean. A ledger cuts a page into segments, and says what each
 // became. It's only for proofs, so no call builds one.
 
+part proofs/ledger
+
 import ./asides { AsideKind, Span, is_long_note }
 import ./direction { Direction }
 import ./page { Aside, Conversion, Note, Passage }
