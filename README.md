@@ -1,6 +1,6 @@
 # wylie
 
-A library for Rust programs that converts pages between Wylie and Tibetan script. It works out each syllable's prefix, stack, vowel and endings, and returns the converted text with notes for a proofreader. An unusual spelling is converted as it stands and flagged. What can't be converted is copied and flagged.
+A library for Rust programs that converts pages between Wylie and Tibetan script. It works out each syllable's prefix, stack, vowel and endings, and returns the converted text with notes for a proofreader. An unusual spelling is converted as it stands and flagged. What can't be converted is copied and flagged. Given Sanskrit tables, it reports each mantra as one passage, and not by a note on each word.
 
 ## Build it and try it
 
@@ -54,6 +54,27 @@ Make one `Transliterator`, and use it for every page, from any thread. It conver
 | `endings` | All that may follow the vowel, such as `g`, `gs` or `'i` |
 | `syllables` | Whole syllables that are never flagged. They also settle two readings, such as `dags` and `dgas` for དགས, which the classical tables leave open. The first that's listed is written. But a reading whose parts raise no doubt, such as `nam`, wins over one that passes only by being listed, such as `nama`. |
 
+## Sanskrit
+
+`tables.sanskrit` lists Sanskrit `stacks` (single letters too), `vowels` with any marks, and `endings`. They never decide which letters are stacked. In the classical tables they're empty, so nothing is Sanskrit. Fill in your own, or start from the standard ones:
+
+```rust
+tables.sanskrit = stet_wylie::standard_sanskrit_tables()?;
+```
+
+A syllable that would be flagged is Sanskrit if it's made of those parts, with no prefix, and at least one of them isn't Tibetan. NOTES.md has the exact rules. It loses the notes on its spelling, and keeps any others. `kapa` and `karma` may be Tibetan with a lost tsheg, so they stay flagged until they're listed whole. From Tibetan script, the Sanskrit reading is written, so ཕཊ is `phaT` and not `phaTa`.
+
+A conversion's `passages` are its stretches of Sanskrit, in page order, each located as a note is. Two Sanskrit syllables are in one passage if at most five other words, and no page marker, come between them.
+
+**A slip that makes good Sanskrit, such as `pA` for `pa`, shows as a passage, with no note,** or is part of a passage nearby. So read the passages too. More slips pass that way in Tibetan script, which doesn't write the vowel a: `bkA` is flagged, but བཀཱ is read as `bakA`.
+
+The caller's `--sanskrit` option uses the standard tables. With or without it, rows that start with `sanskrit_stacks`, `sanskrit_vowels` or `sanskrit_endings` add entries. The passages come after the notes:
+
+    cargo run -q -- to-tibetan --sanskrit samples/ritual.txt > /dev/null
+    samples/ritual.txt:2:16: [1a] padma'i: the tables don't list the ending "dma'i"
+    samples/ritual.txt:1:17: [1a] oM ma Ni pad+me hU~M: a Sanskrit passage
+    samples/ritual.txt:2:38: [1b] phaT: a Sanskrit passage
+
 ## The Wylie that it reads and writes
 
 It's Extended Wylie (EWTS). NOTES.md has the finer rules.
@@ -71,12 +92,14 @@ It's Extended Wylie (EWTS). NOTES.md has the finer rules.
 - **Nothing is skipped or moved.** A page is made of whole words, single marks, escapes, foreign text, page markers and editors' notes. The output is what each became, in the same order, and nothing else. So each marker or note that's found stays between the same syllables, byte for byte. No square bracket is taken for scripture.
 - **No spelling is corrected.** A converted syllable has the same letters and signs in both scripts, in the same order, apart from the vowel a, which Tibetan doesn't write, and ཨ, which is added just where a vowel has no consonant.
 - **What can't be converted stays.** A word is copied, with a note, just when it isn't accepted. Anything else that a note calls not converted is copied too.
-- **A spelling that the tables don't permit is flagged,** and what's permitted is just what the caller's tables list, and the thirty letters. Each part that's flagged is really unlisted. A syllable that's listed whole is never doubted. Any other is flagged if it ends in a needless `'`, as `pa'` does. A permitted one is doubted only for that, for a prefix with no ending, or for a second permitted reading.
+- **A spelling that the Tibetan tables don't permit is flagged, unless it's Sanskrit,** and what's permitted is just what the caller's tables list, and the thirty letters. Each part that's flagged is really unlisted. A syllable that's listed whole is never doubted. Any other that isn't Sanskrit is flagged if it ends in a needless `'`, as `pa'` does. A permitted one is doubted only for that, for a prefix with no ending, or for a second permitted reading.
+- **A syllable passes as Sanskrit only if it's made of the Sanskrit tables' parts,** keeps the rule on marks, and has a part that isn't Tibetan. It then has no note on its spelling, and keeps one on a missing tsheg.
+- **Each syllable that passes as Sanskrit lies in exactly one passage.** Passages start and end with such syllables, are joined by the rule of five words, and are located as notes are.
 - **A note points at its syllable,** or whatever else it's about, both on the page and in the output. Its line and column are right, and it names the last page marker that was found before it.
 - **The parts of a syllable, put together, are that syllable,** with the root in the first stack that has a vowel. `parts` returns none only if no stack has one.
 - **No call of a `Transliterator` panics or runs forever.**
 
-The claims are in wylie.stet, and those about a whole page are defined in src/ledger.stet. The round trip's are in src/syllable.stet, and the one on ཨ is in src/reading.stet. None rests on a check at run time.
+The claims are in wylie.stet, and those about a whole page are defined in src/ledger.stet. The round trip's are in src/syllable.stet, the form of a Sanskrit word is in src/sanskrit.stet, and the one on ཨ is in src/reading.stet. None rests on a check at run time.
 
 **Only tested,** since the proofs stop there:
 - The round trip of a whole page, with its punctuation, spaces and escapes. Of what `to_wylie` writes for punctuation, digits, spaces and foreign text, all that's proved is that it isn't empty. The tests try every two characters, every short page, and random pages and tables.
@@ -85,8 +108,10 @@ The claims are in wylie.stet, and those about a whole page are defined in src/le
 - That a syllable or a digit with no tsheg before it is flagged where NOTES.md says.
 - That good tables are accepted, and bad ones refused.
 - Which root is chosen for Tibetan script, which other stacks get an a, and that no needless dot is written between letters.
-- Which listed word is written, and that approving one more at the end of the list changes no syllable that had no note.
-- That a prefix with no ending and a second possible root are flagged unless the syllable is listed whole, that a syllable has a note for every unlisted part, and what the notes say.
+- Which listed word is written, and that approving one more at the end of the list changes no syllable that had no note and wasn't Sanskrit.
+- That every word of a page that meets the rules is taken for Sanskrit, and none that would have passed anyway. Also which Sanskrit reading is written, and that what's Sanskrit in Wylie isn't flagged on the way back.
+- That Sanskrit tables change nothing else: the Tibetan script, the other notes, and the Wylie of other syllables.
+- That a prefix with no ending and a second possible root are flagged unless the syllable is listed whole or is Sanskrit, that a syllable has a note for every unlisted part, and what the notes say.
 - Which letter of a stack `parts` calls the root.
 
-The classical tables were written from the standard rules of spelling, and haven't been compared with a corpus or another converter.
+The classical tables were written from the standard rules of spelling, and the Sanskrit ones from its alphabet and usual conjuncts. Neither has been compared with a corpus or another converter.
