@@ -190,6 +190,7 @@ fn Draft.add_piece(edit self, page: Str, piece: Piece, ahead: Str) {
     content: :piece(piece, ahead),
   }
 
+  // The piece's text and notes are just what its segment adds to the ledger.
   proof one_more_adds_up(
     @segments, segment, page, before.text, before.notebook.notes, @notebook.notes,
   )

@@ -138,7 +138,4 @@ fn sanskrit_vowel(script: Str, rules: Orthography) -> read List<Glyph>? {
 proof fn takes_any_vowel(before: [Glyph], stack: Stack, vowel: [Glyph]) {
   require is_well_formed(before), stack.is_whole_in_script(), is_one_vowel(vowel)
   claim is_well_formed(before + stack.letters + vowel)
-
-  prove every at, glyph in stack.letters { stack.glyphs()[at] == glyph }
-  prove is_well_formed(stack.letters + vowel)
 }
