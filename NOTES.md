@@ -1,8 +1,8 @@
 # Notes
 
 ## Open questions
-- **Is `Ta` a longer Sanskrit ending than `T`?** We measure an ending in Tibetan script, so they tie, and the first that's listed and makes the syllable Sanskrit is written. The standard tables have no such pair.
-- **Should the standard Sanskrit tables list `ng` by itself?** It's one of Sanskrit's letters, so they do. But then ཌང and སཱངས pass as `Danga` and `sAngas`, though `Dang` and `sAngs` are flagged in Wylie. Without it, they'd be flagged in both scripts, and so would `ngaM`.
+- **Is `\u000A` the right Wylie for a Tibetan line that ends in a syllable with no tsheg?** `ka⏎ga` now gains a tsheg, so by rule 1 it can't stand for ཀ⏎ག. We escape that line break, as in `ka\u000Aga`, which puts both lines on one. A new sign for "no tsheg here" would keep them apart, but EWTS has none.
+- **May a line that ends in the text of an unclosed `[`, as in `ka[sic⏎ga`, go without its tsheg?** The ticket on wrapped lines gives it one, but rules 1 and 5 come first. That text is copied up to the line break, and so would an escape be, so this is the only Wylie for ཀ[sic⏎ག. A space typed there makes no tsheg either, and the bracket has its note.
 
 ## Rules that must always hold
 1. Any page of Tibetan script, and so every accepted syllable, converts to Wylie and back to the same code points, whatever the tables say.
@@ -15,6 +15,8 @@
 8. Sanskrit tables hide nothing. Whatever has a note without them keeps it, or is a Sanskrit syllable and lies in exactly one passage. They add no note.
 9. Sanskrit tables never change the Tibetan script that's written, nor the Wylie of a syllable that isn't Sanskrit.
 10. A syllable that's Sanskrit in Wylie is never flagged for its spelling on the way back.
+11. Wrapping a line of Wylie at the space between two syllables changes nothing in the Tibetan but the line break itself.
+12. The tshegs that are added at line breaks add no note or passage and remove none, and each keeps its line and column.
 
 ## Other rules
 - The typists' Wylie is Extended Wylie (EWTS), which includes the plain kind.
@@ -23,7 +25,11 @@
 - Editors' notes are in square brackets only, since EWTS uses round and angle brackets for Tibetan punctuation.
 - A space in Wylie is a tsheg after a syllable or a digit, even with a marker or a note between. Anywhere else it's a real space, so `/ /` has no tsheg. EWTS would make it one.
 - `//` is two shads. EWTS makes it the one character ༎, which is `\u0F0E` here.
-- Line breaks, tabs, form feeds and a byte order mark are copied. No tsheg is added at a line break, even with no space before it.
+- Line breaks, tabs, form feeds and a byte order mark are copied. A line break is a line feed, a carriage return, or a carriage return and then a line feed.
+- In Wylie, a line that ends in a syllable gets a tsheg before its line break. The syllable may be flagged, Sanskrit, not converted or an escaped letter. Markers, editors' notes and unmatched brackets may come between, and the tsheg goes after them. But a line that ends in the text of an unclosed `[` gets none.
+- No tsheg is added if the next line is empty or holds only spaces and tabs, or if the page ends there. A line with just a marker, a `_` or a form feed isn't blank.
+- An added tsheg has no note, and is outside the syllable that a note or a passage ends with. Spaces that start the next line are real spaces.
+- From Tibetan script, a line break is escaped, with no note, just where its Wylie would gain a tsheg. Of a carriage return and a line feed, only the first is. A tsheg at a line's end is still written as a space.
 - A curled apostrophe is read as `'`, on a page and in the tables. Capitals are never folded, so `bKra` isn't converted.
 - EWTS's `f` and `v` aren't read. Type `pha^` and `ba^`.
 - An escape gives its character and isn't judged by the tables, even if it's a Tibetan letter.
@@ -60,6 +66,8 @@
   4. The Tibetan tables don't permit one of those stacks or vowels, or that ending.
 - Every sign that isn't a vowel is a mark. If a word can be cut into Sanskrit parts in several ways, one that meets those rules is enough.
 - Tibetan letters that would be flagged are Sanskrit if any reading of them meets the last three of those rules. The one with the longest ending is written.
+- An ending's length is measured in Tibetan script, so `T` and `Ta` tie. Then the first that's listed and makes the syllable Sanskrit is written.
+- The standard Sanskrit tables list `ng` only in conjuncts, such as `ng+g`. So ཌང, སཱངས and `ngaM` are flagged.
 - A Sanskrit vowel or ending is written as it's listed, even `A+i`. Of two vowels with the same code points, the first that the Tibetan tables don't permit is written, or else the first.
 - A passage starts and ends with a Sanskrit syllable. Two are joined if at most five other words, and no page marker, come between them.
 - A word that can't be converted counts toward those five, and so does each half of one that an editor's note cuts. Nothing but a word counts, and nothing but a page marker ends a passage early: not an escaped letter, foreign text, `@12`, or what's copied with an unmatched bracket.
