@@ -3,9 +3,10 @@
 import ./classical { entries }
 import ./tables { SanskritTables }
 
-// Tibetan writes Sanskrit's c, ch and j as ts, tsh and dz, and its v as w or b.
+// Tibetan writes Sanskrit's c, ch and j as ts, tsh and dz, and its v as w or b. Its ng is left to
+// the conjuncts, since by itself it would let a slip such as སཱངས pass as "sAngas".
 const letters = """
-  k kh g g+h ng ts tsh dz dz+h ny T Th D D+h N t th d d+h n p ph b b+h m y r l w sh Sh s h
+  k kh g g+h ts tsh dz dz+h ny T Th D D+h N t th d d+h n p ph b b+h m y r l w sh Sh s h
   """
 
 // A consonant is often doubled under r, as in "sarb+ba" and "kArt+ti".

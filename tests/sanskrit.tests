@@ -202,6 +202,22 @@ test "a slip that makes good Sanskrit is a passage, with no note" {
   there = standard.to_tibetan("byas pA yin")
   expect there.notes == [] and passages("byas pA yin", there) == [(1, 6, "pA")]
 
-  back = standard.to_wylie("བཀཱ་ཌང་སཱངས")
-  expect back.text == "bakA Danga sAngas" and back.notes == [] and back.passages.size == 1
+  back = standard.to_wylie("བཀཱ")
+  expect back.text == "bakA" and back.notes == [] and back.passages.size == 1
+}
+
+test "in the standard tables, ng is Sanskrit only in a conjunct" {
+  standard = converter(standard_sanskrit_tables())
+  slips = standard.to_wylie("ཌང་སཱངས")
+  expect slips.text == "Dang sAngs" and slips.passages == []
+  expect slips.notes.map(note => at(slips.text, note.output)) == ["Dang", "sAngs"]
+
+  alone = standard.to_tibetan("ngaM")
+  expect alone.text == "ངཾ" and alone.notes.size == 1 and alone.passages == []
+
+  page = "gang+gA shang+kha"
+  there = standard.to_tibetan(page)
+  back = standard.to_wylie(there.text)
+  expect there.text == "གངྒཱ་ཤངྑ" and there.notes == [] and there.passages.size == 1
+  expect back.text == page and back.notes == [] and back.passages.size == 1
 }
