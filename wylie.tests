@@ -353,8 +353,11 @@ test "a note between two syllables moves nothing else" (
   // An open bracket or an unfinished line would affect the second half.
   first = page_of(before).replace("[", "[]") + "\n"
   second = page_of(after)
+
+  // The note's line isn't blank, so a form feed, which is copied, stands in for it.
+  first_half = copy in_direction(first + "\u{0C}", is_wylie).text.trim_suffix("\u{0C}")
   expect in_direction("{first}[note]{second}", is_wylie).text
-    == in_direction(first, is_wylie).text + "[note]" + in_direction(second, is_wylie).text
+    == first_half + "[note]" + in_direction(second, is_wylie).text
 }
 
 test "each note says where it is, and what wasn't converted is copied" (

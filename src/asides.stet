@@ -16,13 +16,22 @@ pub data Found { kind: AsideKind, span: Span }
 pub const digits = ascii_set("0123456789")
 const sides = ascii_set("abAB")
 const brackets = ascii_set("[]")
-const line_breaks = ascii_set("\r\n")
+pub const line_breaks = ascii_set("\r\n")
 
 // Whether it starts at a bracket or an @, and ends between two characters.
 pub spec fn Found.is_on(self, page: [u8]) -> Bool {
   @span.start < @span.end <= page.size
     and page[@span.start] is '[' | ']' | '@'
     and page.is_boundary(@span.end)
+}
+
+// Whether it's an unclosed [ that takes the rest of its line, as it would a space or an escape
+// there.
+pub fn Found.takes_line(self, page: [u8]) -> Bool {
+  @kind == :unmatched_bracket
+    and page.get(@span.start) == '['
+    and page.get(@span.end) is some(byte)
+    and line_breaks.has(byte)
 }
 
 // Whether each square bracket before byte `end` is in one of the asides.

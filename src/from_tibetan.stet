@@ -76,7 +76,7 @@ fn foreign_piece(foreign: Str) -> Piece {
 }
 
 // After a backslash, a u would start a longer escape, and an @ could start a page marker.
-fn escaped(char: Char) -> Text {
+pub fn escaped(char: Char) -> Text {
   claim not result.is_empty()
 
   if char is '!'..='~' and char is not 'u' | 'U' | '@' { return "\\{char}" }

@@ -8,9 +8,10 @@ import ./direction { Direction }
 import ./page { Aside, Conversion, Note, Passage }
 import ./pieces { Concern, Piece, Role, Word }
 import ./tables { Orthography }
+import ./wraps { is_faithful_wrap, is_wrap }
 
 // A point between segments: its byte on the page and in the output, the role of the last piece
-// before it, and the last page marker before it.
+// before it (a gap, after an unclosed line), and the last page marker before it.
 pub data Point { source: Size = 0, output: Size = 0, role: Role = :gap, marker: Span? = none }
 
 // A piece is kept with the text that it's the start of, up to the next aside.
@@ -28,15 +29,28 @@ pub spec fn is_accounted_for(
   rules: Orthography,
 ) -> Bool {
   any ledger: Ledger {
-    ledger.accounts_for(page, conversion) and are_faithful(ledger.segments, direction, rules)
+    ledger.accounts_for(page, conversion) and are_faithful(ledger.segments, page, direction, rules)
   }
 }
 
-pub spec fn are_faithful(segments: [Segment], direction: Direction, rules: Orthography) -> Bool {
+pub spec fn are_faithful(
+  segments: [Segment],
+  page: [u8],
+  direction: Direction,
+  rules: Orthography,
+) -> Bool {
   every segment in segments {
     segment.content is not :piece(piece, ahead)
-      or direction.is_faithful(piece, ahead, segment.start.role, rules)
+      or if segment.start.is_wrap_after_syllable(page, direction) {
+        is_faithful_wrap(piece, page[segment.start.source], direction)
+      } else {
+        direction.is_faithful(piece, ahead, segment.start.role, rules)
+      }
   }
+}
+
+spec fn Point.is_wrap_after_syllable(self, page: [u8], direction: Direction) -> Bool {
+  @role == :syllable and @source <= page.size and is_wrap(page[@source..], direction)
 }
 
 // The segments are the whole page, in order. The converted text, the notes, the asides and the
@@ -69,7 +83,7 @@ pub spec fn Segment.is_on(self, page: [u8]) -> Bool {
     and @end.output == @start.output + @text.size
     and match @content {
       :aside(kind) => @text.bytes == page[@start.source..@end.source]
-        and @end.role == @start.role
+        and @end.role == if @is_unclosed_line(page) { :gap } else { @start.role }
         and @end.marker == if kind == :page_marker { some(@source()) } else { @start.marker }
       :piece(piece, ahead) => page[@start.source..].starts_with(ahead)
         and is_break(page, @start.source + ahead.size)
@@ -78,6 +92,13 @@ pub spec fn Segment.is_on(self, page: [u8]) -> Bool {
         and @end.role == piece.role
         and @end.marker == @start.marker
     }
+}
+
+// Whether it's an unclosed [ with all the rest of its line.
+spec fn Segment.is_unclosed_line(self, page: [u8]) -> Bool {
+  @content == :aside(:unmatched_bracket)
+    and @text.get(0) == '['
+    and page.get(@end.source) is some('\n' | '\r')
 }
 
 // Whether the page ends here, or an aside could start.

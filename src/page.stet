@@ -8,6 +8,7 @@ import ./ledger {
 }
 import ./pieces { Concern, Piece, Role, Word }
 import ./tables { Orthography }
+import ./wraps { starts_with_wrap, wrap_piece }
 
 // A converted page. Its notes, asides and passages are each in the page's order.
 pub data Conversion {
@@ -99,7 +100,7 @@ pub fn convert(page: Str, direction: Direction, rules: Orthography) -> Conversio
     invariant asides == asides_of(draft.segments)
 
     // The segments so far account for the page so far, and at the end they're the ledger.
-    invariant draft.is_of(page) and are_faithful(draft.segments, direction, rules)
+    invariant draft.is_of(page) and are_faithful(draft.segments, page, direction, rules)
 
     draft.convert_until(page, found.span.start, direction, rules)
     asides.push(draft.copy_aside(page, found))
@@ -114,8 +115,8 @@ pub fn convert(page: Str, direction: Direction, rules: Orthography) -> Conversio
   }
 }
 
-// The conversion of a page up to byte `at`. An aside leaves `previous` alone, so the space in
-// "ka[1a] kha" is still a tsheg.
+// The conversion of a page up to byte `at`. An aside leaves `previous` alone, unless it takes the
+// rest of its line, so the space in "ka[1a] kha" is still a tsheg.
 type Draft {
   at: Size = 0,
   text: Text = "",
@@ -140,11 +141,11 @@ spec fn Draft.is_of(self, page: [u8]) -> Bool {
 
 fn Draft.convert_until(edit self, page: Str, end: Size, direction: Direction, rules: Orthography) {
   proved require @is_of(page),
-    are_faithful(@segments, direction, rules),
+    are_faithful(@segments, page, direction, rules),
     @at <= end,
     is_break(page, end)
   claim @is_of(page) and @at == end
-  claim are_faithful(@segments, direction, rules)
+  claim are_faithful(@segments, page, direction, rules)
   claim asides_of(@segments) == asides_of(old @segments)
   claim (old @text).bytes.is_prefix_of(@text.bytes)
   claim never panics
@@ -153,7 +154,12 @@ fn Draft.convert_until(edit self, page: Str, end: Size, direction: Direction, ru
     invariant asides_of(@segments) == asides_of(old @segments)
 
     ahead = slice(page, Span { start: @at, end })
-    piece = direction.next_piece(ahead, @previous, rules)
+    piece = if @previous == :syllable and starts_with_wrap(page.bytes[@at..], direction) {
+      wrap_piece(page[@at], direction)
+    } else {
+      direction.next_piece(ahead, @previous, rules)
+    }
+
     @add_piece(page, piece, ahead)
   }
 }
@@ -166,6 +172,7 @@ fn Draft.add_piece(edit self, page: Str, piece: Piece, ahead: Str) {
   claim @text.bytes == (old @text).bytes + piece.text.bytes
   claim @segments.last() is some(last)
     and @segments == old @segments + [last]
+    and last.start == (old self).point()
     and last.content == :piece(piece, ahead)
   claim never panics
 
@@ -220,6 +227,8 @@ fn Draft.copy_aside(edit self, page: Str, found: Found) -> Aside {
     :editors_note => if is_long_note(text) { @notebook.add(page, [:long_note], found.span, output) }
   }
 
+  // No tsheg can be added after it, since the way back would have no means to say there's none.
+  if found.takes_line(page) { @previous = :gap }
   @at = found.span.end
 
   spec segment = Segment { start: before.point(), end: @point(), text, content: :aside(found.kind) }

@@ -30,12 +30,13 @@ test "a letter below has the code point that Unicode gives it" {
   }
 }
 
-test "layout is copied both ways, with no note" {
+test "layout is copied both ways, with no note, and only a line break stands for a tsheg" {
   converter = Transliterator.new(classical_tables())
   for char in layout.chars {
-    (there, back) = (converter.to_tibetan("ka{char}ga"), converter.to_wylie("ཀ{char}ག"))
-    expect there.text == "ཀ{char}ག" and there.notes == []
-    expect back.text == "ka{char}ga" and back.notes == []
+    (tsheg, space) = if char is '\n' | '\r' { ("་", " ") } else { ("", "") }
+    (there, back) = (converter.to_tibetan("ka{char}ga"), converter.to_wylie("ཀ{tsheg}{char}ག"))
+    expect there.text == "ཀ{tsheg}{char}ག" and there.notes == []
+    expect back.text == "ka{space}{char}ga" and back.notes == []
   }
 }
 

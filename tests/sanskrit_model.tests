@@ -221,7 +221,8 @@ test "a page has the model's passages, and loses only the notes on their Sanskri
     Passage {
       source: Span { start: before.size, end: through.size },
       output: Span {
-        start: convert(converter, before, is_wylie).text.size,
+        // The passage's line isn't blank, so a form feed, which is copied, stands in for it.
+        start: convert(converter, before + "\u{0C}", is_wylie).text.size - 1,
         end: convert(converter, through, is_wylie).text.size,
       },
       line: lines.size,

@@ -103,7 +103,8 @@ fn the_sample_ritual_lists_its_passages_after_its_note() {
 fn a_passage_on_several_lines_is_listed_on_one() {
     let page = file("long-passage.txt", "ཨོཾ\r\nཕཊ");
     let passage = format!("{page}:1:1: ཨོཾ⏎ཕཊ: a Sanskrit passage\n");
-    assert_eq!(catalog(&["to-wylie", "--sanskrit", &page]), (0, "oM\r\nphaT".into(), passage));
+    let wylie = "oM\\u000D\nphaT".into();
+    assert_eq!(catalog(&["to-wylie", "--sanskrit", &page]), (0, wylie, passage));
 }
 
 #[test]
