@@ -101,3 +101,16 @@ fn long_runs_of_sanskrit_make_the_round_trip() {
         assert!(back.text == page, "{unit}");
     }
 }
+
+/// Each wrap looks ahead for a blank line, which mustn't take quadratic time.
+#[test]
+fn a_million_wrapped_lines_get_their_tshegs() {
+    let converter = standard();
+    let there = converter.to_tibetan(&"chos\r\n".repeat(1_000_000)).unwrap();
+    assert!(there.text == "ཆོས་\r\n".repeat(999_999) + "ཆོས\r\n" && there.notes.is_empty());
+
+    for page in ["ཆོས\n".repeat(1_000_000), format!("ཆོས\n{}ཆོས", "\t".repeat(1_000_000))] {
+        let wylie = converter.to_wylie(&page).unwrap().text;
+        assert!(converter.to_tibetan(&wylie).unwrap().text == page);
+    }
+}
