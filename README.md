@@ -82,6 +82,8 @@ It's Extended Wylie (EWTS). NOTES.md has the finer rules.
 - The letters before a vowel make the tallest stack that the tables list. A dot keeps letters apart (`g.yag`), and a plus stacks them (`pad+ma`).
 - Sanskrit has `T Th D N Sh R +W +Y`, the vowels `A I U ai au -i -I`, and the marks ``M ~M ~M` H ? & ^ X ~X``.
 - A space after a syllable is a tsheg, and `_` is a real space. The punctuation is `/ ; | ! : = * @ # $ % < > ( )`. `\u0F12` gives any code point, and `\k` is a Latin k.
+- A line that ends in a syllable gets a tsheg, since editors drop the space where they wrap. None is added before a blank line, at the page's end, or after the copied line of an unclosed `[`. **So a heading or a line of verse with no closing punctuation gets a tsheg too, unless a blank line follows it.**
+- Where a Tibetan line ends in a syllable and would come back with such a tsheg, `to_wylie` escapes the line break. So ཀ and ག on two lines are `ka\u000Aga`, on one.
 - Page markers (`[12a]`, `[12b.3]`, `@012A`) and editors' notes (anything else in square brackets) are copied. A note may have several lines, and other notes inside it.
 - An editor's note that holds a line break or a page marker is flagged, since it may be scripture between a forgotten `]` and a stray one. **Such a slip within one line, with no marker between, passes.**
 
@@ -90,6 +92,7 @@ It's Extended Wylie (EWTS). NOTES.md has the finer rules.
 **Proved,** for any page and any tables, unless memory runs out:
 - **The round trip of a syllable.** Each one that `to_wylie` accepts gives Wylie that converts back to the same code points. Each one that `to_tibetan` accepts gives Tibetan that's accepted on the way back.
 - **Nothing is skipped or moved.** A page is made of whole words, single marks, escapes, foreign text, page markers and editors' notes. The output is what each became, in the same order, and nothing else. So each marker or note that's found stays between the same syllables, byte for byte. No square bracket is taken for scripture.
+- **A line break after a word gets a tsheg just if the next line isn't blank,** whatever markers or notes come between, unless an unclosed `[` takes the rest of the line. The tsheg has no note, and is outside the word. In `to_wylie`, such a line break is escaped.
 - **No spelling is corrected.** A converted syllable has the same letters and signs in both scripts, in the same order, apart from the vowel a, which Tibetan doesn't write, and ཨ, which is added just where a vowel has no consonant.
 - **What can't be converted stays.** A word is copied, with a note, just when it isn't accepted. Anything else that a note calls not converted is copied too.
 - **A spelling that the Tibetan tables don't permit is flagged, unless it's Sanskrit,** and what's permitted is just what the caller's tables list, and the thirty letters. Each part that's flagged is really unlisted. A syllable that's listed whole is never doubted. Any other that isn't Sanskrit is flagged if it ends in a needless `'`, as `pa'` does. A permitted one is doubted only for that, for a prefix with no ending, or for a second permitted reading.
@@ -99,13 +102,14 @@ It's Extended Wylie (EWTS). NOTES.md has the finer rules.
 - **The parts of a syllable, put together, are that syllable,** with the root in the first stack that has a vowel. `parts` returns none only if no stack has one.
 - **No call of a `Transliterator` panics or runs forever.**
 
-The claims are in wylie.stet, and those about a whole page are defined in src/ledger.stet. The round trip's are in src/syllable.stet, the form of a Sanskrit word is in src/sanskrit.stet, and the one on ཨ is in src/reading.stet. None rests on a check at run time.
+The claims are in wylie.stet, and those about a whole page are defined in src/ledger.stet. The round trip's are in src/syllable.stet, a wrapped line's are in src/wraps.stet, the form of a Sanskrit word is in src/sanskrit.stet, and the one on ཨ is in src/reading.stet. None rests on a check at run time.
 
 **Only tested,** since the proofs stop there:
-- The round trip of a whole page, with its punctuation, spaces and escapes. Of what `to_wylie` writes for punctuation, digits, spaces and foreign text, all that's proved is that it isn't empty. The tests try every two characters, every short page, and random pages and tables.
+- The round trip of a whole page, with its punctuation, spaces and escapes. Of what `to_wylie` writes for punctuation, digits, spaces, foreign text and a line break that it needn't escape, all that's proved is that it isn't empty. The tests try every two characters, every short page, and random pages and tables.
 - The alphabet, which the claims share with the code: the code point of each letter, mark and escape, and which characters end a word. Also which Wylie is accepted, and which of its letters are stacked.
 - Where a page marker or an editor's note starts and ends, which of the two it is, and whether a note holds a line break or a marker. Also spotting an unmatched bracket, a stray backslash or a marker with no side.
 - That a syllable or a digit with no tsheg before it is flagged where NOTES.md says.
+- That a line which ends in an escaped letter gets a tsheg, and one that ends in punctuation, a digit or a space gets none. Also that wrapping between two syllables changes nothing else in the Tibetan, and that the added tshegs change no note or passage.
 - That good tables are accepted, and bad ones refused.
 - Which root is chosen for Tibetan script, which other stacks get an a, and that no needless dot is written between letters.
 - Which listed word is written, and that approving one more at the end of the list changes no syllable that had no note and wasn't Sanskrit.
