@@ -90,17 +90,20 @@ It's Extended Wylie (EWTS). NOTES.md has the finer rules.
 ## What's proved, and what's tested
 
 **Proved,** for any page and any tables, unless memory runs out:
-- **The round trip of a syllable.** Each one that `to_wylie` accepts gives Wylie that converts back to the same code points. Each one that `to_tibetan` accepts gives Tibetan that's accepted on the way back.
+- **The round trip of a syllable.** Each one that `to_wylie` accepts gives Wylie that the same tables convert back to the same code points. Each one that `to_tibetan` accepts gives Tibetan that's accepted on the way back, though its Wylie may then differ from what was typed.
 - **Nothing is skipped or moved.** A page is made of whole words, single marks, escapes, foreign text, page markers and editors' notes. The output is what each became, in the same order, and nothing else. So each marker or note that's found stays between the same syllables, byte for byte. No square bracket is taken for scripture.
-- **A line break after a word gets a tsheg just if the next line isn't blank,** whatever markers or notes come between, unless an unclosed `[` takes the rest of the line. The tsheg has no note, and is outside the word. In `to_wylie`, such a line break is escaped.
-- **No spelling is corrected.** A converted syllable has the same letters and signs in both scripts, in the same order, apart from the vowel a, which Tibetan doesn't write, and ཨ, which is added just where a vowel has no consonant.
-- **What can't be converted stays.** A word is copied, with a note, just when it isn't accepted. Anything else that a note calls not converted is copied too.
-- **A spelling that the Tibetan tables don't permit is flagged, unless it's Sanskrit,** and what's permitted is just what the caller's tables list, and the thirty letters. Each part that's flagged is really unlisted. A syllable that's listed whole is never doubted. Any other that isn't Sanskrit is flagged if it ends in a needless `'`, as `pa'` does. A permitted one is doubted only for that, for a prefix with no ending, or for a second permitted reading.
-- **A syllable passes as Sanskrit only if it's made of the Sanskrit tables' parts,** keeps the rule on marks, and has a part that isn't Tibetan. It then has no note on its spelling, and keeps one on a missing tsheg.
-- **Each syllable that passes as Sanskrit lies in exactly one passage.** Passages start and end with such syllables, are joined by the rule of five words, and are located as notes are.
-- **A note points at its syllable,** or whatever else it's about, both on the page and in the output. Its line and column are right, and it names the last page marker that was found before it.
-- **The parts of a syllable, put together, are that syllable,** with the root in the first stack that has a vowel. `parts` returns none only if no stack has one.
+- **A line that ends in a word gets a tsheg, unless the next line is blank or the page ends.** Markers and editors' notes may follow the word, but a line that ends in the text of an unclosed `[` gets none. The tsheg has no note, and is outside the word. `to_wylie` escapes such a line break after a Tibetan word.
+- **No spelling is corrected.** A converted syllable has the same letters and signs in both scripts, in the same order. The only differences are that Tibetan doesn't write the vowel a, and puts a vowel with no consonant on ཨ.
+- **What can't be converted stays.** A word that isn't accepted is copied, with a note, and every other word is converted. Anything else that a note calls not converted is copied too.
+- **A spelling that the Tibetan tables don't permit is flagged, unless it's Sanskrit.** They permit only what the caller lists, and the thirty letters. A needless final `'`, as in `pa'`, is flagged too, unless the syllable is listed whole or is Sanskrit.
+- **No spelling is flagged without cause.** One that's listed whole is never flagged, and a part that a note calls unlisted really is. A permitted spelling is flagged only for a needless `'`, a prefix with no ending, or a second permitted reading.
+- **A syllable passes as Sanskrit only if it's made of the Sanskrit tables' parts,** and one of them isn't Tibetan. No ending directly follows a mark such as `M`, and a vowel lacks a consonant only at the start or after a mark. The syllable then has no note on its spelling, but keeps any on a missing tsheg.
+- **Each syllable that passes as Sanskrit lies in exactly one passage.** Passages start and end with such syllables, and are located as notes are. Two such syllables share a passage if at most five other words, and no page marker, come between them.
+- **A note points at its syllable,** or whatever else it's about, both on the page and in the output. It names the last page marker that was found before it. Its line and column are right, counting line feeds and code points, so a carriage return alone doesn't start a new line.
+- **The parts of a syllable hold all its letters and signs, in order,** with the root in the first stack that has a vowel. `parts` returns none only if no stack has one. Don't join the parts to get its Wylie, since `g.yag` would become `gyag`.
 - **No call of a `Transliterator` panics or runs forever.**
+
+The rules on spelling and Sanskrit have two limits. A letter that's typed as an escape isn't judged. And from Tibetan script, they're proved only of the reading that `to_wylie` writes. Choosing that reading is only tested, and a word that's listed whole can be flagged if another reading is chosen: with `kA+i` listed, ཀཱི is still flagged as `kI`.
 
 The claims are in wylie.stet, and those about a whole page are defined in src/ledger.stet. The round trip's are in src/syllable.stet, a wrapped line's are in src/wraps.stet, the form of a Sanskrit word is in src/sanskrit.stet, and the one on ཨ is in src/reading.stet. None rests on a check at run time.
 
