@@ -30,3 +30,32 @@ Each of these follows README.md or NOTES.md, and could still hurt a user.
 - **On a page whose lines end in a carriage return alone, every note is on line 1,** though those line breaks count for tshegs.
 - **Tibetan with no tsheg at its line ends becomes one long line of Wylie,** with no note. That's the first open question in NOTES.md.
 - **A word that's listed whole can still be flagged in Tibetan script.** With `kA+i` listed, ཀཱི is flagged as `kI`. With `dagasa` listed, དགས is flagged as `dags`.
+
+## 2027-01-07, of 49d4163
+
+A second look at the same code, so the three bugs above still stand. This one checked answers against models written from NOTES.md, and tried the library as a long-running host would.
+
+- **Spelling.** Tried all 33,350 syllables that the classical parts make, both ways and through `parts`, with and without Sanskrit. Also every row of up to four of the thirty letters, every Wylie word of up to four letters, plain vowels or separators, and the permitted syllables of 1,500 random tables. None had a wrong root, or a missing or idle note. The code points match Unicode's names.
+- **Pages.** Compared the text, notes, markers and passages of 400,000 random Wylie pages with a model. They differed only on pages with an escaped Latin letter, which is the bug below.
+- **The host.** Memory stayed flat over 60,000 pages, 18,000 converters and 39,000 short threads. There was no trouble with 500 threads at once, a 32 KB stack, or empty or bad tables. A 260 MB page took 18 s and 1.5 GB.
+- **The caller.** Tried README.md's commands, a file cut short, UTF-16, a folder, a full disk for its output, and piping it into itself.
+
+### Bugs
+There's one, and it's small. It doesn't break the round trip from Tibetan script.
+
+1. **A space after an escaped character that isn't Tibetan becomes a tsheg, with no note.**
+   - Input: `to_tibetan` on `\D\e\r\g\e \e\d\.`, with the classical tables.
+   - Right: `Derge ed.`, since NOTES.md says that a space is a tsheg after a syllable or a digit, and "anywhere else it's a real space".
+   - Seen: `Derge་ed.`, and no note. With a line break in place of the space there's no tsheg, so wrapping that line changes the text. Likewise `\"sangs rgyas\" zhes` gives `"སངས་རྒྱས"་ཞེས`, with an idle note that no tsheg comes before `sangs`.
+   - A test in src/from_wylie.tests expects that tsheg, so it may be NOTES.md that's wrong.
+
+### For the owner to decide
+Each of these follows README.md or NOTES.md, and could still hurt a user.
+
+- **Approving a word as it was typed can hide a wrong conversion.** `padma` and `badzra` give པདམ and བཛར, and not པདྨ and བཛྲ. Their only notes say that an ending isn't listed, and nothing hints at the missing plus. Once they're listed whole, they pass with no note.
+- **No tsheg follows a closing round bracket, and there's no note.** `(sangs rgyas) chos` gives `༼སངས་རྒྱས༽ ཆོས`, where EWTS has a tsheg. The same goes for `>` and `=`.
+- **A mistyped page marker is taken for an editor's note, with no warning.** After `[12b3]`, `[13 a]` or `[13b.]`, the notes still name the folio before. And a year or a footnote, such as `[1984]` or `[3]`, is named as the folio.
+- **A single quotation mark can become a letter, with no note.** `‘ga’` gives འགའ, which is another word.
+- **The sample tables make the common word གནད doubtful.** They list the old ending `nd`, so each `gnad` is flagged, and `to_wylie` writes `gand`. So too for `mnad`. A catalog that lists `nd` should list both words whole.
+- **`'am` and `'ang` lose their vowel after a Sanskrit word.** པདྨའམ and ཤཱཀྱའང give `pad+ma'm` and `shAkya'ng`. They're flagged even with the standard Sanskrit tables, which list `'i` and `'o` but not these two.
+- **An editor's note is flagged whenever the typist's editor wraps inside it,** as in `[margin⏎torn]`. These false alarms look just like scripture after a forgotten `]`.
