@@ -28,3 +28,65 @@ test "brackets after anything but a syllable, or before a blank line, bring no t
     "༼༡༽ ཀ་༼ཁ།༽ ག་༼ང་༽ ཅ་༼ཆ༽ཇ༴ ༼ཉ༽ ཏ་༼ཐ༽\n\nད",
   )
 }
+
+type Kind = syllable | closer | aside | digit | foreign | other
+
+table Fragment   | wylie: Str    | kind: Kind {
+  sound          | "ka"          | :syllable
+  slip           | "gkar"        | :syllable
+  unreadable     | "ༀ"           | :syllable
+  escaped_letter | "\\u0F40"     | :syllable
+  round          | ")"           | :closer
+  angle          | ">"           | :closer
+  escaped_round  | "\\u0F3D"     | :closer
+  escaped_angle  | "\\U00000F3B" | :closer
+  marker         | "[1b]"        | :aside
+  note           | "[sic]"       | :aside
+  stray_bracket  | "]"           | :aside
+  digit          | "1"           | :digit
+  latin_bracket  | "\\)"         | :foreign
+  opener         | "("           | :other
+  shad           | "/"           | :other
+  space          | " "           | :other
+}
+
+fn page_of(fragments: [Fragment]) -> Text { fragments.map(fragment => fragment.wylie).join("") }
+
+// Every line of up to four fragments.
+fn short_lines() -> List<List<Fragment>> {
+  var lines: List<List<Fragment>> = [[]]
+  for _ in 0..4 {
+    lines = lines.flat_map(line => Fragment.all.map(fragment => line + [fragment]))
+    lines.push([])
+  }
+
+  lines
+}
+
+test "after every short line, a space or a line break is a tsheg just where NOTES.md says" {
+  converter = classical()
+  for line in short_lines() {
+    kinds = line.map(fragment => fragment.kind).filter(kind => kind != :aside)
+    ends_in_syllable = kinds.last_where(kind => kind != :closer) == :syllable
+    (wylie, tibetan) = (page_of(line), converter.to_tibetan(page_of(line)).text)
+
+    is_tsheg = ends_in_syllable or kinds.last() is some(:digit | :foreign)
+    expect converter.to_tibetan(wylie + " ").text == tibetan + if is_tsheg { "་" } else { " " }
+    expect converter.to_wylie(tibetan + "་").text.ends_with(" ") == is_tsheg
+
+    expect converter.to_tibetan(wylie + "\nga").text
+      == tibetan + if ends_in_syllable { "་\nག" } else { "\nག" }
+    expect converter.to_wylie(tibetan + "\nག").text.ends_with(`\u000Aga`) == ends_in_syllable
+  }
+}
+
+test "a closing bracket makes the same notes as an opening one" {
+  converter = classical()
+  for line in short_lines() {
+    opened = line.map(fragment => if fragment.kind == :closer { Fragment.opener } else { fragment })
+    (there, other) = (converter.to_tibetan(page_of(line)), converter.to_tibetan(page_of(opened)))
+    expect there.notes.map(note => (note.concern, note.output))
+      == other.notes.map(note => (note.concern, note.output))
+    expect converter.to_wylie(there.text).notes == converter.to_wylie(other.text).notes
+  }
+}

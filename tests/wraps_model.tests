@@ -12,7 +12,7 @@ fn with_sanskrit() -> Transliterator {
   Transliterator.new(Tables { ..classical_tables(), sanskrit: standard_sanskrit_tables() })
 }
 
-type Kind = syllable | aside | blank | line_break | other
+type Kind = syllable | closer | aside | blank | line_break | other
 
 table Fragment    | wylie: Str      | kind: Kind {
   sound           | "ka"            | :syllable
@@ -20,6 +20,7 @@ table Fragment    | wylie: Str      | kind: Kind {
   sanskrit        | "oM"            | :syllable
   unreadable      | "shiq"          | :syllable
   escaped_letter  | "\\u0F40"       | :syllable
+  closer          | ")"             | :closer
   marker          | "[1b]"          | :aside
   long_note       | "[sic ka\nkha]" | :aside
   stray_bracket   | "]"             | :aside
@@ -35,7 +36,7 @@ table Fragment    | wylie: Str      | kind: Kind {
 fn page_of(fragments: [Fragment]) -> Text { fragments.map(fragment => fragment.wylie).join("") }
 
 fn ends_in_syllable(fragments: [Fragment]) -> Bool {
-  fragments.last_where(fragment => fragment.kind != :aside)?.kind == :syllable
+  fragments.last_where(fragment => fragment.kind is not :aside | :closer)?.kind == :syllable
 }
 
 // The page with a space typed at the end of each line that the ticket gives a tsheg. Every other
@@ -106,7 +107,7 @@ test "wrapping at a space between two syllables adds only the line break" (
 ) {
   converter = with_sanskrit()
   for last in Fragment.all.filter(fragment => fragment.kind == :syllable) {
-    for between in ["", "[1b]", "[sic]", "]"] {
+    for between in ["", "[1b]", "[sic]", "]", ")", ">[sic])"] {
       (line, rest) = (page_of(before + [last]) + between, between + page_of([last] + after))
       whole = converter.to_tibetan("{line} {rest}").text
       cut = converter.to_tibetan("{line} ").text.size
@@ -121,7 +122,7 @@ test "wrapping at a space between two syllables adds only the line break" (
 test "every short Tibetan page of lines makes the round trip, with no needless escape" {
   converter = with_sanskrit()
   ends: List<Text> = ["ག", "་", "\n", "\r", " ", "\t", "[", "]", "@1a"]
-  var pages: List<Text> = ["ཀ"]
+  var pages: List<Text> = [each("ཀ", "ཀ༽")]
   for _ in 0..6 {
     pages = pages.flat_map(page => ends.map(end => page + end))
     for page in pages {
