@@ -24,6 +24,8 @@
 - Nothing has to part `@012A` from the next word. So `@12bkra` is `@12b` and `kra`, with no note.
 - Editors' notes are in square brackets only, since EWTS uses round and angle brackets for Tibetan punctuation.
 - A space in Wylie is a tsheg after a syllable or a digit, even with a marker or a note between. Anywhere else it's a real space, so `/ /` has no tsheg. EWTS would make it one.
+- One or more of `)` and `>` after a syllable change no tsheg: a space or a line's end after them gets one just as it would without them, and it comes back as a space. Markers and notes may come before, among or after them. After anything else they're ordinary punctuation, as they always are for notes, so `(cha)ja` has none.
+- Those brackets may be typed as the escapes `\u0F3D` and `\u0F3B`. But `\)` and `\>` give Latin brackets, which are foreign characters.
 - `//` is two shads. EWTS makes it the one character ༎, which is `\u0F0E` here.
 - Line breaks, tabs, form feeds and a byte order mark are copied. A line break is a line feed, a carriage return, or a carriage return and then a line feed.
 - In Wylie, a line that ends in a syllable gets a tsheg before its line break. The syllable may be flagged, Sanskrit, not converted or an escaped letter. Markers, editors' notes and unmatched brackets may come between, and the tsheg goes after them. But a line that ends in the text of an unclosed `[` gets none.

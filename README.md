@@ -82,6 +82,7 @@ It's Extended Wylie (EWTS). NOTES.md has the finer rules.
 - The letters before a vowel make the tallest stack that the tables list. A dot keeps letters apart (`g.yag`), and a plus stacks them (`pad+ma`).
 - Sanskrit has `T Th D N Sh R +W +Y`, the vowels `A I U ai au -i -I`, and the marks ``M ~M ~M` H ? & ^ X ~X``.
 - A space after a syllable is a tsheg, and `_` is a real space. The punctuation is `/ ; | ! : = * @ # $ % < > ( )`. `\u0F12` gives any code point, and `\k` is a Latin k.
+- Closing brackets after a syllable don't cost it its tsheg, at a space or at a line's end. So `(sangs rgyas) chos` is ༼སངས་རྒྱས༽་ཆོས.
 - A line that ends in a syllable gets a tsheg, since editors drop the space where they wrap. None is added before a blank line, at the page's end, or after the copied line of an unclosed `[`. **So a heading or a line of verse with no closing punctuation gets a tsheg too, unless a blank line follows it.**
 - Where a Tibetan line ends in a syllable and would come back with such a tsheg, `to_wylie` escapes the line break. So ཀ and ག on two lines are `ka\u000Aga`, on one.
 - Page markers (`[12a]`, `[12b.3]`, `@012A`) and editors' notes (anything else in square brackets) are copied. A note may have several lines, and other notes inside it.
@@ -92,7 +93,7 @@ It's Extended Wylie (EWTS). NOTES.md has the finer rules.
 **Proved,** for any page and any tables, unless memory runs out:
 - **The round trip of a syllable.** Each one that `to_wylie` accepts gives Wylie that the same tables convert back to the same code points. Each one that `to_tibetan` accepts gives Tibetan that's accepted on the way back, though its Wylie may then differ from what was typed.
 - **Nothing is skipped or moved.** A page is made of whole words, single marks, escapes, foreign text, page markers and editors' notes. The output is what each became, in the same order, and nothing else. So each marker or note that's found stays between the same syllables, byte for byte. No square bracket is taken for scripture.
-- **A line that ends in a word gets a tsheg, unless the next line is blank or the page ends.** Markers and editors' notes may follow the word, but a line that ends in the text of an unclosed `[` gets none. The tsheg has no note, and is outside the word. `to_wylie` escapes such a line break after a Tibetan word.
+- **A line that ends in a word gets a tsheg, unless the next line is blank or the page ends.** The brackets `)` and `>`, markers and editors' notes may follow the word, but a line that ends in the text of an unclosed `[` gets none. The tsheg has no note, and is outside the word. `to_wylie` escapes such a line break after a Tibetan word.
 - **No spelling is corrected.** A converted syllable has the same letters and signs in both scripts, in the same order. The only differences are that Tibetan doesn't write the vowel a, and puts a vowel with no consonant on ཨ.
 - **What can't be converted stays.** A word that isn't accepted is copied, with a note, and every other word is converted. Anything else that a note calls not converted is copied too.
 - **A spelling that the Tibetan tables don't permit is flagged, unless it's Sanskrit.** They permit only what the caller lists, and the thirty letters. A needless final `'`, as in `pa'`, is flagged too, unless the syllable is listed whole or is Sanskrit.
@@ -112,7 +113,7 @@ The claims are in wylie.stet, and those about a whole page are defined in src/le
 - The alphabet, which the claims share with the code: the code point of each letter, mark and escape, and which characters end a word. Also which Wylie is accepted, and which of its letters are stacked.
 - Where a page marker or an editor's note starts and ends, which of the two it is, and whether a note holds a line break or a marker. Also spotting an unmatched bracket, a stray backslash or a marker with no side.
 - That a syllable or a digit with no tsheg before it is flagged where NOTES.md says.
-- That a line which ends in an escaped letter gets a tsheg, and one that ends in punctuation, a digit or a space gets none. Also that wrapping between two syllables changes nothing else in the Tibetan, and that the added tshegs change no note or passage.
+- That a line which ends in an escaped letter gets a tsheg, and one that ends in other punctuation, a digit or a space gets none. Also that wrapping between two syllables changes nothing else in the Tibetan, and that the added tshegs change no note or passage.
 - That good tables are accepted, and bad ones refused.
 - Which root is chosen for Tibetan script, which other stacks get an a, and that no needless dot is written between letters.
 - Which listed word is written, and that approving one more at the end of the list changes no syllable that had no note and wasn't Sanskrit.

@@ -24,6 +24,7 @@ pub spec fn is_faithful(piece: Piece, text: Str, rules: Orthography) -> Bool {
   }
 
   not piece.text.is_empty()
+    and piece.is_closer_if_bracket(source)
     and if is_foreign(first) {
       piece.size == run_size(text, is_foreign) and piece.concerns == [:foreign_text]
     } else {

@@ -26,6 +26,7 @@ pub spec fn is_faithful(piece: Piece, text: Str, previous: Role, rules: Orthogra
       }
   }
 
+  if not piece.is_closer_if_bracket(piece.text) { return false }
   match piece.concerns {
     [:bad_escape] => piece.text.bytes == source and source == "\\"
     [:unfinished_marker] =>

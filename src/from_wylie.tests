@@ -10,7 +10,7 @@ test "a syllable ends at a space, a mark, a digit, an escape or a line break" {
 }
 
 test "a space is a tsheg unless it follows a gap" {
-  expect first(" ", each(Role.syllable, Role.digit, Role.foreign)).text == "་"
+  expect first(" ", each(Role.syllable, Role.closer, Role.digit, Role.foreign)).text == "་"
   expect first(" ", :gap).text == " "
   expect first("_", :syllable).text == " "
 }

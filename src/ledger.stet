@@ -11,7 +11,8 @@ import ./tables { Orthography }
 import ./wraps { is_faithful_wrap, is_wrap }
 
 // A point between segments: its byte on the page and in the output, the role of the last piece
-// before it (a gap, after an unclosed line), and the last page marker before it.
+// before it, and the last page marker before it. The role is a gap after an unclosed line, and
+// after closers that follow no syllable.
 pub data Point { source: Size = 0, output: Size = 0, role: Role = :gap, marker: Span? = none }
 
 // A piece is kept with the text that it's the start of, up to the next aside.
@@ -50,7 +51,7 @@ pub spec fn are_faithful(
 }
 
 spec fn Point.is_wrap_after_syllable(self, page: [u8], direction: Direction) -> Bool {
-  @role == :syllable and @source <= page.size and is_wrap(page[@source..], direction)
+  @role is :syllable | :closer and @source <= page.size and is_wrap(page[@source..], direction)
 }
 
 // The segments are the whole page, in order. The converted text, the notes, the asides and the
@@ -89,9 +90,13 @@ pub spec fn Segment.is_on(self, page: [u8]) -> Bool {
         and is_break(page, @start.source + ahead.size)
         and @end.source == @start.source + piece.size
         and @text == piece.text
-        and @end.role == piece.role
+        and @end.role == if @is_lone_closer() { :gap } else { piece.role }
         and @end.marker == @start.marker
     }
+}
+
+spec fn Segment.is_lone_closer(self) -> Bool {
+  @content is :piece(piece, _) and piece.role == :closer and @start.role is :digit | :foreign | :gap
 }
 
 // Whether it's an unclosed [ with all the rest of its line.
@@ -111,7 +116,7 @@ pub spec fn Segment.concerns(self) -> [Concern] {
     :aside(:unmatched_bracket) => [:unmatched_bracket]
     :aside(:editors_note) if is_long_note(@text) => [:long_note]
     :aside(_) => []
-    :piece(piece, _) if piece.role == :syllable and @start.role != :gap =>
+    :piece(piece, _) if piece.role == :syllable and @start.role is not :gap | :closer =>
       [Concern.runs_on] + piece.concerns
     :piece(piece, _) if piece.role == :digit and @start.role == :syllable =>
       [Concern.digit_after_syllable] + piece.concerns

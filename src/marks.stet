@@ -49,6 +49,7 @@ pub fn role_of(char: Char) -> Role {
   match char {
     '\u{0F00}' | '\u{0F35}' | '\u{0F37}' | '\u{0F39}' | '\u{0F40}'..='\u{0FBC}' => :syllable
     '༠'..='༩' => :digit
+    '༻' | '༽' => :closer
     '\u{0F01}'..='\u{0FFF}' | ' ' => :gap
     else => if is_layout(char) { :gap } else { :foreign }
   }

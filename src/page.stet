@@ -154,7 +154,7 @@ fn Draft.convert_until(edit self, page: Str, end: Size, direction: Direction, ru
     invariant asides_of(@segments) == asides_of(old @segments)
 
     ahead = slice(page, Span { start: @at, end })
-    piece = if @previous == :syllable and starts_with_wrap(page.bytes[@at..], direction) {
+    piece = if @previous.ends_syllable() and starts_with_wrap(page.bytes[@at..], direction) {
       wrap_piece(page[@at], direction)
     } else {
       direction.next_piece(ahead, @previous, rules)
@@ -179,7 +179,7 @@ fn Draft.add_piece(edit self, page: Str, piece: Piece, ahead: Str) {
   spec before = self
   source = Span { start: @at, end: @at + piece.size }
   output = append(edit @text, piece.text)
-  if piece.role == :syllable and @previous != :gap {
+  if piece.role == :syllable and @previous is not :gap | :closer {
     @notebook.add(page, [:runs_on], source, output)
   } else if piece.role == :digit and @previous == :syllable {
     @notebook.add(page, [:digit_after_syllable], source, output)
@@ -187,7 +187,7 @@ fn Draft.add_piece(edit self, page: Str, piece: Piece, ahead: Str) {
 
   @notebook.add(page, piece.concerns, source, output)
   if piece.word is some(word) { @notebook.add_word(page, word, source, output) }
-  @previous = piece.role
+  @previous = piece.role.after(@previous)
   @at = source.end
 
   spec segment = Segment {

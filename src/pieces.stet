@@ -44,9 +44,16 @@ Concern is Shown {
   }
 }
 
-// A gap is white space or punctuation. A space in Wylie is a real space after a gap, and a tsheg
-// after anything else.
-pub type Role = syllable | digit | foreign | gap
+// A closer is ༽ or ༻, and a gap is white space or any other punctuation. A space in Wylie is a real
+// space after a gap, and a tsheg after anything else.
+pub type Role = syllable | closer | digit | foreign | gap
+
+// A closer passes on the tsheg that a syllable is due. After anything else, it counts as a gap.
+pub fn Role.after(self, previous: Role) -> Role {
+  if self == :closer and not previous.ends_syllable() { :gap } else { self }
+}
+
+pub fn Role.ends_syllable(self) -> Bool { self is :syllable | :closer }
 
 pub type Word = sanskrit | other
 
@@ -63,6 +70,11 @@ pub data Piece {
 // Whether it takes up one or more whole characters at the start of the text.
 pub spec fn Piece.is_in(self, text: [u8]) -> Bool {
   0 < @size <= text.size and text.is_boundary(@size)
+}
+
+// Whether it's a closer just if `tibetan`, which is its text in that script, is a closing bracket.
+pub spec fn Piece.is_closer_if_bracket(self, tibetan: [u8]) -> Bool {
+  (@role == :closer) == (tibetan == "༽" or tibetan == "༻")
 }
 
 // Whether it's this syllable, with a concern for each doubt and no others.

@@ -1,8 +1,10 @@
 // The tsheg after a syllable's closing brackets, as a caller sees it.
 
 import ../wylie { Transliterator }
+import /src/asides { Span }
 import /src/classical { classical_tables }
 import /src/page { Conversion }
+import /src/pieces { Concern }
 
 fn classical() -> Transliterator { Transliterator.new(classical_tables()) }
 
@@ -31,26 +33,28 @@ test "brackets after anything but a syllable, or before a blank line, bring no t
 
 type Kind = syllable | closer | aside | digit | foreign | other
 
-table Fragment   | wylie: Str    | kind: Kind {
-  sound          | "ka"          | :syllable
-  slip           | "gkar"        | :syllable
-  unreadable     | "ༀ"           | :syllable
-  escaped_letter | "\\u0F40"     | :syllable
-  round          | ")"           | :closer
-  angle          | ">"           | :closer
-  escaped_round  | "\\u0F3D"     | :closer
-  escaped_angle  | "\\U00000F3B" | :closer
-  marker         | "[1b]"        | :aside
-  note           | "[sic]"       | :aside
-  stray_bracket  | "]"           | :aside
-  digit          | "1"           | :digit
-  latin_bracket  | "\\)"         | :foreign
-  opener         | "("           | :other
-  shad           | "/"           | :other
-  space          | " "           | :other
+table Fragment   | wylie: Str    | tibetan: Str | kind: Kind {
+  sound          | "ka"          | "ཀ"          | :syllable
+  slip           | "gkar"        | "གཀར"        | :syllable
+  unreadable     | "shiq"        | "ༀ"          | :syllable
+  escaped_letter | "\\u0F40"     | "ཀ"          | :syllable
+  round          | ")"           | "༽"          | :closer
+  angle          | ">"           | "༻"          | :closer
+  escaped_round  | "\\u0F3D"     | "༽"          | :closer
+  escaped_angle  | "\\U00000F3B" | "༻"          | :closer
+  marker         | "[1b]"        | "[1b]"       | :aside
+  note           | "[sic]"       | "[sic]"      | :aside
+  stray_bracket  | "]"           | "]"          | :aside
+  digit          | "1"           | "༡"          | :digit
+  latin_bracket  | "\\)"         | ")"          | :foreign
+  opener         | "("           | "༼"          | :other
+  shad           | "/"           | "།"          | :other
+  space          | " "           | " "          | :other
 }
 
-fn page_of(fragments: [Fragment]) -> Text { fragments.map(fragment => fragment.wylie).join("") }
+fn in_both_scripts(line: [Fragment]) -> (Text, Text) {
+  (line.map(fragment => fragment.wylie).join(""), line.map(fragment => fragment.tibetan).join(""))
+}
 
 // Every line of up to four fragments.
 fn short_lines() -> List<List<Fragment>> {
@@ -68,25 +72,31 @@ test "after every short line, a space or a line break is a tsheg just where NOTE
   for line in short_lines() {
     kinds = line.map(fragment => fragment.kind).filter(kind => kind != :aside)
     ends_in_syllable = kinds.last_where(kind => kind != :closer) == :syllable
-    (wylie, tibetan) = (page_of(line), converter.to_tibetan(page_of(line)).text)
+    (wylie, tibetan) = in_both_scripts(line)
+    alone = converter.to_tibetan(wylie).text
 
     is_tsheg = ends_in_syllable or kinds.last() is some(:digit | :foreign)
-    expect converter.to_tibetan(wylie + " ").text == tibetan + if is_tsheg { "་" } else { " " }
+    expect converter.to_tibetan(wylie + " ").text == alone + if is_tsheg { "་" } else { " " }
     expect converter.to_wylie(tibetan + "་").text.ends_with(" ") == is_tsheg
 
     expect converter.to_tibetan(wylie + "\nga").text
-      == tibetan + if ends_in_syllable { "་\nག" } else { "\nག" }
+      == alone + if ends_in_syllable { "་\nག" } else { "\nག" }
     expect converter.to_wylie(tibetan + "\nག").text.ends_with(`\u000Aga`) == ends_in_syllable
   }
+}
+
+// This leaves out a note's place in the output, which moves when a space becomes a tsheg.
+fn flagged(converted: Conversion) -> List<(Span, Concern)> {
+  converted.notes.map(note => (note.source, note.concern))
 }
 
 test "a closing bracket makes the same notes as an opening one" {
   converter = classical()
   for line in short_lines() {
-    opened = line.map(fragment => if fragment.kind == :closer { Fragment.opener } else { fragment })
-    (there, other) = (converter.to_tibetan(page_of(line)), converter.to_tibetan(page_of(opened)))
-    expect there.notes.map(note => (note.concern, note.output))
-      == other.notes.map(note => (note.concern, note.output))
-    expect converter.to_wylie(there.text).notes == converter.to_wylie(other.text).notes
+    (wylie, tibetan) = in_both_scripts(line)
+    opened = wylie.replace(")", "(").replace(">", "<").replace("F3D", "F3C").replace("F3B", "F3A")
+    expect flagged(converter.to_tibetan(wylie)) == flagged(converter.to_tibetan(opened))
+    expect flagged(converter.to_wylie(tibetan))
+      == flagged(converter.to_wylie(tibetan.replace("༽", "༼").replace("༻", "༺")))
   }
 }
