@@ -1,0 +1,51 @@
+// The marks U+0F35 and U+0F37, which only underline a syllable, as a caller sees them.
+
+import ../wylie { Transliterator }
+import /src/classical { classical_tables }
+import /src/standard_sanskrit { standard_sanskrit_tables }
+import /src/tables { SanskritTables, Tables }
+
+fn expect_each_flagged(tibetan: Str, wylie: Str) {
+  for sanskrit in [SanskritTables {}, standard_sanskrit_tables()] {
+    converter = Transliterator.new(Tables { ..classical_tables(), sanskrit })
+    back = converter.to_wylie(tibetan)
+    expect back.text == wylie and back.passages == []
+    expect converter.to_tibetan(wylie).text == tibetan
+
+    var flagged = back.notes.map(note => wylie[note.output.start..note.output.end])
+    flagged.dedup()
+    expect flagged.join(" ") == wylie
+  }
+}
+
+test "emphasis at a syllable's end adds no vowel, and doesn't move the root" {
+  expect_each_flagged("སངས༵་རྒྱས༵་ཆོས༷་དག༷་དགའ༷་གཡག༵", "sangs~X rgyas~X chosX dagX dga'X g.yag~X")
+}
+
+test "emphasis is written where it stands" {
+  expect_each_flagged("བ༵སྒྲུབས་སང༵ས་ས༵ང༵ས༵་གཀར༷", "b~Xsgrubs sang~Xs sa~Xng~Xs~X gkarX")
+  expect_each_flagged("ས༵ངས་ཆོ༷ས་པའི༷", "sa~Xngs choXs pa'iX")
+}
+
+test "a note names the ending that the word has" {
+  back = Transliterator.new(classical_tables()).to_wylie("སངས༵")
+  expect back.notes.map(note => note.concern) == [:doubtful(:unlisted_ending("ngs~X"))]
+}
+
+test "with emphasis inside a stack or before a vowel sign, it counts as any other mark" {
+  expect_each_flagged("ས\u{0F35}\u{0F92}ས\u{0F35}", "ས\u{0F35}\u{0F92}ས\u{0F35}")
+  expect_each_flagged("ཆ\u{0F37}\u{0F7C}ས\u{0F37}", "chaX+osaX")
+  expect_each_flagged("ཆ\u{0F37}\u{0F7E}\u{0F7C}ས\u{0F37}", "chaXM+osaX")
+  expect_each_flagged("ཀ\u{0F71}\u{0F37}\u{0F72}ས\u{0F37}", "kAX+isaX")
+}
+
+test "a reading that the tables accept with its emphasis is written" {
+  var tables = classical_tables()
+  tables.vowels.push("aX")
+  tables.endings.extend(["s~X", "bs~X"])
+  tables.syllables.push("sangasa~X")
+  tables.sanskrit = SanskritTables { stacks: ["n", "m"], vowels: ["a", "a~X"] }
+  back = Transliterator.new(tables).to_wylie("དག༷་སངས༵་ནམ༵་དབས༵")
+  expect back.text == "dgaX sangasa~X nama~X dabs~X"
+  expect back.notes.map(note => note.concern) == [:doubtful(:other_reading("dbas~X"))]
+}
