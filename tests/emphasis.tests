@@ -1,6 +1,8 @@
 // The marks U+0F35 and U+0F37, which only underline a syllable, as a caller sees them.
 
+import random
 import ../wylie { Transliterator }
+import ./sanskrit_model { random_tables, random_word, with_and_without_sanskrit }
 import /src/classical { classical_tables }
 import /src/standard_sanskrit { standard_sanskrit_tables }
 import /src/tables { SanskritTables, Tables }
@@ -48,4 +50,57 @@ test "a reading that the tables accept with its emphasis is written" {
   back = Transliterator.new(tables).to_wylie("དག༷་སངས༵་ནམ༵་དབས༵")
   expect back.text == "dgaX sangasa~X nama~X dabs~X"
   expect back.notes.map(note => note.concern) == [:doubtful(:other_reading("dbas~X"))]
+}
+
+// Puts marks anywhere but inside a stack or before a vowel sign.
+fn underlined(tibetan: Str, edit rng: random.Rng) -> Text {
+  marks = ["", "", "", "\u{0F35}", "\u{0F37}", "\u{0F37}\u{0F35}"]
+  chars = tibetan.char_list()
+  var marked = ""
+  for at, char in chars {
+    marked.push_char(char)
+    if chars.get(at + 1) is not some('\u{0F71}'..='\u{0F7D}' | '\u{0F90}'..='\u{0FBC}') {
+      marked.add(marks[rng.below(marks.size)])
+    }
+  }
+
+  marked
+}
+
+// A mark parts two letters as a dot does, so the dots may differ.
+fn letters_and_vowels(wylie: Str) -> Text {
+  wylie.replace("~X", "").replace("X", "").replace(".", "")
+}
+
+// The tables mustn't list either mark.
+fn expect_only_underlining(syllables: [Text], tables: Tables, edit rng: random.Rng) {
+  (converter, plain) = with_and_without_sanskrit(tables)
+  for bare in syllables {
+    marked = underlined(bare, edit rng)
+    if marked == bare { continue }
+    back = converter.to_wylie(marked)
+    expect letters_and_vowels(back.text) == letters_and_vowels(plain.to_wylie(bare).text)
+
+    there = converter.to_tibetan(back.text)
+    expect there.text == marked and back.notes != []
+    expect back.notes.map(note => note.concern) == there.notes.map(note => note.concern)
+  }
+}
+
+test "emphasis changes no root or vowel of any short row of stacks" {
+  stacks = ["ག", "ད", "བ", "མ", "འ", "ང", "ས", "ཡ", "ཨ", "ཊ", "གྱ", "དྨ", "གི", "འི", "ཨོཾ"]
+  var rng = random.new(1), rows: List<Text> = [""]
+  tables = Tables { ..classical_tables(), sanskrit: standard_sanskrit_tables() }
+  for _ in 0..4 {
+    rows = rows.flat_map(row => stacks.map(stack => row + stack))
+    expect_only_underlining(rows, tables, edit rng)
+  }
+}
+
+test "emphasis changes no root or vowel, whatever the tables say" (seed: u64) {
+  var rng = random.new(seed)
+  tables = random_tables(edit rng)
+  converter = Transliterator.new(tables)
+  words = tables.syllables + List.filled_by(300, _ => random_word(edit rng))
+  expect_only_underlining(words.map(word => converter.to_tibetan(word).text), tables, edit rng)
 }

@@ -23,7 +23,7 @@ fn some_of(entries: [Text], edit rng: random.Rng) -> List<Text> {
 }
 
 // With a dot between its stacks, a word is read the same by any tables.
-fn random_word(edit rng: random.Rng) -> Text {
+pub fn random_word(edit rng: random.Rng) -> Text {
   List
     .filled_by(1 + rng.below(max_stacks), _ => {
       (stack, vowel) = (stacks[rng.below(stacks.size)], vowels[rng.below(vowels.size)])
@@ -37,7 +37,7 @@ fn random_word(edit rng: random.Rng) -> Text {
     .join(".")
 }
 
-fn random_tables(edit rng: random.Rng) -> Tables {
+pub fn random_tables(edit rng: random.Rng) -> Tables {
   Tables {
     stacks: some_of(stacks + ["gy"], edit rng),
     prefixes: [Prefix { letter: "g", before: some_of(stacks, edit rng) }],
@@ -93,7 +93,7 @@ fn with_one_more_stack(stem: Form, tables: Tables) -> List<Form> {
   longer
 }
 
-fn with_and_without_sanskrit(tables: Tables) -> (Transliterator, Transliterator) {
+pub fn with_and_without_sanskrit(tables: Tables) -> (Transliterator, Transliterator) {
   (Transliterator.new(tables), Transliterator.new(Tables { ..tables, sanskrit: SanskritTables {} }))
 }
 
