@@ -51,6 +51,9 @@
 - An ending that's just `'` is needed only after a prefix and one plain letter with the vowel a and no mark, as in `dga'`. Anywhere else, as in `pa'`, the syllable is converted and flagged, unless it's listed whole.
 - A Sanskrit word is judged as one syllable, so all that follows its first vowel is its ending.
 - In Tibetan script, the last letters of an unlisted ending get no `a` if each is an ending by itself. So ཀུནད is `kund`, and ཀམལ is `kaml` until `kamala` is listed.
+- The emphasis marks U+0F35 and U+0F37 only underline. Where the tables accept no reading of a syllable with them, it gets the root and vowels that the Tibetan tables give it without them, so ཕཊ༷ is `phaTaX` even where ཕཊ is Sanskrit. Each mark is written where it stands, after any `a` of its stack, and the syllable is flagged.
+- A reading with those marks is accepted if it's Sanskrit or the Tibetan tables permit it, even if it's flagged for a second root or a needless `'`.
+- If one of those marks comes anywhere before a vowel sign of its stack, all of that syllable's are read as other marks are. If one is inside a stack, the syllable isn't converted.
 - A syllable that directly follows a digit, or that a marker or a note cuts in two, is flagged. The halves are converted separately.
 - A digit that directly follows a syllable is converted and flagged, even with a marker, a note or an unmatched bracket between, and even if it's typed as an escape (`\u0F21`). The note points at that one digit.
 - An editor's note that holds a line break (a line feed or a carriage return), or a page marker at any depth, is copied and flagged once, as a whole.

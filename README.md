@@ -81,6 +81,7 @@ It's Extended Wylie (EWTS). NOTES.md has the finer rules.
 
 - The letters before a vowel make the tallest stack that the tables list. A dot keeps letters apart (`g.yag`), and a plus stacks them (`pad+ma`).
 - Sanskrit has `T Th D N Sh R +W +Y`, the vowels `A I U ai au -i -I`, and the marks ``M ~M ~M` H ? & ^ X ~X``.
+- The marks `X` and `~X` only underline, so `to_wylie` finds a syllable's root and vowels without them, unless the tables accept it with them or one comes before its stack's vowel sign. So སངས༵ is `sangs~X`, and is flagged.
 - A space after a syllable is a tsheg, and `_` is a real space. The punctuation is `/ ; | ! : = * @ # $ % < > ( )`. `\u0F12` gives any code point, and `\k` is a Latin k.
 - Closing brackets after a syllable don't cost it its tsheg, at a space or at a line's end. So `(sangs rgyas) chos` is ༼སངས་རྒྱས༽་ཆོས.
 - A line that ends in a syllable gets a tsheg, since editors drop the space where they wrap. None is added before a blank line, at the page's end, or after the copied line of an unclosed `[`. **So a heading or a line of verse with no closing punctuation gets a tsheg too, unless a blank line follows it.**
@@ -115,7 +116,7 @@ The claims are in wylie.stet, and those about a whole page are defined in src/le
 - That a syllable or a digit with no tsheg before it is flagged where NOTES.md says.
 - That a line which ends in an escaped letter gets a tsheg, and one that ends in other punctuation, a digit or a space gets none. Also that wrapping between two syllables changes nothing else in the Tibetan, and that the added tshegs change no note or passage.
 - That good tables are accepted, and bad ones refused.
-- Which root is chosen for Tibetan script, which other stacks get an a, and that no needless dot is written between letters.
+- Which root is chosen for Tibetan script, which other stacks get an a, that emphasis marks change neither, and that no needless dot is written between letters.
 - Which listed word is written, and that approving one more at the end of the list changes no syllable that had no note and wasn't Sanskrit.
 - That every word of a page that meets the rules is taken for Sanskrit, and none that would have passed anyway. Also which Sanskrit reading is written, and that what's Sanskrit in Wylie isn't flagged on the way back.
 - That Sanskrit tables change nothing else: the Tibetan script, the other notes, and the Wylie of other syllables.

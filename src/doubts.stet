@@ -123,6 +123,11 @@ pub fn doubts_about(glyphs: [Glyph], rules: Orthography) -> List<Doubt> {
   doubts
 }
 
+// Whether these are the doubts about a spelling that the tables don't permit.
+pub fn has_unlisted_part(doubts: [Doubt]) -> Bool {
+  doubts is not [] | [:missing_ending] | [:other_reading(_)] | [:needless_a_chung]
+}
+
 // Whether its parts raise no doubt, whether or not it's listed whole.
 pub fn is_sound(glyphs: [Glyph], rules: Orthography) -> Bool {
   proved require is_well_formed(glyphs)

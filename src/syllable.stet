@@ -1,7 +1,10 @@
 // Converts one syllable, in either direction.
 
 import ./alphabet { Glyph, Unreadable, is_in_script, script_of }
-import ./doubts { Doubt, doubts_about, is_judged, is_sound, other_reading, with_other_root }
+import ./doubts {
+  Doubt, doubts_about, has_unlisted_part, is_judged, is_sound, other_reading, with_other_root,
+}
+import ./emphasis { is_underlined, voice_like, without_emphasis }
 import ./reading { is_read_as, is_uncorrected, read, reading_corrects_nothing }
 import ./sanskrit { has_sanskrit_form, looks_sanskrit, sanskrit_reading }
 import ./script
@@ -82,23 +85,17 @@ pub fn to_wylie(tibetan: Str, rules: Orthography) -> Converted fails Unreadable 
   claim succeeds == is_accepted_tibetan(tibetan)
   claim never panics
 
-  var glyphs = choose_reading(script.decode(tibetan), rules)
-  var doubts = doubts_about(glyphs, rules)
-
-  // If the tables permit only the other root, the spelling isn't at fault.
-  if doubts is not [] | [:other_reading(_)] and with_other_root(glyphs, rules) is some(other) {
-    other_doubts = doubts_about(other, rules)
-    if other_doubts is [] | [:needless_a_chung] {
-      glyphs = other
-      doubts = other_doubts
-    }
-  }
-
+  written = script.decode(tibetan)
+  var (glyphs, doubts) = tibetan_reading(written, rules)
   var is_sanskrit = false
   if not doubts.is_empty() and sanskrit_reading(tibetan, rules) is some(reading) {
     glyphs = reading
     doubts = []
     is_sanskrit = true
+  } else if has_unlisted_part(doubts) and is_underlined(written) {
+    (bare, _) = tibetan_reading(without_emphasis(written), rules)
+    glyphs = voice_like(written, bare)
+    doubts = doubts_about(glyphs, rules)
   }
 
   wylie = spell(glyphs, rules.plain_stacks)
@@ -109,6 +106,24 @@ pub fn to_wylie(tibetan: Str, rules: Orthography) -> Converted fails Unreadable 
   }
 
   Converted { text: wylie, doubts, is_sanskrit }
+}
+
+// The reading that the Tibetan tables give these letters, and their doubts about it.
+fn tibetan_reading(written: [Glyph], rules: Orthography) -> (List<Glyph>, List<Doubt>) {
+  proved require is_in_script(written)
+  claim is_voicing(result.0, written) and is_judged(result.0, result.1, rules)
+  claim never panics
+
+  glyphs = choose_reading(written, rules)
+  doubts = doubts_about(glyphs, rules)
+
+  // If the tables permit only the other root, the spelling isn't at fault.
+  if doubts is not [] | [:other_reading(_)] and with_other_root(glyphs, rules) is some(other) {
+    other_doubts = doubts_about(other, rules)
+    if other_doubts is [] | [:needless_a_chung] { return (other, other_doubts) }
+  }
+
+  (glyphs, doubts)
 }
 
 // The list of whole syllables decides only what the parts leave in doubt. So adding a word at its
