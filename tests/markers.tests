@@ -44,3 +44,43 @@ test "what starts with a digit and has at most one letter has one note" {
 test "other notes, those inside them and good markers have none" {
   expect_copied(each("[2 lines lost]", "[see [13 a]]", "[12b.3]", "[1984]"), 0)
 }
+
+fn model_is_like_marker(inside: Str) -> Bool {
+  chars = inside.replace(" ", "").lower_ascii().char_list()
+  chars is ['0'..='9', ..] and chars.filter(char => char is 'a'..='z') is [] | [_]
+}
+
+test "of all short editors' notes, just the long ones and those like markers are flagged, once" {
+  converter = classical()
+  keys: List<Text> = ["0", "9", "a", "Z", " ", ".", "\t", "\n", "é", "༡", "[1 a]"]
+  var insides: List<Text> = [""]
+  for _ in 0..4 {
+    insides = insides.flat_map(inside => keys.map(key => inside + key))
+    for inside in insides {
+      text = "[{inside}]"
+      page = "@1a" + text
+      for converted in [converter.to_tibetan(page), converter.to_wylie(page)] {
+        is_flagged = converted.asides[1].kind == :editors_note
+          and (inside.has('\n') or model_is_like_marker(inside))
+        expect converted.text == page
+        expect places(page, converted) == if is_flagged { [(4, text, "@1a")] } else { [] }
+      }
+    }
+  }
+}
+
+test "a wrong key after the first digit loses no folio in silence, unless it's a second letter" {
+  converter = classical()
+  inside = each("12", "12b", "12B.3")
+  for code in u8(' ')..='~' {
+    for cut in 1..=inside.size {
+      // The key is typed beside the next one, or in its place.
+      for rest in cut..=min(cut + 1, inside.size) {
+        typed = "[{inside[..cut]}{Char(code)}{inside[rest..]}]"
+        if typed.bytes.count(byte => byte.is_letter()) > 1 { continue }
+        converted = converter.to_tibetan(typed)
+        expect converted.asides[0].kind == :page_marker or converted.notes != []
+      }
+    }
+  }
+}
