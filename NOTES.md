@@ -57,6 +57,7 @@
 - A syllable that directly follows a digit, or that a marker or a note cuts in two, is flagged. The halves are converted separately.
 - A digit that directly follows a syllable is converted and flagged, even with a marker, a note or an unmatched bracket between, and even if it's typed as an escape (`\u0F21`). The note points at that one digit.
 - An editor's note that holds a line break (a line feed or a carriage return), or a page marker at any depth, is copied and flagged once, as a whole.
+- Any other editor's note is flagged as looking like a page marker if it starts with a digit (0 to 9), after any spaces, and holds at most one letter (A to Z, in either case), at any depth. It's copied, and isn't a marker. One inside another editor's note, or in the text of an unclosed `[`, has no note of its own.
 - A `[` that's never closed is copied with its line, up to the first page marker or else the line's end. That marker counts, and conversion goes on after it. A stray `]` is copied. Both are flagged. A backslash doesn't escape a bracket.
 - If the line of an unclosed `[` ends inside an editor's note, as in `[sic ka [two⏎lines]`, the copy stops before that note, which is flagged by itself.
 - A page marker inside an editor's note isn't taken for one, even after an unclosed `[`. Later notes name the marker before it.

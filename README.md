@@ -88,6 +88,7 @@ It's Extended Wylie (EWTS). NOTES.md has the finer rules.
 - Where a Tibetan line ends in a syllable and would come back with such a tsheg, `to_wylie` escapes the line break. So ཀ and ག on two lines are `ka\u000Aga`, on one.
 - Page markers (`[12a]`, `[12b.3]`, `@012A`) and editors' notes (anything else in square brackets) are copied. A note may have several lines, and other notes inside it.
 - An editor's note that holds a line break or a page marker is flagged, since it may be scripture between a forgotten `]` and a stray one. **Such a slip within one line, with no marker between, passes.**
+- An editor's note that starts with a digit, after any spaces, and holds at most one Latin letter is flagged, since it may be a mistyped page marker such as `[12b3]`. It isn't a marker, so later notes still name the one before it. **Other slips, such as `[l2b]` or `[12ab]`, pass. And a year or a footnote, such as `[1984]` or `[3]`, is still taken for a folio.**
 
 ## What's proved, and what's tested
 
@@ -112,7 +113,7 @@ The claims are in wylie.stet, and those about a whole page are defined in src/le
 **Only tested,** since the proofs stop there:
 - The round trip of a whole page, with its punctuation, spaces and escapes. Of what `to_wylie` writes for punctuation, digits, spaces, foreign text and a line break that it needn't escape, all that's proved is that it isn't empty. The tests try every two characters, every short page, and random pages and tables.
 - The alphabet, which the claims share with the code: the code point of each letter, mark and escape, and which characters end a word. Also which Wylie is accepted, and which of its letters are stacked.
-- Where a page marker or an editor's note starts and ends, which of the two it is, and whether a note holds a line break or a marker. Also spotting an unmatched bracket, a stray backslash or a marker with no side.
+- Where a page marker or an editor's note starts and ends, which of the two it is, and whether a note holds a line break or a marker, or looks like a marker. Also spotting an unmatched bracket, a stray backslash or a marker with no side.
 - That a syllable or a digit with no tsheg before it is flagged where NOTES.md says.
 - That a line which ends in an escaped letter gets a tsheg, and one that ends in other punctuation, a digit or a space gets none. Also that wrapping between two syllables changes nothing else in the Tibetan, and that the added tshegs change no note or passage.
 - That good tables are accepted, and bad ones refused.

@@ -301,7 +301,7 @@ fn bracket_pages() -> List<Text> {
   pages
 }
 
-test "just the editors' notes that pass a line's end or a page's are flagged, once and whole" {
+test "an editor's note is flagged, once and whole, just if it's long or looks like a marker" {
   converter = standard()
   for page in bracket_pages() {
     for converted in [converter.to_tibetan(page), converter.to_wylie(page)] {
@@ -309,7 +309,10 @@ test "just the editors' notes that pass a line's end or a page's are flagged, on
         text = at(page, aside.source)
         inside =
           converted.notes.filter(note => aside.source.start <= note.source.start < aside.source.end)
-        expect inside.size == if has_line_break(text) or model_has_marker(text) { 1 } else { 0 }
+
+        // On these pages, only a marker has a letter.
+        is_flagged = has_line_break(text) or model_has_marker(text) or text.starts_with("[3")
+        expect inside.size == if is_flagged { 1 } else { 0 }
         expect inside.all(note => note.source == aside.source and note.output == aside.output)
       }
     }
@@ -377,8 +380,12 @@ test "each note says where it is, and what wasn't converted is copied" (
 
     (source, output) = (at(page, note.source), at(converted.text, note.output))
     match note.concern {
-      :unreadable(_) | :unmatched_bracket | :long_note | :unfinished_marker | :bad_escape =>
-        expect output == source
+      :unreadable(_)
+        | :unmatched_bracket
+        | :long_note
+        | :like_marker
+        | :unfinished_marker
+        | :bad_escape => expect output == source
       :doubtful(_) | :runs_on | :digit_after_syllable | :foreign_text =>
         expect output == in_direction(source, is_wylie).text
     }
@@ -397,7 +404,7 @@ test "a stray character is named, and only shown if it's safe to print" {
 }
 
 test "each note tells the proofreader what's wrong" {
-  page = "bsg s+t+ra gkar oM kund dga pa' dags k+ 1o ka2 @12 \\ ] [see @1a]"
+  page = "bsg s+t+ra gkar oM kund dga pa' dags k+ 1o ka2 @12 \\ ] [see @1a] [1b3]"
   expect (wylie_notes(page) + tibetan_notes("p")).map(
     ((source, _, concern)) => "{source}: {concern}"
   )
@@ -417,6 +424,7 @@ test "each note tells the proofreader what's wrong" {
       `\: not converted, since it starts no escape`,
       `]: not converted, since its bracket has no partner`,
       `[see @1a]: copied as an editor's note, though it holds a line break or a page marker`,
+      `[1b3]: copied as an editor's note, though it looks like a page marker`,
       `p: it isn't in Tibetan script`,
     ]
 }
@@ -452,7 +460,7 @@ test "scripture between a forgotten ] and a stray one is flagged" {
   expect places(there.text, back) == [(1, 3, skipped)]
 }
 
-test "an editor's note is flagged only for a line break or a page marker" {
+test "an editor's note in words is flagged only for a line break or a page marker" {
   expect wylie_notes("ka [see [3a]] kha").size == 1
   expect wylie_notes("ka [two\nlines] kha").size == 1
   expect wylie_notes("ka [margin [very] torn] kha") == []

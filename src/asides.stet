@@ -141,6 +141,14 @@ pub fn is_long_note(note: [u8]) -> Bool {
   false
 }
 
+// Whether an editor's note starts with a digit, after any spaces, and holds at most one letter.
+pub fn is_like_marker(note: [u8]) -> Bool {
+  inside = note.strip_prefix("[") else return false
+  inside.get(inside.skip(0, " ")) is some(first)
+    and first.is_digit()
+    and inside.count(byte => byte.is_letter()) <= 1
+}
+
 fn ends_line_or_page(text: [u8], at: Size) -> Bool {
   require at < text.size
 

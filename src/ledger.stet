@@ -3,7 +3,7 @@
 
 part proofs/ledger
 
-import ./asides { AsideKind, Span, is_long_note }
+import ./asides { AsideKind, Span, is_like_marker, is_long_note }
 import ./direction { Direction }
 import ./page { Aside, Conversion, Note, Passage }
 import ./pieces { Concern, Piece, Role, Word }
@@ -115,6 +115,7 @@ pub spec fn Segment.concerns(self) -> [Concern] {
   match @content {
     :aside(:unmatched_bracket) => [:unmatched_bracket]
     :aside(:editors_note) if is_long_note(@text) => [:long_note]
+    :aside(:editors_note) if is_like_marker(@text) => [:like_marker]
     :aside(_) => []
     :piece(piece, _) if piece.role == :syllable and @start.role is not :gap | :closer =>
       [Concern.runs_on] + piece.concerns

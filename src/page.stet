@@ -1,6 +1,6 @@
 // Converts a whole page, keeping its asides in their places and saying where each note belongs.
 
-import ./asides { AsideKind, Found, Span, find_asides, is_long_note }
+import ./asides { AsideKind, Found, Span, find_asides, is_like_marker, is_long_note }
 import ./direction { Direction }
 import ./ledger {
   Point, Segment, add_up, are_faithful, asides_of, end_of, is_accounted_for, is_break, extents_in,
@@ -224,7 +224,11 @@ fn Draft.copy_aside(edit self, page: Str, found: Found) -> Aside {
       @notebook.words_since_sanskrit = none
     }
     :unmatched_bracket => @notebook.add(page, [:unmatched_bracket], found.span, output)
-    :editors_note => if is_long_note(text) { @notebook.add(page, [:long_note], found.span, output) }
+    :editors_note => if is_long_note(text) {
+      @notebook.add(page, [:long_note], found.span, output)
+    } else if is_like_marker(text) {
+      @notebook.add(page, [:like_marker], found.span, output)
+    }
   }
 
   // No tsheg can be added after it, since the way back would have no means to say there's none.

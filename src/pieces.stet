@@ -21,6 +21,9 @@ pub type Concern =
   | unmatched_bracket
   // An editor's note that holds a line break or a page marker. It's in the output as it stands.
   | long_note
+  // An editor's note that may be a mistyped page marker. It's in the output as it stands, and later
+  // notes name the marker before it.
+  | like_marker
   // An @ and a number with no side, which are in the output as they stand.
   | unfinished_marker
   // A backslash that starts no escape, which is in the output as it stands.
@@ -37,6 +40,7 @@ Concern is Shown {
       :digit_after_syllable => "no tsheg comes between this digit and the syllable before it"
       :unmatched_bracket => "not converted, since its bracket has no partner"
       :long_note => "copied as an editor's note, though it holds a line break or a page marker"
+      :like_marker => "copied as an editor's note, though it looks like a page marker"
       :unfinished_marker => "not converted, since it looks like a page marker with no side"
       :bad_escape => "not converted, since it starts no escape"
       :foreign_text => "it isn't in Tibetan script"
