@@ -56,6 +56,14 @@ fn files_may_have_a_byte_order_mark_and_windows_line_ends() {
 }
 
 #[test]
+fn a_carriage_return_ends_a_row() {
+    let page = file("return-page.txt", "dmar kadm");
+    let tables = file("return-rows.txt", "endings nd\rstacks dm\r");
+    let note = format!("{page}:1:6: kadm: the tables don't list the ending \"dm\"\n");
+    assert_eq!(catalog(&["to-tibetan", &page, &tables]), (0, "དྨར་ཀདམ".into(), note));
+}
+
+#[test]
 fn a_note_on_several_lines_is_listed_on_one() {
     let page = file("long-note.txt", "ka [sic kha\r\nga\nnga]");
     let concern = "copied as an editor's note, though it holds a line break or a page marker";

@@ -1,0 +1,31 @@
+// The lines and columns of notes and passages, with each kind of line break.
+
+import ../wylie { Transliterator }
+import /src/classical { classical_tables }
+import /src/page { Conversion }
+import /src/standard_sanskrit { standard_sanskrit_tables }
+import /src/tables { Tables }
+
+fn with_sanskrit() -> Transliterator {
+  Transliterator.new(Tables { ..classical_tables(), sanskrit: standard_sanskrit_tables() })
+}
+
+fn note_places(converted: Conversion) -> List<(Int, Int)> {
+  converted.notes.map(note => (note.line, note.column))
+}
+
+fn passage_places(converted: Conversion) -> List<(Int, Int)> {
+  converted.passages.map(passage => (passage.line, passage.column))
+}
+
+test "every line break starts a note's line, and a carriage return and a line feed are one" {
+  converter = Transliterator.new(classical_tables())
+  expect note_places(converter.to_tibetan("gkar/\rgkar/\r\nka gkar/\n\rgkar"))
+    == [(1, 1), (2, 1), (3, 4), (5, 1)]
+  expect note_places(converter.to_wylie("ཀ།\rགཀར")) == [(2, 1)]
+}
+
+test "a carriage return starts a passage's line" {
+  expect passage_places(with_sanskrit().to_tibetan("ka/\rka oM")) == [(2, 4)]
+  expect passage_places(with_sanskrit().to_wylie("ཀ།\rཀ་ཨོཾ")) == [(2, 3)]
+}
