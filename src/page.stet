@@ -74,8 +74,21 @@ pub spec fn are_passages_located(passages: [Passage], page: [u8]) -> Bool {
 
 spec fn is_position(page: [u8], at: Int, line: Int, column: Int) -> Bool {
   0 <= at <= page.size
-    and line == 1 + page[..at].count_of('\n')
-    and column == 1 + last_line(page[..at]).char_count()
+    and line == 1 + with_line_feeds(page[..at]).count_of('\n')
+    and column == 1 + last_line(with_line_feeds(page[..at])).char_count()
+}
+
+// The text as it would be saved with one line feed for each line break.
+spec fn with_line_feeds(text: [u8]) -> [u8] {
+  claim result.size <= text.size
+
+  last = text.last() else return []
+  earlier = with_line_feeds(text[..text.size - 1])
+  if text.ends_with("\r\n") {
+    earlier
+  } else {
+    earlier + [if last == '\r' { u8('\n') } else { last }]
+  }
 }
 
 spec fn last_line(text: [u8]) -> [u8] {

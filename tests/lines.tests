@@ -29,3 +29,37 @@ test "a carriage return starts a passage's line" {
   expect passage_places(with_sanskrit().to_tibetan("ka/\rka oM")) == [(2, 4)]
   expect passage_places(with_sanskrit().to_wylie("ཀ།\rཀ་ཨོཾ")) == [(2, 3)]
 }
+
+table Fragment         | wylie: Str | tibetan: Str {
+  slip                 | "gkar"     | "གཀར"
+  sanskrit             | "oM"       | "ཨོཾ"
+  tsheg                | " "        | "་"
+  closer               | ")"        | "༽"
+  digit                | "1"        | "༡"
+  backslash_or_foreign | "\\"       | "é"
+  marker               | "[1b]"     | "[1b]"
+  note_start           | "["        | "["
+  note_end             | "]"        | "]"
+  line_break           | "\n"       | "\n"
+}
+
+fn shown(page: Str, is_wylie: Bool, converter: Transliterator) -> List<Text> {
+  converted = if is_wylie { converter.to_tibetan(page) } else { converter.to_wylie(page) }
+  converted.notes.map(note => "{note.line}:{note.column}: {note.concern}")
+    + converted.passages.map(passage => "{passage.line}:{passage.column}")
+}
+
+test "a page has the same notes and passages, whichever line break it's saved with" (
+  lines: [List<Fragment>],
+  is_wylie: Bool,
+) {
+  converter = with_sanskrit()
+  page = lines
+    .flat_map(line => line + [Fragment.line_break])
+    .map(fragment => if is_wylie { fragment.wylie } else { fragment.tibetan })
+    .join("")
+  for line_break in ["\r", "\r\n"] {
+    expect shown(page.replace("\n", line_break), is_wylie, converter)
+      == shown(page, is_wylie, converter)
+  }
+}

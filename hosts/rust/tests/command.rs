@@ -64,6 +64,19 @@ fn a_carriage_return_ends_a_row() {
 }
 
 #[test]
+fn rows_are_read_alike_with_any_mix_of_line_breaks() {
+    let page = file("breaks-page.txt", "གཀར་དྷི་ཨོཾ");
+    let breaks = ["\n", "\r\n", "\r", "\n\r", "\r\r", " \r "];
+    for first in breaks {
+        for second in breaks {
+            let rows = format!("prefixes g k{first}stacks d+h{second}vowels oM{first}");
+            let converted = catalog(&["to-wylie", &page, &file("breaks-rows.txt", &rows)]);
+            assert_eq!(converted, (0, "gkar d+hi oM".into(), "".into()), "{rows:?}");
+        }
+    }
+}
+
+#[test]
 fn a_note_on_several_lines_is_listed_on_one() {
     let page = file("long-note.txt", "ka [sic kha\r\nga\nnga]");
     let concern = "copied as an editor's note, though it holds a line break or a page marker";
