@@ -17,6 +17,7 @@
 10. A syllable that's Sanskrit in Wylie is never flagged for its spelling on the way back.
 11. Wrapping a line of Wylie at the space between two syllables changes nothing in the Tibetan but the line break itself.
 12. The tshegs that are added at line breaks add no note or passage and remove none, and each keeps its line and column.
+13. A page's notes and passages have the same lines and columns, whichever kind of line break it's saved with.
 
 ## Other rules
 - The typists' Wylie is Extended Wylie (EWTS), which includes the plain kind.
@@ -63,7 +64,7 @@
 - A page marker inside an editor's note isn't taken for one, even after an unclosed `[`. Later notes name the marker before it.
 - `@12`, with no side, is copied and flagged.
 - Text in another script on a Tibetan page is flagged, and escaped in the Wylie so that it comes back unchanged.
-- Only a line feed starts a new line in a note's line number. A carriage return by itself doesn't.
+- Every line break starts a new line for notes and passages, and a new row in the caller's file of tables. An escaped one, such as `\u000A`, starts no line.
 - A bad entry in the tables is refused, and nothing is converted.
 - A syllable is Sanskrit if all of these hold. It then loses the notes on its spelling, and keeps any others.
   1. Without the Sanskrit tables, its spelling would be flagged.

@@ -102,7 +102,7 @@ It's Extended Wylie (EWTS). NOTES.md has the finer rules.
 - **No spelling is flagged without cause.** One that's listed whole is never flagged, and a part that a note calls unlisted really is. A permitted spelling is flagged only for a needless `'`, a prefix with no ending, or a second permitted reading.
 - **A syllable passes as Sanskrit only if it's made of the Sanskrit tables' parts,** and one of them isn't Tibetan. No ending directly follows a mark such as `M`, and a vowel lacks a consonant only at the start or after a mark. The syllable then has no note on its spelling, but keeps any on a missing tsheg.
 - **Each syllable that passes as Sanskrit lies in exactly one passage.** Passages start and end with such syllables, and are located as notes are. Two such syllables share a passage if at most five other words, and no page marker, come between them.
-- **A note points at its syllable,** or whatever else it's about, both on the page and in the output. It names the last page marker that was found before it. Its line and column are right, counting line feeds and code points, so a carriage return alone doesn't start a new line.
+- **A note points at its syllable,** or whatever else it's about, both on the page and in the output. It names the last page marker that was found before it. Its line and column are right, counting line breaks and code points. A line break is a line feed, a carriage return, or a carriage return and then a line feed.
 - **The parts of a syllable hold all its letters and signs, in order,** with the root in the first stack that has a vowel. `parts` returns none only if no stack has one. Don't join the parts to get its Wylie, since `g.yag` would become `gyag`.
 - **No call of a `Transliterator` panics or runs forever.**
 
@@ -116,6 +116,7 @@ The claims are in wylie.stet, and those about a whole page are defined in src/le
 - Where a page marker or an editor's note starts and ends, which of the two it is, and whether a note holds a line break or a marker, or looks like a marker. Also spotting an unmatched bracket, a stray backslash or a marker with no side.
 - That a syllable or a digit with no tsheg before it is flagged where NOTES.md says.
 - That a line which ends in an escaped letter gets a tsheg, and one that ends in other punctuation, a digit or a space gets none. Also that wrapping between two syllables changes nothing else in the Tibetan, and that the added tshegs change no note or passage.
+- That a page has the same notes and passages, whichever kind of line break it's saved with.
 - That good tables are accepted, and bad ones refused.
 - Which root is chosen for Tibetan script, which other stacks get an a, that emphasis marks change neither, and that no needless dot is written between letters.
 - Which listed word is written, and that approving one more at the end of the list changes no syllable that had no note and wasn't Sanskrit.

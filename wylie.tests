@@ -168,6 +168,7 @@ const fragments: List<Text> = [
   "༡",
   "༎",
   "\n",
+  "\r",
   "[",
   "]",
   "@",
@@ -184,7 +185,7 @@ const fragments: List<Text> = [
   "gkar",
 ]
 
-type Fragment = Int where 0 <= it < 27
+type Fragment = Int where 0 <= it < 28
 
 fn page_of(chosen: [Fragment]) -> Text { chosen.map(index => fragments[index]).join("") }
 
@@ -238,7 +239,7 @@ fn model_aside_size(text: [u8]) -> Int {
   if text[0] == ']' { return 1 }
   if model_whole_size(text) is some(size) { return size }
   if text[0] != '[' { return 0 }
-  line_end = text.find_or_end('\n')
+  line_end = min(text.find_or_end('\n'), text.find_or_end('\r'))
   stop = model_whole_asides(text)
     .first_where(span => model_is_marker(text[span.start..span.end]) or span.end > line_end)
   min(stop?.start else line_end, line_end)
@@ -371,7 +372,7 @@ test "each note says where it is, and what wasn't converted is copied" (
   converted = in_direction(page, is_wylie)
   expect converted.notes.map(note => note.source.start).is_sorted()
   for note in converted.notes {
-    lines = page[..note.source.start].split('\n').list()
+    lines = page[..note.source.start].replace("\r\n", "\n").replace("\r", "\n").split('\n').list()
     expect (note.line, note.column) == (lines.size, lines[lines.size - 1].char_count() + 1)
     marker = converted.asides.last_where(
       aside => aside.kind == :page_marker and aside.source.end <= note.source.start

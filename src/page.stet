@@ -330,8 +330,8 @@ fn Notebook.count_to(edit self, page: Str, end: Size) {
   claim never panics
 
   while @at < end {
-    if page[@at] == '\n' {
-      @line += 1
+    if page[@at] is '\n' | '\r' {
+      if not page.bytes[..@at + 1].ends_with("\r\n") { @line += 1 }
       @column = 1
     } else if page.is_boundary(@at) {
       @column += 1

@@ -74,11 +74,9 @@ test "any page has the model's tshegs" (fragments: [Fragment]) {
   expect_model(fragments, with_sanskrit())
 }
 
-// What a span covers, without the tshegs and form feeds that end its lines, and with a tab for each
-// carriage return.
+// What a span covers, without the tshegs and form feeds that end its lines.
 fn covered(text: Str, span: Span) -> Text {
-  lines = text[span.start..span.end].replace("\u{0C}", "").replace("\r", "\t")
-  lines.replace("་\n", "\n").replace("་\t", "\t")
+  text[span.start..span.end].replace("\u{0C}", "").replace("་\n", "\n").replace("་\r", "\r")
 }
 
 // All that a proofreader is shown.
@@ -95,9 +93,8 @@ test "the added tshegs change no note or passage" (lines: [List<Fragment>]) {
   converter = with_sanskrit()
   page = lines.map(line => page_of(line)).join("\n")
 
-  // A form feed before each line feed keeps out its tsheg, and moves no line or column. A carriage
-  // return starts no new line, so there a tab stands in its place.
-  fed = page.replace("\n", "\u{0C}\n").replace("\r", "\t")
+  // A form feed before each line break keeps out its tsheg, and moves no line or column.
+  fed = page.replace("\n", "\u{0C}\n").replace("\r", "\u{0C}\r").replace("\r\u{0C}\n", "\r\n")
   expect shown(converter.to_tibetan(page)) == shown(converter.to_tibetan(fed))
 }
 

@@ -75,7 +75,7 @@ fn read(path: &str) -> Result<String, String> {
 /// Each row is a table's name and then its entries. A row of prefixes starts with the prefix.
 fn add_rows(tables: &mut Tables, rows: &str) -> Result<(), String> {
     let mut syllables = Vec::new();
-    for row in rows.trim_start_matches('\u{FEFF}').lines() {
+    for row in rows.trim_start_matches('\u{FEFF}').split(['\r', '\n']) {
         let mut words = row.split_whitespace().map(String::from);
         let Some(table) = words.next() else { continue };
         match table.as_str() {
