@@ -1,8 +1,8 @@
 //! Runs the built caller on files.
-use std::{fs, path::Path, process::Command};
+use std::{ffi::OsStr, fs, path::Path, process::Command};
 
 /// Returns the exit code, the output and the notes.
-fn catalog(args: &[&str]) -> (i32, String, String) {
+fn catalog(args: &[impl AsRef<OsStr>]) -> (i32, String, String) {
     let run = Command::new(env!("CARGO_BIN_EXE_catalog")).args(args).output().unwrap();
     let text = |bytes| String::from_utf8(bytes).unwrap();
     (run.status.code().unwrap(), text(run.stdout), text(run.stderr))
@@ -137,4 +137,31 @@ fn sanskrit_rows_make_tables_or_add_to_the_standard_ones() {
     let passage = |text| format!("{page}:1:1: {text}: a Sanskrit passage\n");
     assert_eq!(catalog(&["to-tibetan", &page, &tables]).2, note + &passage("zhAk"));
     assert_eq!(catalog(&["to-tibetan", "--sanskrit", &page, &tables]).2, passage("zhAk oM"));
+}
+
+/// Other systems may refuse to make a file with such a name.
+#[cfg(target_os = "linux")]
+#[test]
+fn an_argument_need_not_be_utf_8() {
+    use std::os::unix::ffi::OsStrExt;
+    let folder = env!("CARGO_TARGET_TMPDIR");
+    let path = |name: &[u8]| Path::new(folder).join(OsStr::from_bytes(name));
+    let (page, tables, missing) = (path(b"caf\xe9.txt"), path(b"\xff.txt"), path(b"no\xe9.txt"));
+    fs::write(&page, "gkar").unwrap();
+    fs::write(&tables, "prefixes g k").unwrap();
+
+    let command = Path::new("to-tibetan");
+    let concern = "the tables don't list the prefix \"g\" before this root";
+    let note = format!("{folder}/caf\u{FFFD}.txt:1:1: gkar: {concern}\n");
+    assert_eq!(catalog(&[command, &page]), (0, "གཀར".into(), note));
+    assert_eq!(catalog(&[command, &page, &tables]), (0, "གཀར".into(), "".into()));
+
+    for args in [&[command, &missing][..], &[command, &page, &missing]] {
+        let (code, output, message) = catalog(args);
+        assert_eq!((code, output.as_str()), (1, ""));
+        assert!(message.starts_with(&format!("catalog: {folder}/no\u{FFFD}.txt: ")));
+    }
+
+    let (code, _, message) = catalog(&[&page, &page]);
+    assert!(code == 2 && message.starts_with("usage: "));
 }
