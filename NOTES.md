@@ -65,6 +65,7 @@
 - `@12`, with no side, is copied and flagged.
 - Text in another script on a Tibetan page is flagged, and escaped in the Wylie so that it comes back unchanged.
 - Every line break starts a new line for notes and passages, and a new row in the caller's file of tables. An escaped one, such as `\u000A`, starts no line.
+- The caller reads a file whose name isn't UTF-8 like any other, and shows the name's bad bytes as U+FFFD.
 - A bad entry in the tables is refused, and nothing is converted.
 - A syllable is Sanskrit if all of these hold. It then loses the notes on its spelling, and keeps any others.
   1. Without the Sanskrit tables, its spelling would be flagged.

@@ -1,7 +1,7 @@
 //! A small stand-in for the catalog program. It converts a file, and lists its notes and
 //! its Sanskrit passages.
 use std::io::{self, BufWriter, Write};
-use std::{env, error::Error, fs, process::ExitCode};
+use std::{env, error::Error, ffi::OsString, fs, path::Path, process::ExitCode};
 use stet_wylie::{
     classical_tables, standard_sanskrit_tables, Prefix, Span, Tables, Transliterator,
 };
@@ -9,13 +9,15 @@ use stet_wylie::{
 const USAGE: &str = "usage: catalog to-tibetan|to-wylie [--sanskrit] PAGE [TABLES]";
 
 fn main() -> ExitCode {
-    let args: Vec<String> = env::args().skip(1).collect();
+    let mut args: Vec<OsString> = env::args_os().skip(1).collect();
     let has_sanskrit = args.iter().any(|arg| arg == "--sanskrit");
-    let args: Vec<&str> =
-        args.iter().map(String::as_str).filter(|&arg| arg != "--sanskrit").collect();
-    let outcome = match args[..] {
-        [command @ ("to-tibetan" | "to-wylie"), page, ref tables @ ..] if tables.len() <= 1 => {
-            convert(command == "to-tibetan", page, tables.first().copied(), has_sanskrit)
+    args.retain(|arg| arg != "--sanskrit");
+    let outcome = match &args[..] {
+        [command, page, tables @ ..]
+            if (command == "to-tibetan" || command == "to-wylie") && tables.len() <= 1 =>
+        {
+            let tables = tables.first().map(Path::new);
+            convert(command == "to-tibetan", Path::new(page), tables, has_sanskrit)
         }
         _ => {
             eprintln!("{USAGE}");
@@ -35,8 +37,8 @@ fn main() -> ExitCode {
 /// Writes the converted page to standard output, and its notes and passages to standard error.
 fn convert(
     is_wylie: bool,
-    path: &str,
-    tables_path: Option<&str>,
+    path: &Path,
+    tables_path: Option<&Path>,
     has_sanskrit: bool,
 ) -> Result<(), Box<dyn Error>> {
     let mut tables = classical_tables()?;
@@ -56,20 +58,21 @@ fn convert(
     output.write_all(converted.text.as_bytes())?;
     output.flush()?;
 
+    let name = path.display();
     let mut notes = BufWriter::new(io::stderr().lock());
     for note in &converted.notes {
         let text = quote(&page, &note.marker, &note.source);
-        writeln!(notes, "{path}:{}:{}: {text}: {}", note.line, note.column, note.concern)?;
+        writeln!(notes, "{name}:{}:{}: {text}: {}", note.line, note.column, note.concern)?;
     }
     for passage in &converted.passages {
         let text = quote(&page, &passage.marker, &passage.source);
-        writeln!(notes, "{path}:{}:{}: {text}: a Sanskrit passage", passage.line, passage.column)?;
+        writeln!(notes, "{name}:{}:{}: {text}: a Sanskrit passage", passage.line, passage.column)?;
     }
     Ok(notes.flush()?)
 }
 
-fn read(path: &str) -> Result<String, String> {
-    fs::read_to_string(path).map_err(|error| format!("{path}: {error}"))
+fn read(path: &Path) -> Result<String, String> {
+    fs::read_to_string(path).map_err(|error| format!("{}: {error}", path.display()))
 }
 
 /// Each row is a table's name and then its entries. A row of prefixes starts with the prefix.
