@@ -1,8 +1,7 @@
 # Notes
 
 ## Open questions
-- **Is `\u000A` the right Wylie for a Tibetan line that ends in a syllable with no tsheg?** `ka⏎ga` now gains a tsheg, so by rule 1 it can't stand for ཀ⏎ག. We escape that line break, as in `ka\u000Aga`, which puts both lines on one. A new sign for "no tsheg here" would keep them apart, but EWTS has none.
-- **May a line that ends in the text of an unclosed `[`, as in `ka[sic⏎ga`, go without its tsheg?** The ticket on wrapped lines gives it one, but rules 1 and 5 come first. That text is copied up to the line break, and so would an escape be, so this is the only Wylie for ཀ[sic⏎ག. A space typed there makes no tsheg either, and the bracket has its note.
+- **Do `\)` and `\>` count as closing brackets "typed as escapes"?** We took that to mean the escapes that give ༽ and ༻, such as `\u0F3D`, as it does for digits. `\)` gives a Latin bracket, which is a foreign character. So a space right after it is a tsheg, but a line's end gets none.
 
 ## Rules that must always hold
 1. Any page of Tibetan script, and so every accepted syllable, converts to Wylie and back to the same code points, whatever the tables say.
@@ -24,15 +23,15 @@
 - A page marker has one of the forms `[12a]`, `[12b.3]`, `[12]` and `@012A`.
 - Nothing has to part `@012A` from the next word. So `@12bkra` is `@12b` and `kra`, with no note.
 - Editors' notes are in square brackets only, since EWTS uses round and angle brackets for Tibetan punctuation.
-- A space in Wylie is a tsheg after a syllable or a digit, even with a marker or a note between. Anywhere else it's a real space, so `/ /` has no tsheg. EWTS would make it one.
-- One or more of `)` and `>` after a syllable change no tsheg: a space or a line's end after them gets one just as it would without them, and it comes back as a space. Markers and notes may come before, among or after them. After anything else they're ordinary punctuation, as they always are for notes, so `(cha)ja` has none.
-- Those brackets may be typed as the escapes `\u0F3D` and `\u0F3B`. But `\)` and `\>` give Latin brackets, which are foreign characters.
+- A space in Wylie is a tsheg after a syllable, its closing brackets or a digit, even with a marker or a note between. After other punctuation or white space, or at the page's start, it's a real space, so `/ /` has no tsheg. EWTS would make it one.
+- A space after an escaped foreign character, as in `\e \d`, is a tsheg. A real space there is typed `_`.
+- One or more of `)` and `>` after a syllable, even typed as `\u0F3D` and `\u0F3B`, change no tsheg: a space or a line's end after them gets one just as it would without them, and it comes back as a space. Markers and notes may come before, among or after them. After anything else they're ordinary punctuation, as they always are for notes, so `(cha)ja` has none.
 - `//` is two shads. EWTS makes it the one character ༎, which is `\u0F0E` here.
 - Line breaks, tabs, form feeds and a byte order mark are copied. A line break is a line feed, a carriage return, or a carriage return and then a line feed.
-- In Wylie, a line that ends in a syllable gets a tsheg before its line break. The syllable may be flagged, Sanskrit, not converted or an escaped letter. Markers, editors' notes and unmatched brackets may come between, and the tsheg goes after them. But a line that ends in the text of an unclosed `[` gets none.
+- In Wylie, a line that ends in a syllable gets a tsheg before its line break. The syllable may be flagged, Sanskrit, not converted or an escaped letter. Markers, editors' notes and unmatched brackets may come between, and the tsheg goes after them. But a line that ends in the text of an unclosed `[`, as in `ka[sic⏎ga`, gets none.
 - No tsheg is added if the next line is empty or holds only spaces and tabs, or if the page ends there. A line with just a marker, a `_` or a form feed isn't blank.
 - An added tsheg has no note, and is outside the syllable that a note or a passage ends with. Spaces that start the next line are real spaces.
-- From Tibetan script, a line break is escaped, with no note, just where its Wylie would gain a tsheg. Of a carriage return and a line feed, only the first is. A tsheg at a line's end is still written as a space.
+- From Tibetan script, a line break is escaped, with no note, just where its Wylie would gain a tsheg. So ཀ⏎ག is written `ka\u000Aga`. Of a carriage return and a line feed, only the first is. A tsheg at a line's end is still written as a space.
 - A curled apostrophe is read as `'`, on a page and in the tables. Capitals are never folded, so `bKra` isn't converted.
 - EWTS's `f` and `v` aren't read. Type `pha^` and `ba^`.
 - An escape gives its character and isn't judged by the tables, even if it's a Tibetan letter.

@@ -60,6 +60,7 @@ test "a verse converts to Tibetan with no notes" {
 }
 
 expect tibetan("") == ""
+expect tibetan(`\e \d_\.`) == "e་d ."
 expect tibetan("dang / /de  ni 108 \r\n lo") == "དང་། །དེ་ ནི་༡༠༨་\r\n ལོ"
 expect tibetan("\u{FEFF}ka") == "\u{FEFF}ཀ"
 
