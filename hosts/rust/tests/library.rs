@@ -114,3 +114,17 @@ fn a_million_wrapped_lines_get_their_tshegs() {
         assert!(converter.to_tibetan(&wylie).unwrap().text == page);
     }
 }
+
+#[test]
+fn a_million_brackets_marks_or_spaces_follow_the_same_rules() {
+    let (converter, many) = (standard(), |unit: &str| unit.repeat(1_000_000));
+    let closed = converter.to_tibetan(&format!("ka{} ga", many(")"))).unwrap();
+    assert!(closed.text == format!("ཀ{}་ག", many("༽")));
+
+    let underlined = converter.to_wylie(&format!("ཀ{}", many("ས\u{0F37}"))).unwrap();
+    assert!(underlined.text == format!("ka{}", many("sX")));
+
+    let slip = converter.to_tibetan(&format!("{}[{}1]", many("\r"), many(" "))).unwrap();
+    let [note] = &slip.notes[..] else { panic!("expected one note") };
+    assert_eq!((&note.concern, note.line), (&Concern::LikeMarker, 1_000_001));
+}
