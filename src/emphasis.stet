@@ -83,7 +83,5 @@ proof fn no_vowel_follows(written: [Glyph]) {
   require has_vowels_first(written), written.size > 0, is_emphasis(written[0])
   claim bare(written).first() is not some(next) or not next.is_vowel()
 
-  prove bare(written) == bare(written[1..])
-
   if written.size > 1 and is_emphasis(written[1]) { no_vowel_follows(written[1..]) }
 }

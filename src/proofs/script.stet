@@ -54,7 +54,7 @@ proof fn decodes_by_glyphs(previous: Glyph?, glyph: Glyph, text: [u8]) {
 
     decodes_by_code_points(previous, :sign(:long_a), text)
     decodes_by_code_points(:sign(:long_a), :sign(short), text[3..])
-    signs_are_alike(long, short, text[6..])
+    signs_are_alike(long, short, text[6..])  // What follows sees just a sign, either way.
   }
 }
 

@@ -262,6 +262,8 @@ proof fn adds_stack(
   what_a_stack_holds(stack, letters)
   if letters == [:a_chen] {
     prove letter_tokens(letters, is_plain) == [] and stack.letters == [Glyph.head(:a_chen)]
+
+    // A-chen has no Wylie, so its vowel stands for both.
     if stack.signs[0] is :sign(vowel) { adds_lone_vowel(tokens, glyphs, row, vowel, stacks) }
   } else {
     starts_with_first_letter(letters, is_plain)
