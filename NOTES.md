@@ -1,8 +1,5 @@
 # Notes
 
-## Open questions
-- **Do `\)` and `\>` count as closing brackets "typed as escapes"?** We took that to mean the escapes that give ༽ and ༻, such as `\u0F3D`, as it does for digits. `\)` gives a Latin bracket, which is a foreign character. So a space right after it is a tsheg, but a line's end gets none.
-
 ## Rules that must always hold
 1. Any page of Tibetan script, and so every accepted syllable, converts to Wylie and back to the same code points, whatever the tables say.
 2. No spelling is ever corrected. The letters that were typed are the letters that come out, in the same order.
@@ -24,7 +21,7 @@
 - Nothing has to part `@012A` from the next word. So `@12bkra` is `@12b` and `kra`, with no note.
 - Editors' notes are in square brackets only, since EWTS uses round and angle brackets for Tibetan punctuation.
 - A space in Wylie is a tsheg after a syllable, its closing brackets or a digit, even with a marker or a note between. After other punctuation or white space, or at the page's start, it's a real space, so `/ /` has no tsheg. EWTS would make it one.
-- A space after an escaped foreign character, as in `\e \d`, is a tsheg. A real space there is typed `_`.
+- A space after an escaped foreign character, as in `\e \d`, is a tsheg. A real space there is typed `_`. `\)` and `\>` are foreign characters too, so a line that ends in one gets no tsheg.
 - One or more of `)` and `>` after a syllable, even typed as `\u0F3D` and `\u0F3B`, change no tsheg: a space or a line's end after them gets one just as it would without them, and it comes back as a space. Markers and notes may come before, among or after them. After anything else they're ordinary punctuation, as they always are for notes, so `(cha)ja` has none.
 - `//` is two shads. EWTS makes it the one character ༎, which is `\u0F0E` here.
 - Line breaks, tabs, form feeds and a byte order mark are copied. A line break is a line feed, a carriage return, or a carriage return and then a line feed.
