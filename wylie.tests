@@ -1,11 +1,11 @@
 import ./src/asides { Span }
+import ./src/classical { classical_tables }
 import ./src/pieces { Concern }
-
-fn standard() -> Transliterator { Transliterator.new(classical.classical_tables()) }
+import ./tests/helpers { char_of, classical_only, text_at, to_other_script }
 
 // Shows prefix, superscript, root, subscripts, vowel and endings, with a bar between them.
 fn parts_row(syllable: Str) -> Text {
-  found = standard().parts(syllable) else return "no vowel"
+  found = classical_only().parts(syllable) else return "no vowel"
   stack = "{found.superscript}|{found.root}|{found.subscripts.join(",")}"
   "{found.prefix}|{stack}|{found.vowel}|{found.endings.join(",")}"
 }
@@ -29,19 +29,17 @@ test "tells a prefix, a superscript and a root apart" {
   expect parts_row("sra") == "||s|r|a|"
 }
 
-fn at(text: Str, span: Span) -> Text { text[span.start..span.end] }
-
-fn tibetan(page: Str) -> Text { standard().to_tibetan(page).text }
+fn tibetan(page: Str) -> Text { classical_only().to_tibetan(page).text }
 
 // Each note's concern, with what it points at on the page and in the output.
 fn flagged(page: Str, converted: Conversion) -> List<(Text, Text, Concern)> {
   converted.notes.map(
-    note => (at(page, note.source), at(converted.text, note.output), note.concern)
+    note => (text_at(page, note.source), text_at(converted.text, note.output), note.concern)
   )
 }
 
 fn wylie_notes(page: Str) -> List<(Text, Text, Concern)> {
-  flagged(page, standard().to_tibetan(page))
+  flagged(page, classical_only().to_tibetan(page))
 }
 
 const refuge_wylie = """
@@ -55,7 +53,7 @@ const refuge_tibetan = """
   """
 
 test "a verse converts to Tibetan with no notes" {
-  expect standard().to_tibetan(refuge_wylie)
+  expect classical_only().to_tibetan(refuge_wylie)
     == Conversion { text: refuge_tibetan, notes: [], asides: [] }
 }
 
@@ -86,10 +84,10 @@ test "what can't be read stays in the text, and is flagged" {
 
 test "markers and notes keep their places" {
   page = "[1a] bkra[or bgra] shis @001B bde"
-  converted = standard().to_tibetan(page)
+  converted = classical_only().to_tibetan(page)
   expect converted.text == "[1a] བཀྲ[or bgra]་ཤིས་@001B བདེ"
   expect converted.notes == []
-  expect converted.asides.map(aside => at(converted.text, aside.output))
+  expect converted.asides.map(aside => text_at(converted.text, aside.output))
     == ["[1a]", "[or bgra]", "@001B"]
 }
 
@@ -101,20 +99,20 @@ test "a syllable that's cut by a marker or a digit is flagged" {
 
 test "a note has its line, its column and the last page marker" {
   page = "gkar [1a]\r\n[ཀ\n] gkar [1b][é] gkar"
-  notes = standard().to_tibetan(page).notes
+  notes = classical_only().to_tibetan(page).notes
   expect notes.map(note => (note.line, note.column)) == [(1, 1), (2, 1), (3, 3), (3, 16)]
-  expect notes.map(note => note.marker.map(span => at(page, span)) else "none")
+  expect notes.map(note => note.marker.map(span => text_at(page, span)) else "none")
     == ["none", "[1a]", "[1a]", "[1b]"]
 }
 
-fn wylie(page: Str) -> Text { standard().to_wylie(page).text }
+fn wylie(page: Str) -> Text { classical_only().to_wylie(page).text }
 
 fn tibetan_notes(page: Str) -> List<(Text, Text, Concern)> {
-  flagged(page, standard().to_wylie(page))
+  flagged(page, classical_only().to_wylie(page))
 }
 
 test "a verse converts to Wylie with no notes" {
-  expect standard().to_wylie(refuge_tibetan)
+  expect classical_only().to_wylie(refuge_tibetan)
     == Conversion { text: refuge_wylie, notes: [], asides: [] }
 }
 
@@ -138,12 +136,10 @@ fn expect_page_round_trip(page: Str, converter: Transliterator) {
 }
 
 test "any two characters of the Tibetan block or ASCII make the round trip" {
-  converter = standard()
+  converter = classical_only()
   var chars: List<Text> = ["é", "\u{FEFF}", "𠀀"]
   for code in 0..0x1000 {
-    if code < 0x80 or code >= 0xF00 {
-      chars.push("{Char.of(u32(code)) else panic("it's a character")}")
-    }
+    if code < 0x80 or code >= 0xF00 { chars.push("{char_of(code)}") }
   }
 
   for first in chars {
@@ -191,7 +187,7 @@ type Fragment = Int where 0 <= it < 28
 fn page_of(chosen: [Fragment]) -> Text { chosen.map(index => fragments[index]).join("") }
 
 test "every short page makes the round trip" {
-  converter = standard()
+  converter = classical_only()
   for a in fragments {
     for b in fragments {
       for c in fragments {
@@ -202,12 +198,12 @@ test "every short page makes the round trip" {
 }
 
 test "every short page of brackets makes the round trip" {
-  converter = standard()
+  converter = classical_only()
   for page in bracket_pages() { expect_page_round_trip(page, converter) }
 }
 
 test "any Tibetan page makes the round trip" (chosen: [Fragment], other: Text) {
-  expect_page_round_trip(page_of(chosen) + other, standard())
+  expect_page_round_trip(page_of(chosen) + other, classical_only())
 }
 
 test "every letter, sign and mark has its code point" {
@@ -263,15 +259,11 @@ fn model_whole_size(text: [u8]) -> Int? {
   none
 }
 
-fn in_direction(page: Str, is_wylie: Bool) -> Conversion {
-  if is_wylie { standard().to_tibetan(page) } else { standard().to_wylie(page) }
-}
-
 test "every aside is found, and is in the output" (chosen: [Fragment], is_wylie: Bool) {
   page = page_of(chosen)
-  converted = in_direction(page, is_wylie)
-  expect converted.asides.map(aside => at(page, aside.source)) == model_asides(page)
-  expect converted.asides.map(aside => at(converted.text, aside.output)) == model_asides(page)
+  converted = to_other_script(classical_only(), page, is_wylie)
+  expect converted.asides.map(aside => text_at(page, aside.source)) == model_asides(page)
+  expect converted.asides.map(aside => text_at(converted.text, aside.output)) == model_asides(page)
 }
 
 fn model_is_marker(text: [u8]) -> Bool {
@@ -304,11 +296,11 @@ fn bracket_pages() -> List<Text> {
 }
 
 test "an editor's note is flagged, once and whole, just if it's long or looks like a marker" {
-  converter = standard()
+  converter = classical_only()
   for page in bracket_pages() {
     for converted in [converter.to_tibetan(page), converter.to_wylie(page)] {
       for aside in converted.asides.filter(aside => aside.kind == :editors_note) {
-        text = at(page, aside.source)
+        text = text_at(page, aside.source)
         inside =
           converted.notes.filter(note => aside.source.start <= note.source.start < aside.source.end)
 
@@ -335,12 +327,12 @@ fn model_whole_asides(page: [u8]) -> List<Span> {
 }
 
 test "an unmatched bracket hides no page marker, and cuts no editor's note" {
-  converter = standard()
+  converter = classical_only()
   for page in bracket_pages() {
     whole = model_whole_asides(page)
     for converted in [converter.to_tibetan(page), converter.to_wylie(page)] {
       expect converted.asides.filter(aside => aside.kind == :page_marker).map(aside => aside.source)
-        == whole.filter(span => model_is_marker(at(page, span)))
+        == whole.filter(span => model_is_marker(text_at(page, span)))
       for span in whole {
         expect converted.asides.any(
           aside => aside.source.start <= span.start and span.end <= aside.source.end
@@ -360,9 +352,10 @@ test "a note between two syllables moves nothing else" (
   second = page_of(after)
 
   // The note's line isn't blank, so a form feed, which is copied, stands in for it.
-  first_half = copy in_direction(first + "\u{0C}", is_wylie).text.trim_suffix("\u{0C}")
-  expect in_direction("{first}[note]{second}", is_wylie).text
-    == first_half + "[note]" + in_direction(second, is_wylie).text
+  first_half =
+    copy to_other_script(classical_only(), first + "\u{0C}", is_wylie).text.trim_suffix("\u{0C}")
+  expect to_other_script(classical_only(), "{first}[note]{second}", is_wylie).text
+    == first_half + "[note]" + to_other_script(classical_only(), second, is_wylie).text
 }
 
 test "each note says where it is, and what wasn't converted is copied" (
@@ -370,7 +363,7 @@ test "each note says where it is, and what wasn't converted is copied" (
   is_wylie: Bool,
 ) {
   page = page_of(chosen)
-  converted = in_direction(page, is_wylie)
+  converted = to_other_script(classical_only(), page, is_wylie)
   expect converted.notes.map(note => note.source.start).is_sorted()
   for note in converted.notes {
     lines = page[..note.source.start].replace("\r\n", "\n").replace("\r", "\n").split('\n').list()
@@ -380,7 +373,7 @@ test "each note says where it is, and what wasn't converted is copied" (
     )
     expect note.marker == marker?.source
 
-    (source, output) = (at(page, note.source), at(converted.text, note.output))
+    (source, output) = (text_at(page, note.source), text_at(converted.text, note.output))
     match note.concern {
       :unreadable(_)
         | :unmatched_bracket
@@ -389,7 +382,7 @@ test "each note says where it is, and what wasn't converted is copied" (
         | :unfinished_marker
         | :bad_escape => expect output == source
       :doubtful(_) | :runs_on | :digit_after_syllable | :foreign_text =>
-        expect output == in_direction(source, is_wylie).text
+        expect output == to_other_script(classical_only(), source, is_wylie).text
     }
   }
 }
@@ -438,7 +431,7 @@ test "a mark between a consonant and its vowel doesn't add a letter" {
 }
 
 test "a flagged word with a curled apostrophe can be added to the tables" {
-  var tables = classical.classical_tables()
+  var tables = classical_tables()
   tables.syllables.push("pa’ir")
   expect Transliterator.new(tables).to_tibetan("pa’ir pa'ir").notes == []
 }
@@ -447,17 +440,17 @@ expect parts_row("R+nying") == "|R|ny||i|ng"
 
 // Each note's line and column, and what it points at on the page.
 fn places(page: Str, converted: Conversion) -> List<(Int, Int, Text)> {
-  converted.notes.map(note => (note.line, note.column, at(page, note.source)))
+  converted.notes.map(note => (note.line, note.column, text_at(page, note.source)))
 }
 
 test "scripture between a forgotten ] and a stray one is flagged" {
   skipped = "[sic kha\n[1b] ga nga\n[2a] ca cha]"
   page = "ka {skipped} ja"
-  there = standard().to_tibetan(page)
+  there = classical_only().to_tibetan(page)
   expect there.text == "ཀ་{skipped} ཇ"
   expect places(page, there) == [(1, 4, skipped)]
 
-  back = standard().to_wylie(there.text)
+  back = classical_only().to_wylie(there.text)
   expect back.text == "ka {skipped}_ja"
   expect places(there.text, back) == [(1, 3, skipped)]
 }
@@ -470,20 +463,20 @@ test "an editor's note in words is flagged only for a line break or a page marke
 
 test "a page marker after an unclosed [ counts" {
   page = "ka [sic kha [1b] ga gkar"
-  there = standard().to_tibetan(page)
+  there = classical_only().to_tibetan(page)
   expect there.text == "ཀ་[sic kha [1b] ག་གཀར"
   expect places(page, there) == [(1, 4, "[sic kha "), (1, 21, "gkar")]
   expect there.notes[0].marker is none
-  expect there.notes[1].marker.map(span => at(page, span)) == "[1b]"
+  expect there.notes[1].marker.map(span => text_at(page, span)) == "[1b]"
 
-  back = standard().to_wylie(there.text)
+  back = classical_only().to_wylie(there.text)
   expect back.text == "ka [sic kha [1b]_ga gkar"
-  expect back.notes[1].marker.map(span => at(there.text, span)) == "[1b]"
+  expect back.notes[1].marker.map(span => text_at(there.text, span)) == "[1b]"
 }
 
 // The classical tables, with these words at the end of their list.
 fn approving(words: [Text]) -> Transliterator {
-  var tables = classical.classical_tables()
+  var tables = classical_tables()
   tables.syllables.extend(words)
   Transliterator.new(tables)
 }
@@ -502,7 +495,7 @@ test "the deer's two readings are left for a catalog to settle" {
   expect wylie_notes("dgas") == [("dgas", "དགས", :doubtful(:other_reading("dags")))]
   expect approving(["dags"]).to_wylie("རི་དགས") == unflagged("ri dags")
   expect approving(["dgas"]).to_wylie("རི་དགས") == unflagged("ri dgas")
-  expect standard().to_wylie("དམས་མངས") == unflagged("dmas mangs")
+  expect classical_only().to_wylie("དམས་མངས") == unflagged("dmas mangs")
 }
 
 test "a needless final a-chung is converted, and flagged" {
@@ -519,9 +512,9 @@ test "a needless final a-chung is converted, and flagged" {
 }
 
 test "a digit directly after a syllable is converted, and flagged" {
-  there = standard().to_tibetan("rgya1 po")
+  there = classical_only().to_tibetan("rgya1 po")
   expect there.text == "རྒྱ༡་པོ" and places("rgya1 po", there) == [(1, 5, "1")]
-  back = standard().to_wylie(there.text)
+  back = classical_only().to_wylie(there.text)
   expect back.text == "rgya1 po" and places(there.text, back) == [(1, 4, "༡")]
 
   expect wylie_notes("ka12").map(note => note.0) == ["1"]

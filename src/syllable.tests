@@ -1,6 +1,7 @@
 import ./alphabet { Letter, Sign }
 import ./classical { classical_tables }
 import ./tables { Prefix, Tables }
+import /tests/helpers { words }
 
 const thirty = "k kh g ng c ch j ny t th d n p ph b m ts tsh dz w zh z ' y r l sh s h"
 
@@ -10,7 +11,7 @@ fn expect_round_trip(tibetan: Str, rules: Orthography) {
 
 // Every prefix and stack that the tables permit, and a-chen.
 fn onsets(tables: Tables) -> List<Text> {
-  var all = thirty.words().map(letter => copy letter) + tables.stacks
+  var all = words(thirty) + tables.stacks
   all.push("")
   for prefix in tables.prefixes {
     for stack in prefix.before {
@@ -55,12 +56,12 @@ test "every classical syllable comes back as it was typed, or else is doubted" {
 
 test "the classical tables silently turn no word into another" {
   // Of the syllables whose letters have two readings, these are in use.
-  words = "dags dgas dangs dbas dmas bags mags mangs 'gas 'bas"
+  in_use = "dags dgas dangs dbas dmas bags mags mangs 'gas 'bas"
   tables = classical_tables()
-  expect tables.syllables.all(listed => words.words().has(listed))
+  expect tables.syllables.all(listed => in_use.words().has(listed))
 
   rules = Orthography.new(tables)
-  for word in words.words() {
+  for word in in_use.words() {
     back = to_wylie(to_tibetan(word, rules).text, rules)
     if back.text != word { expect back.doubts == [:other_reading(word)] }
   }
@@ -228,7 +229,7 @@ fn listing(syllables: [Text]) -> Orthography {
 
 test "a reading with sound parts wins over one that's only listed, and neither is doubted" {
   for syllables in ["daga", "daga dag", "dag daga", "dga daga"] {
-    rules = listing(syllables.words().map(word => copy word))
+    rules = listing(words(syllables))
     expect to_tibetan("dag", rules) == Converted { text: "དག", doubts: [] }
     expect to_tibetan("daga", rules) == Converted { text: "དག", doubts: [] }
     expect to_wylie("དག", rules) == Converted { text: "dag", doubts: [] }

@@ -1,6 +1,5 @@
 import ./classical { classical_tables }
-
-const empty = Tables { stacks: [], prefixes: [], vowels: [], endings: [], syllables: [] }
+import /tests/helpers { empty_tables }
 
 test "the classical tables permit what the grammars do" {
   rules = Orthography.new(classical_tables())
@@ -13,51 +12,54 @@ test "the classical tables permit what the grammars do" {
 }
 
 test "only the thirty letters are permitted without an entry" {
-  rules = Orthography.new(empty)
+  rules = Orthography.new(empty_tables)
   expect Letter.all.count(letter => rules.permits_stack([:head(letter)])) == 30
-  expect Orthography.new(Tables { ..empty, stacks: ["T"] }).permits_stack([:head(:tta)])
+  expect Orthography.new(Tables { ..empty_tables, stacks: ["T"] }).permits_stack([:head(:tta)])
 }
 
 test "an entry with a plus permits a stack, and doesn't change how a row is read" {
-  rules = Orthography.new(Tables { ..empty, stacks: ["d+m", "gy"] })
+  rules = Orthography.new(Tables { ..empty_tables, stacks: ["d+m", "gy"] })
   expect rules.permits_stack(stacked([:da, :ma]))
   expect rules.plain_stacks.height([:da, :ma]) == 1
   expect rules.plain_stacks.height([:ga, :ya]) == 2
 }
 
 test "the first entry with the same script is the one that's found" {
-  rules = Orthography.new(Tables { ..empty, syllables: ["dgas", "dags"] })
+  rules = Orthography.new(Tables { ..empty_tables, syllables: ["dgas", "dags"] })
   expect rules.syllables.find([:head(:da), :head(:ga), :head(:sa)]) == read("dgas", Stacks.new())
   expect rules.syllables.has(read("dags", Stacks.new()))
 }
 
 test "a bad stack is refused" {
   entry = each("", "q", "rka", "r.k", "+k", "s+gr", "rY", "W+y")
-  expect Orthography.new(Tables { ..empty, stacks: [entry] }) fails BadEntry { table: :stacks, .. }
+  expect Orthography.new(Tables { ..empty_tables, stacks: [entry] }) fails BadEntry {
+    table: :stacks,
+    ..,
+  }
 }
 
 test "a bad entry is reported with its table" {
   expect Orthography.new(Tables {
-    ..empty,
+    ..empty_tables,
     prefixes: [Prefix { letter: "br", before: [] }],
   }) fails BadEntry { table: :prefixes, entry: "br" }
 
   expect Orthography.new(Tables {
-    ..empty,
+    ..empty_tables,
     prefixes: [Prefix { letter: "b", before: ["ka"] }],
   }) fails BadEntry { table: :prefixes, entry: "ka" }
 
-  expect Orthography.new(Tables { ..empty, vowels: [each("", "ka", "ag", "M")] }) fails BadEntry {
-    table: :vowels,
-    ..,
-  }
+  expect Orthography.new(Tables {
+    ..empty_tables,
+    vowels: [each("", "ka", "ag", "M")],
+  }) fails BadEntry { table: :vowels, .. }
 
-  expect Orthography.new(Tables { ..empty, endings: [each("", "g s")] }) fails BadEntry {
+  expect Orthography.new(Tables { ..empty_tables, endings: [each("", "g s")] }) fails BadEntry {
     table: :endings,
     ..,
   }
 
-  expect Orthography.new(Tables { ..empty, syllables: ["ka."] }) fails BadEntry {
+  expect Orthography.new(Tables { ..empty_tables, syllables: ["ka."] }) fails BadEntry {
     table: :syllables,
     entry: "ka.",
   }
@@ -73,29 +75,27 @@ test "an entry may be as long as its kind allows" {
   }) succeeds
 }
 
-fn with_sanskrit(sanskrit: SanskritTables) -> Orthography {
-  Orthography.new(Tables { ..empty, sanskrit })
+fn sanskrit_only_rules(sanskrit: SanskritTables) -> Orthography {
+  Orthography.new(Tables { ..empty_tables, sanskrit })
 }
 
 test "a bad Sanskrit entry is reported with its table" {
-  expect with_sanskrit(SanskritTables { stacks: [each("", "q", "ka", "d.m")] }) fails BadEntry {
-    table: :sanskrit_stacks,
-    ..,
-  }
+  expect sanskrit_only_rules(SanskritTables {
+    stacks: [each("", "q", "ka", "d.m")],
+  }) fails BadEntry { table: :sanskrit_stacks, .. }
 
-  expect with_sanskrit(SanskritTables { vowels: [each("", "k", "M", "oMAH")] }) fails BadEntry {
-    table: :sanskrit_vowels,
-    ..,
-  }
+  expect sanskrit_only_rules(SanskritTables {
+    vowels: [each("", "k", "M", "oMAH")],
+  }) fails BadEntry { table: :sanskrit_vowels, .. }
 
-  expect with_sanskrit(SanskritTables { endings: [each("", "q", "M")] }) fails BadEntry {
+  expect sanskrit_only_rules(SanskritTables { endings: [each("", "q", "M")] }) fails BadEntry {
     table: :sanskrit_endings,
     ..,
   }
 }
 
 test "a Sanskrit stack isn't a Tibetan one, and doesn't change how a row is read" {
-  rules = with_sanskrit(SanskritTables { stacks: [each("dm", "d+m")] })
+  rules = sanskrit_only_rules(SanskritTables { stacks: [each("dm", "d+m")] })
   expect rules.sanskrit.stacks.has(stacked([:da, :ma]))
   expect not rules.permits_stack(stacked([:da, :ma]))
   expect rules.plain_stacks.height([:da, :ma]) == 1

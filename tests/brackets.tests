@@ -1,32 +1,25 @@
 // The tsheg after a syllable's closing brackets, as a caller sees it.
 
-import ../wylie { Transliterator }
+import ./helpers { classical_only, expect_unflagged }
 import /src/asides { Span }
-import /src/classical { classical_tables }
 import /src/page { Conversion }
 import /src/pieces { Concern }
-
-fn classical() -> Transliterator { Transliterator.new(classical_tables()) }
-
-fn expect_unflagged(converted: Conversion, text: Str) {
-  expect converted.text == text and converted.notes == []
-}
 
 test "a space after a bracketed gloss is a tsheg, and comes back as a space" {
   wylie = "(sangs rgyas) chos <(dge 'dun)>[sic] dang"
   tibetan = "༼སངས་རྒྱས༽་ཆོས་༺༼དགེ་འདུན༽༻[sic]་དང"
-  expect_unflagged(classical().to_tibetan(wylie), tibetan)
-  expect_unflagged(classical().to_wylie(tibetan), wylie)
+  expect_unflagged(classical_only().to_tibetan(wylie), tibetan)
+  expect_unflagged(classical_only().to_wylie(tibetan), wylie)
 }
 
 test "a line that ends in a bracketed gloss gets a tsheg" {
-  expect_unflagged(classical().to_tibetan("(sangs rgyas)\nchos"), "༼སངས་རྒྱས༽་\nཆོས")
-  expect_unflagged(classical().to_wylie("༼ཀ༽\nག"), `(ka)\u000Aga`)
+  expect_unflagged(classical_only().to_tibetan("(sangs rgyas)\nchos"), "༼སངས་རྒྱས༽་\nཆོས")
+  expect_unflagged(classical_only().to_wylie("༼ཀ༽\nག"), `(ka)\u000Aga`)
 }
 
 test "brackets after anything but a syllable, or before a blank line, bring no tsheg" {
   expect_unflagged(
-    classical().to_tibetan("(1) ka (kha/) ga (nga ) ca (cha)ja= (nya)_ta (tha)\n\nda"),
+    classical_only().to_tibetan("(1) ka (kha/) ga (nga ) ca (cha)ja= (nya)_ta (tha)\n\nda"),
     "༼༡༽ ཀ་༼ཁ།༽ ག་༼ང་༽ ཅ་༼ཆ༽ཇ༴ ༼ཉ༽ ཏ་༼ཐ༽\n\nད",
   )
 }
@@ -68,7 +61,7 @@ fn short_lines() -> List<List<Fragment>> {
 }
 
 test "after every short line, a space or a line break is a tsheg just where NOTES.md says" {
-  converter = classical()
+  converter = classical_only()
   for line in short_lines() {
     kinds = line.map(fragment => fragment.kind).filter(kind => kind != :aside)
     ends_in_syllable = kinds.last_where(kind => kind != :closer) == :syllable
@@ -91,7 +84,7 @@ fn flagged(converted: Conversion) -> List<(Span, Concern)> {
 }
 
 test "a closing bracket makes the same notes as an opening one" {
-  converter = classical()
+  converter = classical_only()
   for line in short_lines() {
     (wylie, tibetan) = in_both_scripts(line)
     opened = wylie.replace(")", "(").replace(">", "<").replace("F3D", "F3C").replace("F3B", "F3A")

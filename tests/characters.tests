@@ -1,37 +1,34 @@
 // The claims share the alphabet and the kinds of character with the code, and a slip in those would
 // still make the round trip. So these try each character against README.md, NOTES.md and Unicode.
 
-import ../wylie { Transliterator }
+import ./helpers { char_of, classical_only }
 import /src/alphabet { Letter }
 import /src/asides { Span }
-import /src/classical { classical_tables }
 
 const layout = "\n\r\t\u{0C}\u{FEFF}"
 const wylie_marks = "0123456789/;|!:=@#$%<>()*_"
 
-fn char_at(code: Int) -> Char { Char.of(u32(code)) else panic("it's a character") }
-
 // All of ASCII and the Tibetan block, and a few others. The brackets are left to asides.tests.
 fn characters() -> List<Char> {
   var all: List<Char> = ['é', '\u{A0}', '\u{EFF}', '\u{1000}', '\u{FEFF}', '𠀀']
-  for code in 0..0x80 { all.push(char_at(code)) }
-  for code in 0xF00..0x1000 { all.push(char_at(code)) }
+  for code in 0..0x80 { all.push(char_of(code)) }
+  for code in 0xF00..0x1000 { all.push(char_of(code)) }
   all.filter(char => char is not '[' | ']')
 }
 
 test "a letter below has the code point that Unicode gives it" {
-  converter = Transliterator.new(classical_tables())
+  converter = classical_only()
   for letter in Letter.all {
     if letter is :a_chen | :fixed_wa | :fixed_ya | :fixed_ra { continue }
     head = letter.head.chars.first() else panic("it has a form at the top of a stack")
-    (wylie, tibetan) = ("T+{letter.wylie}a", "ཊ{char_at(Int(head) + 0x50)}")
+    (wylie, tibetan) = ("T+{letter.wylie}a", "ཊ{char_of(Int(head) + 0x50)}")
     expect converter.to_tibetan(wylie).text == tibetan
     expect converter.to_wylie(tibetan).text == wylie
   }
 }
 
 test "layout is copied both ways, with no note, and only a line break stands for a tsheg" {
-  converter = Transliterator.new(classical_tables())
+  converter = classical_only()
   for char in layout.chars {
     (tsheg, space) = if char is '\n' | '\r' { ("་", " ") } else { ("", "") }
     (there, back) = (converter.to_tibetan("ka{char}ga"), converter.to_wylie("ཀ{tsheg}{char}ག"))
@@ -42,7 +39,7 @@ test "layout is copied both ways, with no note, and only a line break stands for
 
 // The word can't be read, so its note shows where it ends.
 test "a Wylie word ends only at a space, a mark, an escape or layout" {
-  converter = Transliterator.new(classical_tables())
+  converter = classical_only()
   for char in characters() {
     page = "q{char}ka"
     ends_word = " \\{wylie_marks}{layout}".chars.has(char)
@@ -51,7 +48,7 @@ test "a Wylie word ends only at a space, a mark, an escape or layout" {
 }
 
 test "a Tibetan syllable runs through every letter and sign, and through nothing else" {
-  converter = Transliterator.new(classical_tables())
+  converter = classical_only()
   for char in characters() {
     page = "ༀ{char}ཀ"
     is_inside = Int(char) is 0xF00 | 0xF35 | 0xF37 | 0xF39 | 0xF40..=0xFBC
@@ -61,7 +58,7 @@ test "a Tibetan syllable runs through every letter and sign, and through nothing
 }
 
 test "all that isn't Tibetan, a space or layout is flagged as foreign" {
-  converter = Transliterator.new(classical_tables())
+  converter = classical_only()
   for char in characters() {
     is_foreign = Int(char) is not 0xF00..=0xFFF and not " {layout}".chars.has(char)
     expect converter.to_wylie("{char}").notes.any(note => note.concern == :foreign_text)
@@ -70,7 +67,7 @@ test "all that isn't Tibetan, a space or layout is flagged as foreign" {
 }
 
 test "an escape gives its code point, and isn't judged" {
-  converter = Transliterator.new(classical_tables())
+  converter = classical_only()
   for char in characters() {
     converted = converter.to_tibetan("\\U{Int(char).hex(8)}")
     expect converted.text == "{char}" and converted.notes == []
@@ -78,7 +75,7 @@ test "an escape gives its code point, and isn't judged" {
 }
 
 test "a syllable that touches another, or a digit on either side, has a note on the second" {
-  converter = Transliterator.new(classical_tables())
+  converter = classical_only()
   digits = "0123456789".chars.map(char => "{char}")
   keys = "{wylie_marks}{layout} ".chars.map(char => "{char}").filter(key => key != "@") + ["ka"]
   between = each("", "[1b]", "@1b", "[sic]", "[1b][sic]")

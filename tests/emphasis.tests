@@ -2,14 +2,15 @@
 
 import random
 import ../wylie { Transliterator }
-import ./sanskrit_model { random_tables, random_word, with_and_without_sanskrit }
+import ./helpers { classical_only, with_and_without_sanskrit, with_sanskrit }
+import ./sanskrit_model { random_tables, random_word }
 import /src/classical { classical_tables }
 import /src/standard_sanskrit { standard_sanskrit_tables }
 import /src/tables { SanskritTables, Tables }
 
 fn expect_each_flagged(tibetan: Str, wylie: Str) {
   for sanskrit in [SanskritTables {}, standard_sanskrit_tables()] {
-    converter = Transliterator.new(Tables { ..classical_tables(), sanskrit })
+    converter = with_sanskrit(sanskrit)
     back = converter.to_wylie(tibetan)
     expect back.text == wylie and back.passages == []
     expect converter.to_tibetan(wylie).text == tibetan
@@ -30,7 +31,7 @@ test "emphasis is written where it stands" {
 }
 
 test "a note names the ending that the word has" {
-  back = Transliterator.new(classical_tables()).to_wylie("སངས༵")
+  back = classical_only().to_wylie("སངས༵")
   expect back.notes.map(note => note.concern) == [:doubtful(:unlisted_ending("ngs~X"))]
 }
 

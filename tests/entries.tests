@@ -1,19 +1,18 @@
 // The claims would let any entry be refused. These say that the tables take the Wylie of a page.
 
 import ../wylie { Transliterator }
+import ./helpers { char_of, empty_tables }
 import /src/tables { BadEntry, Prefix, Tables }
 
-const empty = Tables { stacks: [], prefixes: [], vowels: [], endings: [], syllables: [] }
-
 test "a word can be listed whole just when a page's copy of it is converted" {
-  converter = Transliterator.new(empty)
+  converter = Transliterator.new(empty_tables)
   for code in 0..0x2100 {
-    char = Char.of(u32(code)) else panic("it's a character")
+    char = char_of(code)
 
     // It ends a word.
     if " \\[]0123456789/;|!:=@#$%<>()*_\n\r\t\u{0C}".chars.has(char) { continue }
     for word in ["{char}i", "k{char}i", "k+{char}i", "ka{char}"] {
-      tables = Tables { ..empty, syllables: [word] }
+      tables = Tables { ..empty_tables, syllables: [word] }
       if converter.to_tibetan(word).notes.any(note => note.concern is :unreadable(_)) {
         expect refused_entry(tables) == BadEntry { table: :syllables, entry: word }
       } else {

@@ -1,14 +1,8 @@
 // The lines and columns of notes and passages, with each kind of line break.
 
 import ../wylie { Transliterator }
-import /src/classical { classical_tables }
+import ./helpers { classical_only, to_other_script, with_standard_sanskrit }
 import /src/page { Conversion }
-import /src/standard_sanskrit { standard_sanskrit_tables }
-import /src/tables { Tables }
-
-fn with_sanskrit() -> Transliterator {
-  Transliterator.new(Tables { ..classical_tables(), sanskrit: standard_sanskrit_tables() })
-}
 
 fn note_places(converted: Conversion) -> List<(Int, Int)> {
   converted.notes.map(note => (note.line, note.column))
@@ -19,15 +13,15 @@ fn passage_places(converted: Conversion) -> List<(Int, Int)> {
 }
 
 test "every line break starts a note's line, and a carriage return and a line feed are one" {
-  converter = Transliterator.new(classical_tables())
+  converter = classical_only()
   expect note_places(converter.to_tibetan("gkar/\rgkar/\r\nka gkar/\n\rgkar"))
     == [(1, 1), (2, 1), (3, 4), (5, 1)]
   expect note_places(converter.to_wylie("ཀ།\rགཀར")) == [(2, 1)]
 }
 
 test "a carriage return starts a passage's line" {
-  expect passage_places(with_sanskrit().to_tibetan("ka/\rka oM")) == [(2, 4)]
-  expect passage_places(with_sanskrit().to_wylie("ཀ།\rཀ་ཨོཾ")) == [(2, 3)]
+  expect passage_places(with_standard_sanskrit().to_tibetan("ka/\rka oM")) == [(2, 4)]
+  expect passage_places(with_standard_sanskrit().to_wylie("ཀ།\rཀ་ཨོཾ")) == [(2, 3)]
 }
 
 table Fragment         | wylie: Str | tibetan: Str {
@@ -44,7 +38,7 @@ table Fragment         | wylie: Str | tibetan: Str {
 }
 
 fn shown(page: Str, is_wylie: Bool, converter: Transliterator) -> List<Text> {
-  converted = if is_wylie { converter.to_tibetan(page) } else { converter.to_wylie(page) }
+  converted = to_other_script(converter, page, is_wylie)
   converted.notes.map(note => "{note.line}:{note.column}: {note.concern}")
     + converted.passages.map(passage => "{passage.line}:{passage.column}")
 }
@@ -53,7 +47,7 @@ test "a page has the same notes and passages, whichever line break it's saved wi
   lines: [List<Fragment>],
   is_wylie: Bool,
 ) {
-  converter = with_sanskrit()
+  converter = with_standard_sanskrit()
   page = lines
     .flat_map(line => line + [Fragment.line_break])
     .map(fragment => if is_wylie { fragment.wylie } else { fragment.tibetan })

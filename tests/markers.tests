@@ -1,38 +1,32 @@
 // Editors' notes that look like page markers, as a caller sees them.
 
-import ../wylie { Transliterator }
-import /src/asides { Span }
-import /src/classical { classical_tables }
+import ./helpers { classical_only, text_at }
 import /src/page { Conversion }
-
-fn classical() -> Transliterator { Transliterator.new(classical_tables()) }
-
-fn at(text: Str, span: Span) -> Text { text[span.start..span.end] }
 
 // Each note's column, what it points at, and the page marker that it names.
 fn places(page: Str, converted: Conversion) -> List<(Int, Text, Text)> {
   converted.notes.map(
     note => (
       note.column,
-      at(page, note.source),
-      note.marker.map(span => at(page, span)) else "none",
+      text_at(page, note.source),
+      note.marker.map(span => text_at(page, span)) else "none",
     )
   )
 }
 
 test "a mistyped marker is copied and flagged, and isn't taken for a marker" {
   page = "[12a]ka [12b3]gkar"
-  there = classical().to_tibetan(page)
+  there = classical_only().to_tibetan(page)
   expect there.text == "[12a]ཀ་[12b3]གཀར"
   expect places(page, there) == [(9, "[12b3]", "[12a]"), (15, "gkar", "[12a]")]
 
-  back = classical().to_wylie(there.text)
+  back = classical_only().to_wylie(there.text)
   expect back.text == page
   expect places(there.text, back) == [(8, "[12b3]", "[12a]"), (14, "གཀར", "[12a]")]
 }
 
 fn expect_copied(page: Str, notes: Int) {
-  for converted in [classical().to_tibetan(page), classical().to_wylie(page)] {
+  for converted in [classical_only().to_tibetan(page), classical_only().to_wylie(page)] {
     expect converted.text == page and converted.notes.size == notes
   }
 }
@@ -51,7 +45,7 @@ fn model_is_like_marker(inside: Str) -> Bool {
 }
 
 test "of all short editors' notes, just the long ones and those like markers are flagged, once" {
-  converter = classical()
+  converter = classical_only()
   keys: List<Text> = ["0", "9", "a", "Z", " ", ".", "\t", "\n", "é", "༡", "[1 a]"]
   var insides: List<Text> = [""]
   for _ in 0..4 {
@@ -70,7 +64,7 @@ test "of all short editors' notes, just the long ones and those like markers are
 }
 
 test "a wrong key after the first digit loses no folio in silence, unless it's a second letter" {
-  converter = classical()
+  converter = classical_only()
   inside = each("12", "12b", "12B.3")
   for code in u8(' ')..='~' {
     for cut in 1..=inside.size {

@@ -1,6 +1,7 @@
 // The claims say that the parts add up to the syllable. These say which part each letter is in.
 
 import ../wylie { Transliterator }
+import ./helpers { classical_only, empty_tables, words }
 import /src/alphabet { Letter }
 import /src/classical { classical_tables }
 import /src/parts { Parts }
@@ -29,8 +30,6 @@ const endings = """
   g ng d n b m ' r l s g,s ng,s b,s m,s 'i 'o 'a,m 'a,ng 'i,s 'i,'o
   'u 'u,r 'u,s 'u,'i 'u,'o 'u,'a,m 'u,'a,ng 'u,'i,s
   """
-
-fn words(text: Str) -> List<Text> { text.words().map(word => copy word) }
 
 fn stack_of(parts: Parts) -> Text { parts.superscript + parts.root + parts.subscripts.join("") }
 
@@ -79,7 +78,7 @@ test "every classical syllable comes apart into the parts that it was made of" {
 }
 
 test "an unusual syllable comes apart too" {
-  converter = Transliterator.new(classical_tables())
+  converter = classical_only()
   expect converter.parts("t.s.s+t+r+yo+oMd+ma.ig") == Parts {
     prefix: "t.s",
     superscript: "s",
@@ -101,7 +100,7 @@ test "an unusual syllable comes apart too" {
 }
 
 test "a letter's fixed form is in the same part as its usual one" {
-  converter = Transliterator.new(classical_tables())
+  converter = classical_only()
   for top in Letter.all {
     for second in Letter.all {
       if top is :a_chen | :fixed_wa | :fixed_ya or second == :a_chen { continue }
@@ -124,8 +123,7 @@ fn typed(keys: [Key]) -> Text { keys.map(key => key.name).join("") }
 
 test "the root's stack is the tallest that the tables list" (listed: [Row], row: Row) {
   stacks = listed.map(keys => typed(keys))
-  converter =
-    Transliterator.new(Tables { stacks, prefixes: [], vowels: [], endings: [], syllables: [] })
+  converter = Transliterator.new(Tables { ..empty_tables, stacks })
   var start = 0
   while start < row.size - 1 and not stacks.has(typed(row[start..])) { start += 1 }
   expect converter.parts(typed(row) + "o").map(parts => (copy parts.prefix, stack_of(parts)))

@@ -1,14 +1,11 @@
 // Examples of Sanskrit syllables and passages, as a caller sees them.
 
 import ../wylie { Transliterator }
-import /src/asides { Span }
+import ./helpers { classical_only, text_at, with_sanskrit, with_standard_sanskrit, words }
 import /src/classical { classical_tables }
 import /src/page { Conversion }
 import /src/pieces { Concern }
-import /src/standard_sanskrit { standard_sanskrit_tables }
 import /src/tables { SanskritTables, Tables }
-
-fn words(text: Str) -> List<Text> { text.words().map(word => copy word) }
 
 const few = SanskritTables {
   stacks: words("k g t n p ph b m s h N r+m d+m"),
@@ -16,99 +13,90 @@ const few = SanskritTables {
   endings: words("'i s T N"),
 }
 
-// The classical tables, with these Sanskrit ones, and these words listed whole.
-fn converter(sanskrit: SanskritTables = few, listed: Str = "") -> Transliterator {
-  var tables = Tables { ..classical_tables(), sanskrit }
-  tables.syllables.extend(words(listed))
-  Transliterator.new(tables)
-}
-
-fn without_sanskrit() -> Transliterator { Transliterator.new(classical_tables()) }
-
-fn at(text: Str, span: Span) -> Text { text[span.start..span.end] }
-
 fn flagged(page: Str, converted: Conversion) -> List<(Text, Concern)> {
-  converted.notes.map(note => (at(page, note.source), note.concern))
+  converted.notes.map(note => (text_at(page, note.source), note.concern))
 }
 
 // Each passage's line and column, and what it covers on the page.
 fn passages(page: Str, converted: Conversion) -> List<(Int, Int, Text)> {
-  converted.passages.map(passage => (passage.line, passage.column, at(page, passage.source)))
+  converted.passages.map(passage => (passage.line, passage.column, text_at(page, passage.source)))
 }
 
 test "a mantra is one passage, with no notes" {
   page = "oM ma Ni pad+me hU~M/"
-  there = converter().to_tibetan(page)
+  there = with_sanskrit(few).to_tibetan(page)
   expect there.text == "ཨོཾ་མ་ཎི་པདྨེ་ཧཱུྃ།" and there.notes == []
   expect passages(page, there) == [(1, 1, "oM ma Ni pad+me hU~M")]
-  expect at(there.text, there.passages[0].output) == "ཨོཾ་མ་ཎི་པདྨེ་ཧཱུྃ"
+  expect text_at(there.text, there.passages[0].output) == "ཨོཾ་མ་ཎི་པདྨེ་ཧཱུྃ"
 
-  back = converter().to_wylie(there.text)
+  back = with_sanskrit(few).to_wylie(there.text)
   expect back.text == page and back.notes == []
   expect passages(there.text, back) == [(1, 1, "ཨོཾ་མ་ཎི་པདྨེ་ཧཱུྃ")]
 
-  plain = without_sanskrit().to_tibetan(page)
+  plain = classical_only().to_tibetan(page)
   expect plain.notes.size == 4 and plain.passages == []
 }
 
 test "a Sanskrit word may have an ending, or run on after a mark" {
   page = "pad+ma'i pad+mas phaT paN oM.AHhU~M"
-  there = converter().to_tibetan(page)
+  there = with_sanskrit(few).to_tibetan(page)
   expect there.text == "པདྨའི་པདྨས་ཕཊ་པཎ་ཨོཾཨཱཿཧཱུྃ" and there.notes == []
   expect passages(page, there) == [(1, 1, page)]
 
-  back = converter().to_wylie(there.text)
+  back = with_sanskrit(few).to_wylie(there.text)
   expect back.text == page and back.notes == []
   expect passages(there.text, back) == [(1, 1, there.text)]
 }
 
 test "slips keep their notes" {
   page = "padma sAngs bkA kapa karma zhA pad+ba pAa haMs"
-  there = converter().to_tibetan(page)
+  there = with_sanskrit(few).to_tibetan(page)
   expect there.text == "པདམ་སཱངས་བཀཱ་ཀཔ་ཀརྨ་ཞཱ་པདྦ་པཱཨ་ཧཾས" and there.notes.size == 10
-  expect there == without_sanskrit().to_tibetan(page) and there.passages == []
+  expect there == classical_only().to_tibetan(page) and there.passages == []
 }
 
 test "a Sanskrit syllable keeps the notes that aren't on its spelling" {
-  expect flagged("oM1", converter().to_tibetan("oM1")) == [("1", :digit_after_syllable)]
-  expect flagged("12oM", converter().to_tibetan("12oM")) == [("oM", :runs_on)]
-  expect passages("oM1", converter().to_tibetan("oM1")) == [(1, 1, "oM")]
-  expect passages("12oM", converter().to_tibetan("12oM")) == [(1, 3, "oM")]
+  expect flagged("oM1", with_sanskrit(few).to_tibetan("oM1")) == [("1", :digit_after_syllable)]
+  expect flagged("12oM", with_sanskrit(few).to_tibetan("12oM")) == [("oM", :runs_on)]
+  expect passages("oM1", with_sanskrit(few).to_tibetan("oM1")) == [(1, 1, "oM")]
+  expect passages("12oM", with_sanskrit(few).to_tibetan("12oM")) == [(1, 3, "oM")]
 }
 
 test "Sanskrit tables don't change a syllable's parts" {
   word = each("pad+ma'i", "padma", "phaT", "oM.AHhU~M")
-  expect converter().parts(word) == without_sanskrit().parts(word)
+  expect with_sanskrit(few).parts(word) == classical_only().parts(word)
 }
 
 test "five other words may come inside a passage, and six part it" {
   five = "oM ka kha gkar nga ca/\n[sic] phaT"
   six = five.replace("ca/", "ca cha/")
-  expect passages(five, converter().to_tibetan(five)) == [(1, 1, five)]
-  expect passages(six, converter().to_tibetan(six)) == [(1, 1, "oM"), (2, 7, "phaT")]
+  expect passages(five, with_sanskrit(few).to_tibetan(five)) == [(1, 1, five)]
+  expect passages(six, with_sanskrit(few).to_tibetan(six)) == [(1, 1, "oM"), (2, 7, "phaT")]
   for page in [copy five, six] {
-    expect flagged(page, converter().to_tibetan(page))
+    expect flagged(page, with_sanskrit(few).to_tibetan(page))
       == [("gkar", :doubtful(:unlisted_prefix("g")))]
   }
 }
 
 test "a page marker parts two passages, and each names its own" {
   page = "[1a] oM [1b] phaT"
-  there = converter().to_tibetan(page)
+  there = with_sanskrit(few).to_tibetan(page)
   expect passages(page, there) == [(1, 6, "oM"), (1, 14, "phaT")]
-  expect there.passages.filter_map(passage => passage.marker.map(span => at(page, span)))
+  expect there.passages.filter_map(passage => passage.marker.map(span => text_at(page, span)))
     == ["[1a]", "[1b]"]
 }
 
 test "only words count between two Sanskrit syllables, even those that can't be read" {
   no_word =
     each("/_/", "108", `\u0F40`, `\k`, `\`, "\r\n", "[sic ka]", "[see [3a]]", "@12", "]", "[ka\n")
-  expect converter().to_tibetan("oM ka ka ka ka ka {no_word} phaT").passages.size == 1
-  expect converter().to_tibetan("oM ka ka ka ka ka bqra {no_word} phaT").passages.size == 2
+  expect with_sanskrit(few).to_tibetan("oM ka ka ka ka ka {no_word} phaT").passages.size == 1
+  expect with_sanskrit(few).to_tibetan("oM ka ka ka ka ka bqra {no_word} phaT").passages.size == 2
 }
 
 test "a word that's listed whole isn't Sanskrit" {
-  listing = converter(listed: "pad+ma phaTa")
+  var tables = Tables { ..classical_tables(), sanskrit: few }
+  tables.syllables.extend(["pad+ma", "phaTa"])
+  listing = Transliterator.new(tables)
   page = "pad+ma dang pad+ma'i"
   there = listing.to_tibetan(page)
   expect there.notes == [] and passages(page, there) == [(1, 13, "pad+ma'i")]
@@ -117,11 +105,11 @@ test "a word that's listed whole isn't Sanskrit" {
 
 test "Tibetan letters that would be flagged are given their Sanskrit reading" {
   page = "ཕཊ་པཎ་ཆེན་གཏཱི་ན་མཿས"
-  back = converter().to_wylie(page)
+  back = with_sanskrit(few).to_wylie(page)
   expect back.text == "phaT paN chen gatI na maHsa" and back.notes == []
   expect passages(page, back) == [(1, 1, page)]
 
-  plain = without_sanskrit().to_wylie(page)
+  plain = classical_only().to_wylie(page)
   expect plain.text == "phaTa paNa chen gtI na maHs" and plain.notes.size == 4
 }
 
@@ -135,13 +123,13 @@ test "the reading with the longest ending is written, and of two as long, the fi
     ("sa s", "phaTasa"),
   ] {
     sanskrit = SanskritTables { stacks: words("ph T s"), vowels: ["a"], endings: words(endings) }
-    back = converter(sanskrit).to_wylie("ཕཊས")
+    back = with_sanskrit(sanskrit).to_wylie("ཕཊས")
     expect back.text == wylie and back.notes == []
   }
 }
 
 test "a word that's Sanskrit only by a later ending with the same letters comes back" {
-  back = converter(SanskritTables { ..few, endings: ["s", "sa"] }).to_wylie("ཀཔས")
+  back = with_sanskrit(SanskritTables { ..few, endings: ["s", "sa"] }).to_wylie("ཀཔས")
   expect back.text == "kapasa" and back.notes == []
 }
 
@@ -157,8 +145,8 @@ test "a Sanskrit vowel comes back, even if a Tibetan one has its code points" {
 }
 
 test "on a Tibetan page, a syllable that can't be read is a word, and foreign text isn't" {
-  expect converter().to_wylie("ཨོཾ་ཀ་ཀ་ཀ་ཀ་ཀ་ༀ་ཕཊ").passages.size == 2
-  expect converter().to_wylie("ཨོཾ་ཀ་ཀ་ཀ་ཀ་ཀ་sic་ཕཊ").passages.size == 1
+  expect with_sanskrit(few).to_wylie("ཨོཾ་ཀ་ཀ་ཀ་ཀ་ཀ་ༀ་ཕཊ").passages.size == 2
+  expect with_sanskrit(few).to_wylie("ཨོཾ་ཀ་ཀ་ཀ་ཀ་ཀ་sic་ཕཊ").passages.size == 1
 }
 
 const hundred_syllables = """
@@ -171,7 +159,7 @@ const hundred_syllables = """
 
 test "in the hundred-syllable mantra, only the words that could be Tibetan are flagged" {
   page = hundred_syllables
-  there = converter(standard_sanskrit_tables()).to_tibetan(page)
+  there = with_standard_sanskrit().to_tibetan(page)
   expect flagged(page, there).map(note => note.0) == ["sarba", "sarba", "karma", "sarba"]
   expect passages(page, there) == [(1, 1, page)]
 }
@@ -183,7 +171,7 @@ test "the standard tables pass well-known Sanskrit, both ways" {
     "tad+ya thA/ oM ga te ga te pA ra ga te pA ra saM ga te bo d+hi swA hA/",
     "shAkya'i paN+Di ta/ maN+Dal/ ut+pal/ rat+na/ many+dzu shrI/ tiSh+Tha/ sat+t+wa/ lak+Sh+mI/",
   )
-  standard = converter(standard_sanskrit_tables())
+  standard = with_standard_sanskrit()
   there = standard.to_tibetan(page)
   back = standard.to_wylie(there.text)
   expect there.notes == [] and there.passages.size == 1
@@ -193,12 +181,12 @@ test "the standard tables pass well-known Sanskrit, both ways" {
 
 test "the standard tables leave slips flagged" {
   slip = each("padma", "badzra", "sAngs", "Dang", "zhA", "sangsrgyas", "pad+zha")
-  there = converter(standard_sanskrit_tables()).to_tibetan(slip)
+  there = with_standard_sanskrit().to_tibetan(slip)
   expect there.notes != [] and there.passages == []
 }
 
 test "a slip that makes good Sanskrit is a passage, with no note" {
-  standard = converter(standard_sanskrit_tables())
+  standard = with_standard_sanskrit()
   there = standard.to_tibetan("byas pA yin")
   expect there.notes == [] and passages("byas pA yin", there) == [(1, 6, "pA")]
 
@@ -207,10 +195,10 @@ test "a slip that makes good Sanskrit is a passage, with no note" {
 }
 
 test "in the standard tables, ng is Sanskrit only in a conjunct" {
-  standard = converter(standard_sanskrit_tables())
+  standard = with_standard_sanskrit()
   slips = standard.to_wylie("ཌང་སཱངས")
   expect slips.text == "Dang sAngs" and slips.passages == []
-  expect slips.notes.map(note => at(slips.text, note.output)) == ["Dang", "sAngs"]
+  expect slips.notes.map(note => text_at(slips.text, note.output)) == ["Dang", "sAngs"]
 
   alone = standard.to_tibetan("ngaM")
   expect alone.text == "ངཾ" and alone.notes.size == 1 and alone.passages == []

@@ -3,10 +3,11 @@
 
 import random
 import ../wylie { Transliterator }
+import ./helpers {
+  classical_only, to_other_script, with_and_without_sanskrit, with_standard_sanskrit,
+}
 import /src/asides { Span }
-import /src/classical { classical_tables }
-import /src/page { Conversion, Passage }
-import /src/standard_sanskrit { standard_sanskrit_tables }
+import /src/page { Passage }
 import /src/tables { Prefix, SanskritTables, Tables }
 
 // There are few of each, and several have the same script, so that words have several readings.
@@ -93,10 +94,6 @@ fn with_one_more_stack(stem: Form, tables: Tables) -> List<Form> {
   longer
 }
 
-pub fn with_and_without_sanskrit(tables: Tables) -> (Transliterator, Transliterator) {
-  (Transliterator.new(tables), Transliterator.new(Tables { ..tables, sanskrit: SanskritTables {} }))
-}
-
 test "just the flagged words of Sanskrit form are Sanskrit, and they pass on the way back" (
   seed: u64,
 ) {
@@ -181,10 +178,6 @@ fn page_of(fragments: [Fragment], is_wylie: Bool) -> Text {
   fragments.map(fragment => if is_wylie { fragment.wylie } else { fragment.tibetan }).join("")
 }
 
-fn convert(converter: Transliterator, page: Str, is_wylie: Bool) -> Conversion {
-  if is_wylie { converter.to_tibetan(page) } else { converter.to_wylie(page) }
-}
-
 // The first and the last fragment of each passage.
 fn model_passages(fragments: [Fragment]) -> List<(Int, Int)> {
   var found = List<(Int, Int)>()
@@ -209,11 +202,10 @@ test "a page has the model's passages, and loses only the notes on their Sanskri
   runs: [Run],
   is_wylie: Bool,
 ) {
-  (converter, plain) =
-    with_and_without_sanskrit(Tables { ..classical_tables(), sanskrit: standard_sanskrit_tables() })
+  (converter, plain) = (with_standard_sanskrit(), classical_only())
   fragments = runs.flat_map(run => List.filled(run.count, run.fragment))
   page = page_of(fragments, is_wylie)
-  converted = convert(converter, page, is_wylie)
+  converted = to_other_script(converter, page, is_wylie)
   expect converted.passages == model_passages(fragments).map(((first, last)) => {
     before = page_of(fragments[..first], is_wylie)
     through = copy page_of(fragments[..last + 1], is_wylie).trim_suffix(" ").trim_suffix("་")
@@ -222,17 +214,17 @@ test "a page has the model's passages, and loses only the notes on their Sanskri
       source: Span { start: before.size, end: through.size },
       output: Span {
         // The passage's line isn't blank, so a form feed, which is copied, stands in for it.
-        start: convert(converter, before + "\u{0C}", is_wylie).text.size - 1,
-        end: convert(converter, through, is_wylie).text.size,
+        start: to_other_script(converter, before + "\u{0C}", is_wylie).text.size - 1,
+        end: to_other_script(converter, through, is_wylie).text.size,
       },
       line: lines.size,
       column: lines[lines.size - 1].char_count() + 1,
-      marker: convert(plain, before, is_wylie).asides
+      marker: to_other_script(plain, before, is_wylie).asides
         .last_where(aside => aside.kind == :page_marker)?.source,
     }
   })
 
-  kept = convert(plain, page, is_wylie).notes.filter(
+  kept = to_other_script(plain, page, is_wylie).notes.filter(
     note => note.concern is not :doubtful(_)
       or page[note.source.start..note.source.end] is not "oM" | "phaT" | "ཨོཾ" | "ཕཊ"
   )

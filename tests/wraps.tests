@@ -1,25 +1,10 @@
 // Examples of lines that wrap, as a caller sees them.
 
-import ../wylie { Transliterator }
-import /src/asides { Span }
-import /src/classical { classical_tables }
-import /src/page { Conversion }
-import /src/standard_sanskrit { standard_sanskrit_tables }
-import /src/tables { Tables }
+import ./helpers { classical_only, expect_unflagged, text_at, with_standard_sanskrit }
 
-fn classical() -> Transliterator { Transliterator.new(classical_tables()) }
-
-fn with_sanskrit() -> Transliterator {
-  Transliterator.new(Tables { ..classical_tables(), sanskrit: standard_sanskrit_tables() })
+fn expect_tibetan(page: Str, text: Str) {
+  expect_unflagged(classical_only().to_tibetan(page), text)
 }
-
-fn at(text: Str, span: Span) -> Text { text[span.start..span.end] }
-
-fn expect_unflagged(converted: Conversion, text: Str) {
-  expect converted.text == text and converted.notes == [] and converted.passages == []
-}
-
-fn expect_tibetan(page: Str, text: Str) { expect_unflagged(classical().to_tibetan(page), text) }
 
 test "a line that ends in a syllable gets a tsheg, before any kind of line break" {
   expect_tibetan("sangs rgyas\nchos dang\r\ntshogs/", "སངས་རྒྱས་\nཆོས་དང་\r\nཚོགས།")
@@ -50,20 +35,20 @@ test "a line with anything but spaces and tabs isn't blank" {
 }
 
 test "a flagged syllable gets a tsheg, which is outside its note" {
-  there = classical().to_tibetan("gkar\nshiq\nkund/")
+  there = classical_only().to_tibetan("gkar\nshiq\nkund/")
   expect there.text == "གཀར་\nshiq་\nཀུནད།"
-  expect there.notes.map(note => (note.line, note.column, at(there.text, note.output)))
+  expect there.notes.map(note => (note.line, note.column, text_at(there.text, note.output)))
     == [(1, 1, "གཀར"), (2, 1, "shiq"), (3, 1, "ཀུནད")]
 }
 
 test "a passage runs over an added tsheg, and doesn't end with one" {
-  there = with_sanskrit().to_tibetan("oM ma Ni\npad+me hU~M/")
+  there = with_standard_sanskrit().to_tibetan("oM ma Ni\npad+me hU~M/")
   expect there.text == "ཨོཾ་མ་ཎི་\nཔདྨེ་ཧཱུྃ།" and there.notes == []
-  expect there.passages.map(passage => at(there.text, passage.output)) == ["ཨོཾ་མ་ཎི་\nཔདྨེ་ཧཱུྃ"]
+  expect there.passages.map(passage => text_at(there.text, passage.output)) == ["ཨོཾ་མ་ཎི་\nཔདྨེ་ཧཱུྃ"]
 
-  short = with_sanskrit().to_tibetan("oM\nka")
+  short = with_standard_sanskrit().to_tibetan("oM\nka")
   expect short.text == "ཨོཾ་\nཀ"
-  expect short.passages.map(passage => at(short.text, passage.output)) == ["ཨོཾ"]
+  expect short.passages.map(passage => text_at(short.text, passage.output)) == ["ཨོཾ"]
 }
 
 test "an unmatched bracket may come before the tsheg, unless it takes the rest of the line" {
@@ -75,7 +60,7 @@ test "an unmatched bracket may come before the tsheg, unless it takes the rest o
     ("[sic", ""),
     ("[sic [torn]", ""),
   ] {
-    expect classical().to_tibetan("ka{aside}\nga").text == "ཀ{aside}{tsheg}\nག"
+    expect classical_only().to_tibetan("ka{aside}\nga").text == "ཀ{aside}{tsheg}\nག"
   }
 }
 
@@ -90,13 +75,13 @@ test "a Tibetan line break is escaped just where it would come back with a tsheg
     ("ཀ།\n༡\nག", "ka/\n1\nga"),
     ("ཀ\n\nག\n\t\nང\n", "ka\n\nga\n\t\nnga\n"),
   ] {
-    expect_unflagged(classical().to_wylie(tibetan), wylie)
+    expect_unflagged(classical_only().to_wylie(tibetan), wylie)
     expect_tibetan(wylie, tibetan)
   }
 }
 
 test "a Tibetan line that ends in the text of an unclosed [ makes the round trip" {
   aside = each("[", "[sic", "[sic་")
-  expect classical().to_wylie("ཀ{aside}\nག").text == "ka{aside}\nga"
-  expect classical().to_tibetan("ka{aside}\nga").text == "ཀ{aside}\nག"
+  expect classical_only().to_wylie("ཀ{aside}\nག").text == "ka{aside}\nga"
+  expect classical_only().to_tibetan("ka{aside}\nga").text == "ཀ{aside}\nག"
 }

@@ -2,15 +2,9 @@
 // an editor dropped, where the library adds the tshegs.
 
 import ../wylie { Transliterator }
+import ./helpers { with_standard_sanskrit }
 import /src/asides { Span }
-import /src/classical { classical_tables }
 import /src/page { Conversion }
-import /src/standard_sanskrit { standard_sanskrit_tables }
-import /src/tables { Tables }
-
-fn with_sanskrit() -> Transliterator {
-  Transliterator.new(Tables { ..classical_tables(), sanskrit: standard_sanskrit_tables() })
-}
 
 type Kind = syllable | closer | aside | blank | line_break | other
 
@@ -62,7 +56,7 @@ fn expect_model(fragments: [Fragment], converter: Transliterator) {
 }
 
 test "every short page has the model's tshegs" {
-  converter = with_sanskrit()
+  converter = with_standard_sanskrit()
   var pages: List<List<Fragment>> = [[:sound]]
   for _ in 0..4 {
     pages = pages.flat_map(page => Fragment.all.map(fragment => page + [fragment]))
@@ -71,7 +65,7 @@ test "every short page has the model's tshegs" {
 }
 
 test "any page has the model's tshegs" (fragments: [Fragment]) {
-  expect_model(fragments, with_sanskrit())
+  expect_model(fragments, with_standard_sanskrit())
 }
 
 // What a span covers, without the tshegs and form feeds that end its lines.
@@ -90,7 +84,7 @@ fn shown(converted: Conversion) -> List<Text> {
 }
 
 test "the added tshegs change no note or passage" (lines: [List<Fragment>]) {
-  converter = with_sanskrit()
+  converter = with_standard_sanskrit()
   page = lines.map(line => page_of(line)).join("\n")
 
   // A form feed before each line break keeps out its tsheg, and moves no line or column.
@@ -102,7 +96,7 @@ test "wrapping at a space between two syllables adds only the line break" (
   before: [Fragment],
   after: [Fragment],
 ) {
-  converter = with_sanskrit()
+  converter = with_standard_sanskrit()
   for last in Fragment.all.filter(fragment => fragment.kind == :syllable) {
     for between in ["", "[1b]", "[sic]", "]", ")", ">[sic])"] {
       (line, rest) = (page_of(before + [last]) + between, between + page_of([last] + after))
@@ -117,7 +111,7 @@ test "wrapping at a space between two syllables adds only the line break" (
 }
 
 test "every short Tibetan page of lines makes the round trip, with no needless escape" {
-  converter = with_sanskrit()
+  converter = with_standard_sanskrit()
   ends: List<Text> = ["ག", "་", "\n", "\r", " ", "\t", "[", "]", "@1a"]
   var pages: List<Text> = [each("ཀ", "ཀ༽")]
   for _ in 0..6 {

@@ -4,13 +4,13 @@ use stet_wylie::{
     Transliterator,
 };
 
-fn standard() -> Transliterator {
+fn classical_only() -> Transliterator {
     Transliterator::new(&classical_tables().unwrap()).unwrap()
 }
 
 #[test]
 fn a_syllable_comes_apart() {
-    let parts = standard().parts("bsgrubs").unwrap().unwrap();
+    let parts = classical_only().parts("bsgrubs").unwrap().unwrap();
     assert_eq!([parts.prefix, parts.superscript, parts.root, parts.vowel], ["b", "s", "g", "u"]);
     assert_eq!(parts.subscripts, ["r"]);
     assert_eq!(parts.endings, ["b", "s"]);
@@ -29,7 +29,7 @@ fn a_bad_entry_arrives_as_its_own_type() {
 #[test]
 fn spans_slice_rust_strings() {
     let page = "[ཀ་1] bkra gkar";
-    let converted = standard().to_tibetan(page).unwrap();
+    let converted = classical_only().to_tibetan(page).unwrap();
     let [note] = &converted.notes[..] else { panic!("expected one note") };
     assert_eq!(note.concern, Concern::Doubtful(Doubt::UnlistedPrefix("g".into())));
     assert_eq!(&page[note.source.start..note.source.end], "gkar");
@@ -39,7 +39,7 @@ fn spans_slice_rust_strings() {
 
 #[test]
 fn threads_share_one_transliterator() {
-    let converter = &standard();
+    let converter = &classical_only();
     std::thread::scope(|scope| {
         for (wylie, tibetan) in [("g.yag", "གཡག"), ("gyag", "གྱག"), ("bsgrubs", "བསྒྲུབས")]
         {
@@ -57,7 +57,7 @@ fn threads_share_one_transliterator() {
 #[test]
 fn several_volumes_make_the_round_trip() {
     let line = "[12a]sangs rgyas chos dang tshogs kyi mchog rnams kund la/_/\n";
-    let (converter, wylie) = (standard(), line.repeat(100_000));
+    let (converter, wylie) = (classical_only(), line.repeat(100_000));
     let tibetan = converter.to_tibetan(&wylie).unwrap();
     assert_eq!((tibetan.notes.len(), tibetan.asides.len()), (100_000, 100_000));
     assert_eq!(tibetan.notes[99_999].line, 100_000);
@@ -67,7 +67,7 @@ fn several_volumes_make_the_round_trip() {
 /// Any of these would take hours if its time were quadratic.
 #[test]
 fn long_runs_of_one_thing_make_the_round_trip() {
-    let converter = standard();
+    let converter = classical_only();
     let asides = ["[\n", "[", "]", "@", "@1", "[@1a", "[[1a]", "[[]", "[[\n]"];
     for unit in asides.into_iter().chain(["g", "g+", "ga", "\\", "ག", "\u{0FB1}", "གི", "ཊ", "q "])
     {
@@ -82,7 +82,7 @@ fn long_runs_of_one_thing_make_the_round_trip() {
 fn a_marker_is_found_at_any_depth_of_a_note() {
     for (inside, notes) in [("torn", 0), ("3a", 1)] {
         let page = format!("{}{inside}{}", "[".repeat(1_000_000), "]".repeat(1_000_000));
-        assert_eq!(standard().to_tibetan(&page).unwrap().notes.len(), notes);
+        assert_eq!(classical_only().to_tibetan(&page).unwrap().notes.len(), notes);
     }
 }
 
@@ -105,11 +105,12 @@ fn long_runs_of_sanskrit_make_the_round_trip() {
 /// Each wrap looks ahead for a blank line, which mustn't take quadratic time.
 #[test]
 fn a_million_wrapped_lines_get_their_tshegs() {
-    let converter = standard();
+    let converter = classical_only();
     let there = converter.to_tibetan(&"chos\r\n".repeat(1_000_000)).unwrap();
     assert!(there.text == "ཆོས་\r\n".repeat(999_999) + "ཆོས\r\n" && there.notes.is_empty());
 
-    for page in ["ཆོས\n".repeat(1_000_000), format!("ཆོས\n{}ཆོས", "\t".repeat(1_000_000))] {
+    for page in ["ཆོས\n".repeat(1_000_000), format!("ཆོས\n{}ཆོས", "\t".repeat(1_000_000))]
+    {
         let wylie = converter.to_wylie(&page).unwrap().text;
         assert!(converter.to_tibetan(&wylie).unwrap().text == page);
     }
@@ -117,7 +118,7 @@ fn a_million_wrapped_lines_get_their_tshegs() {
 
 #[test]
 fn a_million_brackets_marks_or_spaces_follow_the_same_rules() {
-    let (converter, many) = (standard(), |unit: &str| unit.repeat(1_000_000));
+    let (converter, many) = (classical_only(), |unit: &str| unit.repeat(1_000_000));
     let closed = converter.to_tibetan(&format!("ka{} ga", many(")"))).unwrap();
     assert!(closed.text == format!("ཀ{}་ག", many("༽")));
 

@@ -1,0 +1,38 @@
+// What the tests share: their converters, and ways to look at a conversion.
+
+import ../wylie { Transliterator }
+import /src/asides { Span }
+import /src/classical { classical_tables }
+import /src/page { Conversion }
+import /src/standard_sanskrit { standard_sanskrit_tables }
+import /src/tables { SanskritTables, Tables }
+
+pub const empty_tables = Tables { stacks: [], prefixes: [], vowels: [], endings: [], syllables: [] }
+
+// The classical tables, which have no Sanskrit.
+pub fn classical_only() -> Transliterator { Transliterator.new(classical_tables()) }
+
+// The classical tables, with these Sanskrit ones.
+pub fn with_sanskrit(sanskrit: SanskritTables) -> Transliterator {
+  Transliterator.new(Tables { ..classical_tables(), sanskrit })
+}
+
+pub fn with_standard_sanskrit() -> Transliterator { with_sanskrit(standard_sanskrit_tables()) }
+
+pub fn with_and_without_sanskrit(tables: Tables) -> (Transliterator, Transliterator) {
+  (Transliterator.new(tables), Transliterator.new(Tables { ..tables, sanskrit: SanskritTables {} }))
+}
+
+pub fn to_other_script(converter: Transliterator, page: Str, is_wylie: Bool) -> Conversion {
+  if is_wylie { converter.to_tibetan(page) } else { converter.to_wylie(page) }
+}
+
+pub fn words(text: Str) -> List<Text> { text.words().map(word => copy word) }
+
+pub fn char_of(code: Int) -> Char { Char.of(u32(code)) else panic("it's a character") }
+
+pub fn text_at(text: Str, span: Span) -> Text { text[span.start..span.end] }
+
+pub fn expect_unflagged(converted: Conversion, text: Str) {
+  expect converted.text == text and converted.notes == [] and converted.passages == []
+}
