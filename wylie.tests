@@ -1,7 +1,9 @@
 import ./src/asides { Span }
 import ./src/classical { classical_tables }
 import ./src/pieces { Concern }
-import ./tests/helpers { char_of, classical_only, text_at, to_other_script }
+import ./tests/helpers {
+  char_of, classical_only, note_markers, note_places, quoted_notes, text_at, to_other_script,
+}
 
 // Shows prefix, superscript, root, subscripts, vowel and endings, with a bar between them.
 fn parts_row(syllable: Str) -> Text {
@@ -31,15 +33,8 @@ test "tells a prefix, a superscript and a root apart" {
 
 fn tibetan(page: Str) -> Text { classical_only().to_tibetan(page).text }
 
-// Each note's concern, with what it points at on the page and in the output.
-fn flagged(page: Str, converted: Conversion) -> List<(Text, Text, Concern)> {
-  converted.notes.map(
-    note => (text_at(page, note.source), text_at(converted.text, note.output), note.concern)
-  )
-}
-
 fn wylie_notes(page: Str) -> List<(Text, Text, Concern)> {
-  flagged(page, classical_only().to_tibetan(page))
+  quoted_notes(page, classical_only().to_tibetan(page))
 }
 
 const refuge_wylie = """
@@ -99,16 +94,15 @@ test "a syllable that's cut by a marker or a digit is flagged" {
 
 test "a note has its line, its column and the last page marker" {
   page = "gkar [1a]\r\n[ཀ\n] gkar [1b][é] gkar"
-  notes = classical_only().to_tibetan(page).notes
-  expect notes.map(note => (note.line, note.column)) == [(1, 1), (2, 1), (3, 3), (3, 16)]
-  expect notes.map(note => note.marker.map(span => text_at(page, span)) else "none")
-    == ["none", "[1a]", "[1a]", "[1b]"]
+  there = classical_only().to_tibetan(page)
+  expect there.notes.map(note => (note.line, note.column)) == [(1, 1), (2, 1), (3, 3), (3, 16)]
+  expect note_markers(page, there) == ["none", "[1a]", "[1a]", "[1b]"]
 }
 
 fn wylie(page: Str) -> Text { classical_only().to_wylie(page).text }
 
 fn tibetan_notes(page: Str) -> List<(Text, Text, Concern)> {
-  flagged(page, classical_only().to_wylie(page))
+  quoted_notes(page, classical_only().to_wylie(page))
 }
 
 test "a verse converts to Wylie with no notes" {
@@ -438,21 +432,16 @@ test "a flagged word with a curled apostrophe can be added to the tables" {
 
 expect parts_row("R+nying") == "|R|ny||i|ng"
 
-// Each note's line and column, and what it points at on the page.
-fn places(page: Str, converted: Conversion) -> List<(Int, Int, Text)> {
-  converted.notes.map(note => (note.line, note.column, text_at(page, note.source)))
-}
-
 test "scripture between a forgotten ] and a stray one is flagged" {
   skipped = "[sic kha\n[1b] ga nga\n[2a] ca cha]"
   page = "ka {skipped} ja"
   there = classical_only().to_tibetan(page)
   expect there.text == "ཀ་{skipped} ཇ"
-  expect places(page, there) == [(1, 4, skipped)]
+  expect note_places(page, there) == [(1, 4, skipped)]
 
   back = classical_only().to_wylie(there.text)
   expect back.text == "ka {skipped}_ja"
-  expect places(there.text, back) == [(1, 3, skipped)]
+  expect note_places(there.text, back) == [(1, 3, skipped)]
 }
 
 test "an editor's note in words is flagged only for a line break or a page marker" {
@@ -465,13 +454,12 @@ test "a page marker after an unclosed [ counts" {
   page = "ka [sic kha [1b] ga gkar"
   there = classical_only().to_tibetan(page)
   expect there.text == "ཀ་[sic kha [1b] ག་གཀར"
-  expect places(page, there) == [(1, 4, "[sic kha "), (1, 21, "gkar")]
-  expect there.notes[0].marker is none
-  expect there.notes[1].marker.map(span => text_at(page, span)) == "[1b]"
+  expect note_places(page, there) == [(1, 4, "[sic kha "), (1, 21, "gkar")]
+  expect note_markers(page, there) == ["none", "[1b]"]
 
   back = classical_only().to_wylie(there.text)
   expect back.text == "ka [sic kha [1b]_ga gkar"
-  expect back.notes[1].marker.map(span => text_at(there.text, span)) == "[1b]"
+  expect note_markers(there.text, back) == ["none", "[1b]"]
 }
 
 // The classical tables, with these words at the end of their list.
@@ -513,9 +501,9 @@ test "a needless final a-chung is converted, and flagged" {
 
 test "a digit directly after a syllable is converted, and flagged" {
   there = classical_only().to_tibetan("rgya1 po")
-  expect there.text == "རྒྱ༡་པོ" and places("rgya1 po", there) == [(1, 5, "1")]
+  expect there.text == "རྒྱ༡་པོ" and note_places("rgya1 po", there) == [(1, 5, "1")]
   back = classical_only().to_wylie(there.text)
-  expect back.text == "rgya1 po" and places(there.text, back) == [(1, 4, "༡")]
+  expect back.text == "rgya1 po" and note_places(there.text, back) == [(1, 4, "༡")]
 
   expect wylie_notes("ka12").map(note => note.0) == ["1"]
   expect wylie_notes("ka[1b]2").map(note => note.0) == ["2"]

@@ -79,7 +79,7 @@ test "after every short line, a space or a line break is a tsheg just where NOTE
 }
 
 // This leaves out a note's place in the output, which moves when a space becomes a tsheg.
-fn flagged(converted: Conversion) -> List<(Span, Concern)> {
+fn concerns_on_page(converted: Conversion) -> List<(Span, Concern)> {
   converted.notes.map(note => (note.source, note.concern))
 }
 
@@ -88,8 +88,9 @@ test "a closing bracket makes the same notes as an opening one" {
   for line in short_lines() {
     (wylie, tibetan) = in_both_scripts(line)
     opened = wylie.replace(")", "(").replace(">", "<").replace("F3D", "F3C").replace("F3B", "F3A")
-    expect flagged(converter.to_tibetan(wylie)) == flagged(converter.to_tibetan(opened))
-    expect flagged(converter.to_wylie(tibetan))
-      == flagged(converter.to_wylie(tibetan.replace("༽", "༼").replace("༻", "༺")))
+    expect concerns_on_page(converter.to_tibetan(wylie))
+      == concerns_on_page(converter.to_tibetan(opened))
+    expect concerns_on_page(converter.to_wylie(tibetan))
+      == concerns_on_page(converter.to_wylie(tibetan.replace("༽", "༼").replace("༻", "༺")))
   }
 }

@@ -4,6 +4,7 @@ import ../wylie { Transliterator }
 import /src/asides { Span }
 import /src/classical { classical_tables }
 import /src/page { Conversion }
+import /src/pieces { Concern }
 import /src/standard_sanskrit { standard_sanskrit_tables }
 import /src/tables { SanskritTables, Tables }
 
@@ -32,6 +33,28 @@ pub fn words(text: Str) -> List<Text> { text.words().map(word => copy word) }
 pub fn char_of(code: Int) -> Char { Char.of(u32(code)) else panic("it's a character") }
 
 pub fn text_at(text: Str, span: Span) -> Text { text[span.start..span.end] }
+
+// What each note points at on the page and in the output, and its concern.
+pub fn quoted_notes(page: Str, converted: Conversion) -> List<(Text, Text, Concern)> {
+  converted.notes.map(
+    note => (text_at(page, note.source), text_at(converted.text, note.output), note.concern)
+  )
+}
+
+// Each note's line and column, and what it points at on the page.
+pub fn note_places(page: Str, converted: Conversion) -> List<(Int, Int, Text)> {
+  converted.notes.map(note => (note.line, note.column, text_at(page, note.source)))
+}
+
+// Each passage's line and column, and what it covers on the page.
+pub fn passage_places(page: Str, converted: Conversion) -> List<(Int, Int, Text)> {
+  converted.passages.map(passage => (passage.line, passage.column, text_at(page, passage.source)))
+}
+
+// The page marker that each note names.
+pub fn note_markers(page: Str, converted: Conversion) -> List<Text> {
+  converted.notes.map(note => note.marker.map(span => text_at(page, span)) else "none")
+}
 
 pub fn expect_unflagged(converted: Conversion, text: Str) {
   expect converted.text == text and converted.notes == [] and converted.passages == []

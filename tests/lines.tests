@@ -1,27 +1,21 @@
 // The lines and columns of notes and passages, with each kind of line break.
 
 import ../wylie { Transliterator }
-import ./helpers { classical_only, to_other_script, with_standard_sanskrit }
-import /src/page { Conversion }
-
-fn note_places(converted: Conversion) -> List<(Int, Int)> {
-  converted.notes.map(note => (note.line, note.column))
-}
-
-fn passage_places(converted: Conversion) -> List<(Int, Int)> {
-  converted.passages.map(passage => (passage.line, passage.column))
+import ./helpers {
+  classical_only, note_places, passage_places, to_other_script, with_standard_sanskrit,
 }
 
 test "every line break starts a note's line, and a carriage return and a line feed are one" {
-  converter = classical_only()
-  expect note_places(converter.to_tibetan("gkar/\rgkar/\r\nka gkar/\n\rgkar"))
-    == [(1, 1), (2, 1), (3, 4), (5, 1)]
-  expect note_places(converter.to_wylie("ཀ།\rགཀར")) == [(2, 1)]
+  (wylie, tibetan) = ("gkar/\rgkar/\r\nka gkar/\n\rgkar", "ཀ།\rགཀར")
+  expect note_places(wylie, classical_only().to_tibetan(wylie))
+    == [(1, 1, "gkar"), (2, 1, "gkar"), (3, 4, "gkar"), (5, 1, "gkar")]
+  expect note_places(tibetan, classical_only().to_wylie(tibetan)) == [(2, 1, "གཀར")]
 }
 
 test "a carriage return starts a passage's line" {
-  expect passage_places(with_standard_sanskrit().to_tibetan("ka/\rka oM")) == [(2, 4)]
-  expect passage_places(with_standard_sanskrit().to_wylie("ཀ།\rཀ་ཨོཾ")) == [(2, 3)]
+  (wylie, tibetan) = ("ka/\rka oM", "ཀ།\rཀ་ཨོཾ")
+  expect passage_places(wylie, with_standard_sanskrit().to_tibetan(wylie)) == [(2, 4, "oM")]
+  expect passage_places(tibetan, with_standard_sanskrit().to_wylie(tibetan)) == [(2, 3, "ཨོཾ")]
 }
 
 table Fragment         | wylie: Str | tibetan: Str {
@@ -37,7 +31,8 @@ table Fragment         | wylie: Str | tibetan: Str {
   line_break           | "\n"       | "\n"
 }
 
-fn shown(page: Str, is_wylie: Bool, converter: Transliterator) -> List<Text> {
+// This quotes nothing from the page, since a quote may hold a line break.
+fn unquoted_report(page: Str, is_wylie: Bool, converter: Transliterator) -> List<Text> {
   converted = to_other_script(converter, page, is_wylie)
   converted.notes.map(note => "{note.line}:{note.column}: {note.concern}")
     + converted.passages.map(passage => "{passage.line}:{passage.column}")
@@ -53,7 +48,7 @@ test "a page has the same notes and passages, whichever line break it's saved wi
     .map(fragment => if is_wylie { fragment.wylie } else { fragment.tibetan })
     .join("")
   for line_break in ["\r", "\r\n"] {
-    expect shown(page.replace("\n", line_break), is_wylie, converter)
-      == shown(page, is_wylie, converter)
+    expect unquoted_report(page.replace("\n", line_break), is_wylie, converter)
+      == unquoted_report(page, is_wylie, converter)
   }
 }

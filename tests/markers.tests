@@ -1,28 +1,18 @@
 // Editors' notes that look like page markers, as a caller sees them.
 
-import ./helpers { classical_only, text_at }
-import /src/page { Conversion }
-
-// Each note's column, what it points at, and the page marker that it names.
-fn places(page: Str, converted: Conversion) -> List<(Int, Text, Text)> {
-  converted.notes.map(
-    note => (
-      note.column,
-      text_at(page, note.source),
-      note.marker.map(span => text_at(page, span)) else "none",
-    )
-  )
-}
+import ./helpers { classical_only, note_markers, note_places }
 
 test "a mistyped marker is copied and flagged, and isn't taken for a marker" {
   page = "[12a]ka [12b3]gkar"
   there = classical_only().to_tibetan(page)
   expect there.text == "[12a]ཀ་[12b3]གཀར"
-  expect places(page, there) == [(9, "[12b3]", "[12a]"), (15, "gkar", "[12a]")]
+  expect note_places(page, there) == [(1, 9, "[12b3]"), (1, 15, "gkar")]
+  expect note_markers(page, there) == ["[12a]", "[12a]"]
 
   back = classical_only().to_wylie(there.text)
   expect back.text == page
-  expect places(there.text, back) == [(8, "[12b3]", "[12a]"), (14, "གཀར", "[12a]")]
+  expect note_places(there.text, back) == [(1, 8, "[12b3]"), (1, 14, "གཀར")]
+  expect note_markers(there.text, back) == ["[12a]", "[12a]"]
 }
 
 fn expect_copied(page: Str, notes: Int) {
@@ -57,7 +47,8 @@ test "of all short editors' notes, just the long ones and those like markers are
         is_flagged = converted.asides[1].kind == :editors_note
           and (inside.has('\n') or model_is_like_marker(inside))
         expect converted.text == page
-        expect places(page, converted) == if is_flagged { [(4, text, "@1a")] } else { [] }
+        expect note_places(page, converted) == if is_flagged { [(1, 4, text)] } else { [] }
+        expect note_markers(page, converted).all(marker => marker == "@1a")
       }
     }
   }

@@ -1,10 +1,12 @@
 // Examples of Sanskrit syllables and passages, as a caller sees them.
 
 import ../wylie { Transliterator }
-import ./helpers { classical_only, text_at, with_sanskrit, with_standard_sanskrit, words }
+import ./helpers {
+  classical_only, passage_places, quoted_notes, text_at, with_sanskrit, with_standard_sanskrit,
+  words,
+}
 import /src/classical { classical_tables }
 import /src/page { Conversion }
-import /src/pieces { Concern }
 import /src/tables { SanskritTables, Tables }
 
 const few = SanskritTables {
@@ -13,25 +15,16 @@ const few = SanskritTables {
   endings: words("'i s T N"),
 }
 
-fn flagged(page: Str, converted: Conversion) -> List<(Text, Concern)> {
-  converted.notes.map(note => (text_at(page, note.source), note.concern))
-}
-
-// Each passage's line and column, and what it covers on the page.
-fn passages(page: Str, converted: Conversion) -> List<(Int, Int, Text)> {
-  converted.passages.map(passage => (passage.line, passage.column, text_at(page, passage.source)))
-}
-
 test "a mantra is one passage, with no notes" {
   page = "oM ma Ni pad+me hU~M/"
   there = with_sanskrit(few).to_tibetan(page)
   expect there.text == "ཨོཾ་མ་ཎི་པདྨེ་ཧཱུྃ།" and there.notes == []
-  expect passages(page, there) == [(1, 1, "oM ma Ni pad+me hU~M")]
+  expect passage_places(page, there) == [(1, 1, "oM ma Ni pad+me hU~M")]
   expect text_at(there.text, there.passages[0].output) == "ཨོཾ་མ་ཎི་པདྨེ་ཧཱུྃ"
 
   back = with_sanskrit(few).to_wylie(there.text)
   expect back.text == page and back.notes == []
-  expect passages(there.text, back) == [(1, 1, "ཨོཾ་མ་ཎི་པདྨེ་ཧཱུྃ")]
+  expect passage_places(there.text, back) == [(1, 1, "ཨོཾ་མ་ཎི་པདྨེ་ཧཱུྃ")]
 
   plain = classical_only().to_tibetan(page)
   expect plain.notes.size == 4 and plain.passages == []
@@ -41,11 +34,11 @@ test "a Sanskrit word may have an ending, or run on after a mark" {
   page = "pad+ma'i pad+mas phaT paN oM.AHhU~M"
   there = with_sanskrit(few).to_tibetan(page)
   expect there.text == "པདྨའི་པདྨས་ཕཊ་པཎ་ཨོཾཨཱཿཧཱུྃ" and there.notes == []
-  expect passages(page, there) == [(1, 1, page)]
+  expect passage_places(page, there) == [(1, 1, page)]
 
   back = with_sanskrit(few).to_wylie(there.text)
   expect back.text == page and back.notes == []
-  expect passages(there.text, back) == [(1, 1, there.text)]
+  expect passage_places(there.text, back) == [(1, 1, there.text)]
 }
 
 test "slips keep their notes" {
@@ -56,10 +49,11 @@ test "slips keep their notes" {
 }
 
 test "a Sanskrit syllable keeps the notes that aren't on its spelling" {
-  expect flagged("oM1", with_sanskrit(few).to_tibetan("oM1")) == [("1", :digit_after_syllable)]
-  expect flagged("12oM", with_sanskrit(few).to_tibetan("12oM")) == [("oM", :runs_on)]
-  expect passages("oM1", with_sanskrit(few).to_tibetan("oM1")) == [(1, 1, "oM")]
-  expect passages("12oM", with_sanskrit(few).to_tibetan("12oM")) == [(1, 3, "oM")]
+  expect quoted_notes("oM1", with_sanskrit(few).to_tibetan("oM1"))
+    == [("1", "༡", :digit_after_syllable)]
+  expect quoted_notes("12oM", with_sanskrit(few).to_tibetan("12oM")) == [("oM", "ཨོཾ", :runs_on)]
+  expect passage_places("oM1", with_sanskrit(few).to_tibetan("oM1")) == [(1, 1, "oM")]
+  expect passage_places("12oM", with_sanskrit(few).to_tibetan("12oM")) == [(1, 3, "oM")]
 }
 
 test "Sanskrit tables don't change a syllable's parts" {
@@ -70,18 +64,18 @@ test "Sanskrit tables don't change a syllable's parts" {
 test "five other words may come inside a passage, and six part it" {
   five = "oM ka kha gkar nga ca/\n[sic] phaT"
   six = five.replace("ca/", "ca cha/")
-  expect passages(five, with_sanskrit(few).to_tibetan(five)) == [(1, 1, five)]
-  expect passages(six, with_sanskrit(few).to_tibetan(six)) == [(1, 1, "oM"), (2, 7, "phaT")]
+  expect passage_places(five, with_sanskrit(few).to_tibetan(five)) == [(1, 1, five)]
+  expect passage_places(six, with_sanskrit(few).to_tibetan(six)) == [(1, 1, "oM"), (2, 7, "phaT")]
   for page in [copy five, six] {
-    expect flagged(page, with_sanskrit(few).to_tibetan(page))
-      == [("gkar", :doubtful(:unlisted_prefix("g")))]
+    expect quoted_notes(page, with_sanskrit(few).to_tibetan(page))
+      == [("gkar", "གཀར", :doubtful(:unlisted_prefix("g")))]
   }
 }
 
 test "a page marker parts two passages, and each names its own" {
   page = "[1a] oM [1b] phaT"
   there = with_sanskrit(few).to_tibetan(page)
-  expect passages(page, there) == [(1, 6, "oM"), (1, 14, "phaT")]
+  expect passage_places(page, there) == [(1, 6, "oM"), (1, 14, "phaT")]
   expect there.passages.filter_map(passage => passage.marker.map(span => text_at(page, span)))
     == ["[1a]", "[1b]"]
 }
@@ -99,7 +93,7 @@ test "a word that's listed whole isn't Sanskrit" {
   listing = Transliterator.new(tables)
   page = "pad+ma dang pad+ma'i"
   there = listing.to_tibetan(page)
-  expect there.notes == [] and passages(page, there) == [(1, 13, "pad+ma'i")]
+  expect there.notes == [] and passage_places(page, there) == [(1, 13, "pad+ma'i")]
   expect listing.to_wylie("ཕཊ") == Conversion { text: "phaTa", notes: [], asides: [], passages: [] }
 }
 
@@ -107,7 +101,7 @@ test "Tibetan letters that would be flagged are given their Sanskrit reading" {
   page = "ཕཊ་པཎ་ཆེན་གཏཱི་ན་མཿས"
   back = with_sanskrit(few).to_wylie(page)
   expect back.text == "phaT paN chen gatI na maHsa" and back.notes == []
-  expect passages(page, back) == [(1, 1, page)]
+  expect passage_places(page, back) == [(1, 1, page)]
 
   plain = classical_only().to_wylie(page)
   expect plain.text == "phaTa paNa chen gtI na maHs" and plain.notes.size == 4
@@ -160,8 +154,8 @@ const hundred_syllables = """
 test "in the hundred-syllable mantra, only the words that could be Tibetan are flagged" {
   page = hundred_syllables
   there = with_standard_sanskrit().to_tibetan(page)
-  expect flagged(page, there).map(note => note.0) == ["sarba", "sarba", "karma", "sarba"]
-  expect passages(page, there) == [(1, 1, page)]
+  expect quoted_notes(page, there).map(note => note.0) == ["sarba", "sarba", "karma", "sarba"]
+  expect passage_places(page, there) == [(1, 1, page)]
 }
 
 test "the standard tables pass well-known Sanskrit, both ways" {
@@ -188,7 +182,7 @@ test "the standard tables leave slips flagged" {
 test "a slip that makes good Sanskrit is a passage, with no note" {
   standard = with_standard_sanskrit()
   there = standard.to_tibetan("byas pA yin")
-  expect there.notes == [] and passages("byas pA yin", there) == [(1, 6, "pA")]
+  expect there.notes == [] and passage_places("byas pA yin", there) == [(1, 6, "pA")]
 
   back = standard.to_wylie("བཀཱ")
   expect back.text == "bakA" and back.notes == [] and back.passages.size == 1

@@ -33,7 +33,7 @@ fn ends_in_syllable(fragments: [Fragment]) -> Bool {
   fragments.last_where(fragment => fragment.kind is not :aside | :closer)?.kind == :syllable
 }
 
-// The page with a space typed at the end of each line that the ticket gives a tsheg. Every other
+// The page with a space typed at the end of each line that NOTES.md gives a tsheg. Every other
 // line that ends in a syllable ends in a form feed, so that the library has nothing to add.
 fn model_typed(fragments: [Fragment]) -> Text {
   var page = ""
@@ -74,7 +74,7 @@ fn covered(text: Str, span: Span) -> Text {
 }
 
 // All that a proofreader is shown.
-fn shown(converted: Conversion) -> List<Text> {
+fn quoted_report(converted: Conversion) -> List<Text> {
   converted.notes.map(
     note => "{note.line}:{note.column}: {covered(converted.text, note.output)}: {note.concern}"
   )
@@ -89,7 +89,7 @@ test "the added tshegs change no note or passage" (lines: [List<Fragment>]) {
 
   // A form feed before each line break keeps out its tsheg, and moves no line or column.
   fed = page.replace("\n", "\u{0C}\n").replace("\r", "\u{0C}\r").replace("\r\u{0C}\n", "\r\n")
-  expect shown(converter.to_tibetan(page)) == shown(converter.to_tibetan(fed))
+  expect quoted_report(converter.to_tibetan(page)) == quoted_report(converter.to_tibetan(fed))
 }
 
 test "wrapping at a space between two syllables adds only the line break" (
