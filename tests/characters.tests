@@ -1,7 +1,7 @@
 // The claims share the alphabet and the kinds of character with the code, and a slip in those would
 // still make the round trip. So these try each character against README.md, NOTES.md and Unicode.
 
-import ./helpers { char_of, classical_only }
+import ./helpers { char_of, classical_only, in_tibetan, in_wylie }
 import /src/alphabet { Letter }
 import /src/asides { Span }
 
@@ -14,6 +14,20 @@ fn characters() -> List<Char> {
   for code in 0..0x80 { all.push(char_of(code)) }
   for code in 0xF00..0x1000 { all.push(char_of(code)) }
   all.filter(char => char is not '[' | ']')
+}
+
+test "every letter, sign and mark has its code point" {
+  for (latin, script) in [
+    ("ka kha ga nga ca cha ja nya ta tha da na pa pha ba ma", "ཀ་ཁ་ག་ང་ཅ་ཆ་ཇ་ཉ་ཏ་ཐ་ད་ན་པ་ཕ་བ་མ"),
+    ("tsa tsha dza wa zha za 'a ya ra la sha sa ha a", "ཙ་ཚ་ཛ་ཝ་ཞ་ཟ་འ་ཡ་ར་ལ་ཤ་ས་ཧ་ཨ"),
+    ("Ta Tha Da Na Sha Ra k+Sha r+Wa r+Ya k+Ra", "ཊ་ཋ་ཌ་ཎ་ཥ་ཪ་ཀྵ་རྺ་རྻ་ཀྼ"),
+    ("ki ku ke ko kA kI kU kai kau k-i k-I", "ཀི་ཀུ་ཀེ་ཀོ་ཀཱ་ཀཱི་ཀཱུ་ཀཻ་ཀཽ་ཀྀ་ཀཱྀ"),
+    ("kaM ka~M ka~M` kaH ka? ka& ka^ kaX ka~X", "ཀཾ་ཀྃ་ཀྂ་ཀཿ་ཀ྄་ཀ྅་ཀ༹་ཀ༷་ཀ༵"),
+    ("0123456789/;|!:=@#$%<>()*_", "༠༡༢༣༤༥༦༧༨༩།༏༑༈༔༴༄༅༆༇༺༻༼༽༌ "),
+  ] {
+    expect in_tibetan(latin) == script
+    expect in_wylie(script) == latin
+  }
 }
 
 test "a letter below has the code point that Unicode gives it" {

@@ -59,3 +59,17 @@ pub fn note_markers(page: Str, converted: Conversion) -> List<Text> {
 pub fn expect_unflagged(converted: Conversion, text: Str) {
   expect converted.text == text and converted.notes == [] and converted.passages == []
 }
+
+// The rest are for short examples, and use the classical tables.
+
+pub fn in_tibetan(wylie: Str) -> Text { classical_only().to_tibetan(wylie).text }
+
+pub fn in_wylie(tibetan: Str) -> Text { classical_only().to_wylie(tibetan).text }
+
+pub fn wylie_notes(wylie: Str) -> List<(Text, Text, Concern)> {
+  quoted_notes(wylie, classical_only().to_tibetan(wylie))
+}
+
+pub fn tibetan_notes(tibetan: Str) -> List<(Text, Text, Concern)> {
+  quoted_notes(tibetan, classical_only().to_wylie(tibetan))
+}

@@ -1,6 +1,45 @@
-// Editors' notes that look like page markers, as a caller sees them.
+// Examples of page markers and editors' notes, and of slips in typing them, as a caller sees them.
 
-import ./helpers { classical_only, note_markers, note_places }
+import ./helpers { classical_only, note_markers, note_places, text_at, wylie_notes }
+
+test "markers and notes keep their places" {
+  page = "[1a] bkra[or bgra] shis @001B bde"
+  converted = classical_only().to_tibetan(page)
+  expect converted.text == "[1a] བཀྲ[or bgra]་ཤིས་@001B བདེ"
+  expect converted.notes == []
+  expect converted.asides.map(aside => text_at(converted.text, aside.output))
+    == ["[1a]", "[or bgra]", "@001B"]
+}
+
+test "scripture between a forgotten ] and a stray one is flagged" {
+  skipped = "[sic kha\n[1b] ga nga\n[2a] ca cha]"
+  page = "ka {skipped} ja"
+  there = classical_only().to_tibetan(page)
+  expect there.text == "ཀ་{skipped} ཇ"
+  expect note_places(page, there) == [(1, 4, skipped)]
+
+  back = classical_only().to_wylie(there.text)
+  expect back.text == "ka {skipped}_ja"
+  expect note_places(there.text, back) == [(1, 3, skipped)]
+}
+
+test "an editor's note in words is flagged only for a line break or a page marker" {
+  expect wylie_notes("ka [see [3a]] kha").size == 1
+  expect wylie_notes("ka [two\nlines] kha").size == 1
+  expect wylie_notes("ka [margin [very] torn] kha") == []
+}
+
+test "a page marker after an unclosed [ counts" {
+  page = "ka [sic kha [1b] ga gkar"
+  there = classical_only().to_tibetan(page)
+  expect there.text == "ཀ་[sic kha [1b] ག་གཀར"
+  expect note_places(page, there) == [(1, 4, "[sic kha "), (1, 21, "gkar")]
+  expect note_markers(page, there) == ["none", "[1b]"]
+
+  back = classical_only().to_wylie(there.text)
+  expect back.text == "ka [sic kha [1b]_ga gkar"
+  expect note_markers(there.text, back) == ["none", "[1b]"]
+}
 
 test "a mistyped marker is copied and flagged, and isn't taken for a marker" {
   page = "[12a]ka [12b3]gkar"
