@@ -1,6 +1,6 @@
 // The tsheg after a syllable's closing brackets, as a caller sees it.
 
-import ./helpers { classical_only, expect_unflagged }
+import ./helpers { classical_only, expect_unflagged, note_places }
 import /src/asides { Span }
 import /src/page { Conversion }
 import /src/pieces { Concern }
@@ -22,6 +22,15 @@ test "brackets after anything but a syllable, or before a blank line, bring no t
     classical_only().to_tibetan("(1) ka (kha/) ga (nga ) ca (cha)ja= (nya)_ta (tha)\n\nda"),
     "༼༡༽ ཀ་༼ཁ།༽ ག་༼ང་༽ ཅ་༼ཆ༽ཇ༴ ༼ཉ༽ ཏ་༼ཐ༽\n\nད",
   )
+}
+
+test "an escaped Latin bracket is foreign, so a line that ends in one gets no tsheg" {
+  (wylie, tibetan) = ("ka\\) ga\\>\nnga", "ཀ)་ག>\nང")
+  expect_unflagged(classical_only().to_tibetan(wylie), tibetan)
+
+  back = classical_only().to_wylie(tibetan)
+  expect back.text == wylie and note_places(tibetan, back) == [(1, 2, ")"), (1, 5, ">")]
+  expect back.notes.all(note => note.concern == :foreign_text)
 }
 
 type Kind = syllable | closer | aside | digit | foreign | other

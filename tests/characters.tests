@@ -1,7 +1,7 @@
 // The claims share the alphabet and the kinds of character with the code, and a slip in those would
 // still make the round trip. So these try each character against README.md, NOTES.md and Unicode.
 
-import ./helpers { char_of, classical_only, in_tibetan, in_wylie }
+import ./helpers { char_of, classical_only, in_tibetan, in_wylie, wylie_notes }
 import /src/alphabet { Letter }
 import /src/asides { Span }
 
@@ -28,6 +28,18 @@ test "every letter, sign and mark has its code point" {
     expect in_tibetan(latin) == script
     expect in_wylie(script) == latin
   }
+}
+
+test "Wylie has no f or v, and capitals aren't folded" {
+  page = "fa va pha^ ba^ bKra"
+  expect in_tibetan(page) == "fa་va་ཕ༹་བ༹་bKra"
+  expect wylie_notes(page) == [
+    ("fa", "fa", :unreadable(:unknown('f'))),
+    ("va", "va", :unreadable(:unknown('v'))),
+    ("pha^", "ཕ༹", :doubtful(:unlisted_vowel("a^"))),
+    ("ba^", "བ༹", :doubtful(:unlisted_vowel("a^"))),
+    ("bKra", "bKra", :unreadable(:unknown('K'))),
+  ]
 }
 
 test "a letter below has the code point that Unicode gives it" {

@@ -2,7 +2,10 @@
 
 import random
 import ../wylie { Transliterator }
-import ./helpers { classical_only, with_and_without_sanskrit, with_sanskrit }
+import ./helpers {
+  classical_only, note_places, passage_places, with_and_without_sanskrit, with_sanskrit,
+  with_standard_sanskrit,
+}
 import ./sanskrit_model { random_tables, random_word }
 import /src/classical { classical_tables }
 import /src/standard_sanskrit { standard_sanskrit_tables }
@@ -40,6 +43,14 @@ test "with emphasis inside a stack or before a vowel sign, it counts as any othe
   expect_each_flagged("ཆ\u{0F37}\u{0F7C}ས\u{0F37}", "chaX+osaX")
   expect_each_flagged("ཆ\u{0F37}\u{0F7E}\u{0F7C}ས\u{0F37}", "chaXM+osaX")
   expect_each_flagged("ཀ\u{0F71}\u{0F37}\u{0F72}ས\u{0F37}", "kAX+isaX")
+}
+
+test "underlined Sanskrit is read by the Tibetan tables" {
+  page = "ཕཊ་ཕཊ༷"
+  back = with_standard_sanskrit().to_wylie(page)
+  expect back.text == "phaT phaTaX"
+  expect passage_places(page, back) == [(1, 1, "ཕཊ")]
+  expect note_places(page, back) == [(1, 4, "ཕཊ༷")]
 }
 
 test "a reading that the tables accept with its emphasis is written" {

@@ -1,6 +1,8 @@
 // Examples of page markers and editors' notes, and of slips in typing them, as a caller sees them.
 
-import ./helpers { classical_only, note_markers, note_places, text_at, wylie_notes }
+import ./helpers {
+  classical_only, expect_unflagged, note_markers, note_places, text_at, wylie_notes,
+}
 
 test "markers and notes keep their places" {
   page = "[1a] bkra[or bgra] shis @001B bde"
@@ -52,6 +54,18 @@ test "a mistyped marker is copied and flagged, and isn't taken for a marker" {
   expect back.text == page
   expect note_places(there.text, back) == [(1, 8, "[12b3]"), (1, 14, "གཀར")]
   expect note_markers(there.text, back) == ["[12a]", "[12a]"]
+}
+
+test "a marker with no side takes the next word's prefix for one" {
+  expect_unflagged(classical_only().to_tibetan("@12bkra shis"), "@12bཀྲ་ཤིས")
+}
+
+test "a year is taken for a folio, and a marker that starts with a letter passes as a note" {
+  page = "[12a]ka [1984]gkar [l2b]kund"
+  there = classical_only().to_tibetan(page)
+  expect there.text == "[12a]ཀ་[1984]གཀར་[l2b]ཀུནད"
+  expect note_places(page, there) == [(1, 15, "gkar"), (1, 25, "kund")]
+  expect note_markers(page, there) == ["[1984]", "[1984]"]
 }
 
 fn expect_copied(page: Str, notes: Int) {

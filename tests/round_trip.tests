@@ -2,7 +2,7 @@
 // a syllable.
 
 import ../wylie { Transliterator }
-import ./helpers { char_of, classical_only }
+import ./helpers { char_of, classical_only, expect_unflagged }
 import ./odd_pages { OddFragment, bracket_pages, odd_fragments, odd_page }
 
 fn expect_page_round_trip(page: Str, converter: Transliterator) {
@@ -42,4 +42,9 @@ test "every short page of brackets makes the round trip" {
 
 test "any Tibetan page makes the round trip" (chosen: [OddFragment], other: Text) {
   expect_page_round_trip(odd_page(chosen) + other, classical_only())
+}
+
+test "a Wylie page comes back in the usual spelling, and not always as it was typed" {
+  expect_unflagged(classical_only().to_tibetan("ka// r+ga"), "ཀ།། རྒ")
+  expect_unflagged(classical_only().to_wylie("ཀ།། རྒ"), "ka//_rga")
 }

@@ -7,6 +7,7 @@ import ./helpers {
 }
 import /src/classical { classical_tables }
 import /src/page { Conversion }
+import /src/standard_sanskrit { standard_sanskrit_tables }
 import /src/tables { SanskritTables, Tables }
 
 const few = SanskritTables {
@@ -85,6 +86,16 @@ test "only words count between two Sanskrit syllables, even those that can't be 
     each("/_/", "108", `\u0F40`, `\k`, `\`, "\r\n", "[sic ka]", "[see [3a]]", "@12", "]", "[ka\n")
   expect with_sanskrit(few).to_tibetan("oM ka ka ka ka ka {no_word} phaT").passages.size == 1
   expect with_sanskrit(few).to_tibetan("oM ka ka ka ka ka bqra {no_word} phaT").passages.size == 2
+}
+
+test "each half of a word that an editor's note cuts counts between two Sanskrit syllables" {
+  converter = with_standard_sanskrit()
+  (five, six) = ("oM ka ka ka ka[sic]ga phaT", "oM ka ka ka ka ka[sic]ga phaT")
+  expect passage_places(five, converter.to_tibetan(five)) == [(1, 1, five)]
+  expect passage_places(six, converter.to_tibetan(six)) == [(1, 1, "oM"), (1, 26, "phaT")]
+  for page in [five, six] {
+    expect quoted_notes(page, converter.to_tibetan(page)) == [("ga", "ག", :runs_on)]
+  }
 }
 
 test "a word that's listed whole isn't Sanskrit" {
@@ -202,4 +213,17 @@ test "in the standard tables, ng is Sanskrit only in a conjunct" {
   back = standard.to_wylie(there.text)
   expect there.text == "གངྒཱ་ཤངྑ" and there.notes == [] and there.passages.size == 1
   expect back.text == page and back.notes == [] and back.passages.size == 1
+}
+
+test "'am and 'ang lose their vowel after a Sanskrit word, until they're Sanskrit endings" {
+  page = "པདྨའམ་ཤཱཀྱའང"
+  back = with_standard_sanskrit().to_wylie(page)
+  expect back.text == "pad+ma'm shAkya'ng" and back.passages == []
+  expect quoted_notes(page, back).map(note => note.1) == ["pad+ma'm", "shAkya'ng", "shAkya'ng"]
+
+  var sanskrit = standard_sanskrit_tables()
+  sanskrit.endings.extend(["'am", "'ang"])
+  mended = with_sanskrit(sanskrit).to_wylie(page)
+  expect mended.text == "pad+ma'am shAkya'ang" and mended.notes == []
+  expect passage_places(page, mended) == [(1, 1, page)]
 }

@@ -1,7 +1,9 @@
 // Examples of doubtful spellings, and of approving them, as a caller sees them.
 
 import ../wylie { Transliterator }
-import ./helpers { classical_only, in_tibetan, in_wylie, tibetan_notes, wylie_notes }
+import ./helpers {
+  classical_only, expect_unflagged, in_tibetan, in_wylie, quoted_notes, tibetan_notes, wylie_notes,
+}
 import /src/alphabet { Unreadable }
 import /src/classical { classical_tables }
 import /src/page { Conversion }
@@ -43,6 +45,17 @@ test "the deer's two readings are left for a catalog to settle" {
   expect classical_only().to_wylie("དམས་མངས") == just_text("dmas mangs")
 }
 
+test "listing the ending nd makes gnad doubtful, until it's listed whole" {
+  var tables = classical_tables()
+  tables.endings.push("nd")
+  back = Transliterator.new(tables).to_wylie("གནད")
+  expect back.text == "gand"
+  expect quoted_notes("གནད", back) == [("གནད", "gand", :doubtful(:other_reading("gnad")))]
+
+  tables.syllables.push("gnad")
+  expect Transliterator.new(tables).to_wylie("གནད") == just_text("gnad")
+}
+
 test "approving a Sanskrit word leaves the Tibetan one with its letters alone" {
   converter = approving(["nama", "kamala"])
   expect converter.to_wylie("ནམ་མཁའ་ཀམལ") == just_text("nam mkha' kamala")
@@ -53,6 +66,10 @@ test "a curled apostrophe is an a-chung" {
   expect in_tibetan("‘gro ba’i") == "འགྲོ་བའི"
   expect classical_only().parts("ba’i") == classical_only().parts("ba'i")
   expect wylie_notes("q’i") == [("q’i", "q’i", :unreadable(:unknown('q')))]
+}
+
+test "a single quotation mark is an a-chung too" {
+  expect_unflagged(classical_only().to_tibetan("‘ga’ zhig"), "འགའ་ཞིག")
 }
 
 test "a flagged word with a curled apostrophe can be added to the tables" {

@@ -97,10 +97,26 @@ fn bad_input_converts_nothing() {
         failure("\"k\" can't be in the table of sanskrit_vowels")
     );
     assert_eq!(with_rows("table.txt", "roots k"), failure("there's no table of roots"));
+    assert_eq!(with_rows("prefix.txt", "prefixes"), failure("a row of prefixes has no prefix"));
 
     let (code, output, _) = catalog(&["to-tibetan", &file("latin-1.txt", b"ka \xe9")]);
     assert_eq!((code, output.as_str()), (1, ""));
     assert_eq!(catalog(&["to-latin", "samples/page.txt"]).0, 2);
+}
+
+#[test]
+fn two_files_of_tables_are_refused() {
+    let tables = "samples/tables.txt";
+    let usage = "usage: catalog to-tibetan|to-wylie [--sanskrit] PAGE [TABLES]\n";
+    let refused = catalog(&["to-tibetan", "samples/page.txt", tables, tables]);
+    assert_eq!(refused, (2, "".into(), usage.into()));
+}
+
+#[test]
+fn the_sanskrit_option_may_follow_the_page() {
+    let page = file("om.txt", "oM");
+    let passage = format!("{page}:1:1: oM: a Sanskrit passage\n");
+    assert_eq!(catalog(&["to-tibetan", &page, "--sanskrit"]), (0, "ཨོཾ".into(), passage));
 }
 
 #[test]
