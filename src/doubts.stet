@@ -123,9 +123,27 @@ pub fn doubts_about(glyphs: [Glyph], rules: Orthography) -> List<Doubt> {
   doubts
 }
 
-// Whether these are the doubts about a spelling that the tables don't permit.
-pub fn has_unlisted_part(doubts: [Doubt]) -> Bool {
-  doubts is not [] | [:missing_ending] | [:other_reading(_)] | [:needless_a_chung]
+// What a reading's doubts come to, for choosing among readings. One that the tables permit is well
+// spelled unless its ending is missing or needless, and its root is certain unless a reader of the
+// script could take another letter for it.
+pub table Verdict  | is_permitted: Bool | is_well_spelled: Bool | has_certain_root: Bool {
+  no_doubt         | true               | true                  | true
+  other_reading    | true               | true                  | false
+  needless_a_chung | true               | false                 | true
+  missing_ending   | true               | false                 | false
+  // It has an unlisted part, or no vowel.
+  not_permitted    | false              | false                 | false
+}
+
+// `doubts` is what `doubts_about` returned.
+pub fn verdict_of(doubts: [Doubt]) -> Verdict {
+  match doubts {
+    [] => :no_doubt
+    [:other_reading(_)] => :other_reading
+    [:needless_a_chung] => :needless_a_chung
+    [:missing_ending] => :missing_ending
+    else => :not_permitted
+  }
 }
 
 // Whether its parts raise no doubt, whether or not it's listed whole.

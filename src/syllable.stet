@@ -1,16 +1,13 @@
 // Converts one syllable, in either direction.
 
-import ./alphabet { Glyph, Unreadable, is_in_script, script_of }
-import ./doubts {
-  Doubt, doubts_about, has_unlisted_part, is_judged, is_sound, other_reading, with_other_root,
-}
-import ./emphasis { is_underlined, voice_like, without_emphasis }
+import ./alphabet { Glyph, Unreadable, script_of }
+import ./choice { Choice, choose_reading }
+import ./doubts { Doubt, doubts_about, is_judged }
 import ./reading { is_read_as, is_uncorrected, read, reading_corrects_nothing }
-import ./sanskrit { has_sanskrit_form, looks_sanskrit, sanskrit_reading }
+import ./sanskrit { has_sanskrit_form, looks_sanskrit }
 import ./script
 import ./spelling { spell }
-import ./tables { Orthography, is_voicing }
-import ./voicing { voice }
+import ./tables { Orthography }
 
 pub data Converted { text: Text, doubts: List<Doubt>, is_sanskrit: Bool = false }
 
@@ -86,61 +83,14 @@ pub fn to_wylie(tibetan: Str, rules: Orthography) -> Converted fails Unreadable 
   claim never panics
 
   written = script.decode(tibetan)
-  var (glyphs, doubts) = tibetan_reading(written, rules)
-  var is_sanskrit = false
-  if not doubts.is_empty() and sanskrit_reading(tibetan, rules) is some(reading) {
-    glyphs = reading
-    doubts = []
-    is_sanskrit = true
-  } else if has_unlisted_part(doubts) and is_underlined(written) {
-    (bare, _) = tibetan_reading(without_emphasis(written), rules)
-    glyphs = voice_like(written, bare)
-    doubts = doubts_about(glyphs, rules)
-  }
-
+  Choice { glyphs, doubts, is_sanskrit } = choose_reading(tibetan, written, rules)
   wylie = spell(glyphs, rules.plain_stacks)
   proof {
     reading_corrects_nothing(wylie, glyphs, rules.plain_stacks)
     script.well_formed_can_be_decoded(glyphs)
-    script.a_is_unwritten(glyphs)
   }
 
   Converted { text: wylie, doubts, is_sanskrit }
-}
-
-// The reading that the Tibetan tables give these letters, and their doubts about it.
-fn tibetan_reading(written: [Glyph], rules: Orthography) -> (List<Glyph>, List<Doubt>) {
-  proved require is_in_script(written)
-  claim is_voicing(result.0, written) and is_judged(result.0, result.1, rules)
-  claim never panics
-
-  glyphs = choose_reading(written, rules)
-  doubts = doubts_about(glyphs, rules)
-
-  // If the tables permit only the other root, the spelling isn't at fault.
-  if doubts is not [] | [:other_reading(_)] and with_other_root(glyphs, rules) is some(other) {
-    other_doubts = doubts_about(other, rules)
-    if other_doubts is [] | [:needless_a_chung] { return (other, other_doubts) }
-  }
-
-  (glyphs, doubts)
-}
-
-// The list of whole syllables decides only what the parts leave in doubt. So adding a word at its
-// end can't change a syllable that had no note and wasn't Sanskrit.
-fn choose_reading(written: [Glyph], rules: Orthography) -> List<Glyph> {
-  proved require is_in_script(written)
-  claim is_voicing(result, written)
-  claim never panics
-
-  usual = voice(written, rules)
-  listed = rules.syllables.find_all(written) else return usual
-  match (is_sound(usual, rules), other_reading(usual, rules)) {
-    (true, none) => usual
-    (false, some(other)) => other
-    (true, some(_)) => listed.first_where(entry => is_sound(entry, rules)) else usual
-    (false, none) => listed.first() else usual
-  }
 }
 
 // What's accepted in Wylie is accepted on the way back, and then gives the same code points again.
