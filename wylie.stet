@@ -4,8 +4,9 @@ must only panic explicitly
 
 import ./src/alphabet { Unreadable, split_stacks }
 import ./src/classical
-import ./src/ledger { is_accounted_for }
-import ./src/page { Conversion, are_located, are_passages_located, convert, keeps_asides }
+import ./src/conversion { Conversion }
+import ./src/ledger { is_accounted_for, keeps_asides }
+import ./src/page { are_located, are_passages_located, convert }
 import ./src/parts { Parts, has_a_vowel, parts_of, shape_of }
 import ./src/reading { read }
 import ./src/standard_sanskrit

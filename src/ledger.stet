@@ -3,12 +3,30 @@
 
 part proofs/ledger
 
-import ./asides { AsideKind, Span, is_like_marker, is_long_note }
+import ./asides { AsideKind, Found, Span, find_asides, is_like_marker, is_long_note }
+import ./conversion { Aside, Concern, Conversion, Note, Passage }
 import ./direction { Direction }
-import ./page { Aside, Conversion, Note, Passage }
-import ./pieces { Concern, Piece, Role, Word }
+import ./pieces { Piece, Role, Word }
 import ./tables { Orthography }
 import ./wraps { is_faithful_wrap, is_wrap }
+
+// Each aside that's found on the page is in the output, byte for byte, and they're in the same
+// order.
+pub spec fn keeps_asides(page: Str, conversion: Conversion) -> Bool {
+  are_copies(page.bytes, find_asides(page), conversion.text.bytes, conversion.asides)
+}
+
+pub spec fn are_copies(page: [u8], found: [Found], text: [u8], asides: [Aside]) -> Bool {
+  asides.size == found.size
+    and every i, aside in asides { aside.source == found[i].span and is_copy(page, text, aside) }
+    and every i in 1..asides.size { asides[i - 1].output.end <= asides[i].output.start }
+}
+
+pub spec fn is_copy(page: [u8], text: [u8], aside: Aside) -> Bool {
+  aside.source.start <= aside.source.end <= page.size
+    and aside.output.start <= aside.output.end <= text.size
+    and text[aside.output.start..aside.output.end] == page[aside.source.start..aside.source.end]
+}
 
 // A point between segments: its byte on the page and in the output, the role of the last piece
 // before it, and the last page marker before it. The role is a gap after an unclosed line, and

@@ -1,65 +1,19 @@
 // Converts a whole page, keeping its asides in their places and saying where each note belongs.
 
 import ./asides { AsideKind, Found, Span, find_asides, is_like_marker, is_long_note }
+import ./conversion { Aside, Concern, Conversion, Note, Passage }
 import ./direction { Direction }
 import ./ledger {
-  Point, Segment, add_up, are_faithful, asides_of, end_of, is_accounted_for, is_break, extents_in,
-  one_more_adds_up, passages_of, remarks_in, remarks_on, words_since_sanskrit,
+  Point, Segment, add_up, are_copies, are_faithful, asides_of, end_of, extents_in, is_accounted_for,
+  is_break, is_copy, keeps_asides, one_more_adds_up, passages_of, remarks_in, remarks_on,
+  words_since_sanskrit,
 }
-import ./pieces { Concern, Piece, Role, Word }
+import ./pieces { Piece, Role, Word }
 import ./tables { Orthography }
 import ./wraps { starts_with_wrap, wrap_piece }
 
-// A converted page. Its notes, asides and passages are each in the page's order.
-pub data Conversion {
-  text: Text,
-  notes: List<Note>,
-  asides: List<Aside>,
-  passages: List<Passage> = [],
-}
-
-// A page marker or an editor's note. `source` is its place on the page, and `output` is its place
-// in the converted text.
-pub data Aside { kind: AsideKind, source: Span, output: Span }
-
-// Something for the proofreader to look at. A syllable has a note for each concern.
-pub data Note {
-  concern: Concern,
-  // Its place on the page.
-  source: Span,
-  // Its place in the converted text.
-  output: Span,
-  // Where it starts on the page. Both count from 1, and a column is a code point.
-  line: Int,
-  column: Int,
-  // The place on the page of the last page marker before it.
-  marker: Span?,
-}
-
-// A stretch of Sanskrit for someone to read through, such as a mantra. It starts and ends with a
-// Sanskrit syllable, and is located as a note is.
-pub data Passage { source: Span, output: Span, line: Int, column: Int, marker: Span? }
-
 // How many other words may come between two Sanskrit syllables of one passage.
 const max_words_between = 5
-
-// Each aside that's found on the page is in the output, byte for byte, and they're in the same
-// order.
-pub spec fn keeps_asides(page: Str, conversion: Conversion) -> Bool {
-  are_copies(page.bytes, find_asides(page), conversion.text.bytes, conversion.asides)
-}
-
-spec fn are_copies(page: [u8], found: [Found], text: [u8], asides: [Aside]) -> Bool {
-  asides.size == found.size
-    and every i, aside in asides { aside.source == found[i].span and is_copy(page, text, aside) }
-    and every i in 1..asides.size { asides[i - 1].output.end <= asides[i].output.start }
-}
-
-spec fn is_copy(page: [u8], text: [u8], aside: Aside) -> Bool {
-  aside.source.start <= aside.source.end <= page.size
-    and aside.output.start <= aside.output.end <= text.size
-    and text[aside.output.start..aside.output.end] == page[aside.source.start..aside.source.end]
-}
 
 // Whether each note has the line and the column that its source starts at.
 pub spec fn are_located(notes: [Note], page: [u8]) -> Bool {

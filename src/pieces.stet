@@ -2,51 +2,10 @@
 // time.
 
 import ./alphabet { Unreadable }
+import ./conversion { Concern }
 import ./doubts { Doubt }
 import ./syllable { Converted, are_one_syllable }
 import ./tables { Orthography }
-
-// What a note tells the proofreader.
-pub type Concern =
-  // The syllable was converted just as it's spelled.
-  | doubtful(Doubt)
-  // The syllable wasn't converted, and is in the output as it stands.
-  | unreadable(Unreadable)
-  // No tsheg or punctuation comes between this syllable and the syllable or digit before it. If an
-  // aside cuts a syllable in two, this is the second half, and each half was converted by itself.
-  | runs_on
-  // This digit directly follows a syllable, so it may be a slip for a letter. It was converted.
-  | digit_after_syllable
-  // A ], or a [ with its line up to any page marker, which is in the output as it stands.
-  | unmatched_bracket
-  // An editor's note that holds a line break or a page marker. It's in the output as it stands.
-  | long_note
-  // An editor's note that may be a mistyped page marker. It's in the output as it stands, and later
-  // notes name the marker before it.
-  | like_marker
-  // An @ and a number with no side, which are in the output as they stand.
-  | unfinished_marker
-  // A backslash that starts no escape, which is in the output as it stands.
-  | bad_escape
-  // Text in another script on a Tibetan page. It's escaped, so that it isn't taken for Wylie.
-  | foreign_text
-
-Concern is Shown {
-  fn text(self) -> Text {
-    match self {
-      :doubtful(doubt) => "{doubt}"
-      :unreadable(why) => "not converted, since {why}"
-      :runs_on => "no tsheg comes between it and what's before it"
-      :digit_after_syllable => "no tsheg comes between this digit and the syllable before it"
-      :unmatched_bracket => "not converted, since its bracket has no partner"
-      :long_note => "copied as an editor's note, though it holds a line break or a page marker"
-      :like_marker => "copied as an editor's note, though it looks like a page marker"
-      :unfinished_marker => "not converted, since it looks like a page marker with no side"
-      :bad_escape => "not converted, since it starts no escape"
-      :foreign_text => "it isn't in Tibetan script"
-    }
-  }
-}
 
 // A closer is ༽ or ༻, and a gap is white space or any other punctuation. A space in Wylie is a real
 // space after a gap, and a tsheg after anything else.

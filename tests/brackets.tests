@@ -2,8 +2,7 @@
 
 import ./helpers { classical_only, expect_unflagged, note_places }
 import /src/asides { Span }
-import /src/page { Conversion }
-import /src/pieces { Concern }
+import /src/conversion { Concern, Conversion }
 
 test "a space after a bracketed gloss is a tsheg, and comes back as a space" {
   wylie = "(sangs rgyas) chos <(dge 'dun)>[sic] dang"

@@ -3,8 +3,7 @@
 import ../wylie { Transliterator }
 import /src/asides { Span }
 import /src/classical { classical_tables }
-import /src/page { Conversion }
-import /src/pieces { Concern }
+import /src/conversion { Concern, Conversion }
 import /src/standard_sanskrit { standard_sanskrit_tables }
 import /src/tables { SanskritTables, Tables }
 

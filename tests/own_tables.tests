@@ -3,8 +3,7 @@
 
 import random
 import ../wylie { Transliterator }
-import /src/page { Conversion }
-import /src/pieces { Concern }
+import /src/conversion { Concern, Conversion }
 import /src/tables { Prefix, Tables }
 
 // There are few of each, so that tables and syllables often meet. In a row, n and g are misread.

@@ -6,7 +6,7 @@ import ./helpers {
   words,
 }
 import /src/classical { classical_tables }
-import /src/page { Conversion }
+import /src/conversion { Conversion }
 import /src/standard_sanskrit { standard_sanskrit_tables }
 import /src/tables { SanskritTables, Tables }
 

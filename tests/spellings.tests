@@ -6,7 +6,7 @@ import ./helpers {
 }
 import /src/alphabet { Unreadable }
 import /src/classical { classical_tables }
-import /src/page { Conversion }
+import /src/conversion { Conversion }
 
 // The classical tables, with these words at the end of their list.
 fn approving(words: [Text]) -> Transliterator {

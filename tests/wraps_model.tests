@@ -4,7 +4,7 @@
 import ../wylie { Transliterator }
 import ./helpers { with_standard_sanskrit }
 import /src/asides { Span }
-import /src/page { Conversion }
+import /src/conversion { Conversion }
 
 type Kind = syllable | closer | aside | blank | line_break | other
 
