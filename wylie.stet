@@ -5,8 +5,8 @@ must only panic explicitly
 import ./src/alphabet { Unreadable, split_stacks }
 import ./src/classical
 import ./src/conversion { Conversion }
-import ./src/ledger { is_accounted_for, keeps_asides }
-import ./src/page { are_located, are_passages_located, convert }
+import ./src/ledger { are_located, are_passages_located, is_accounted_for, keeps_asides }
+import ./src/page { convert }
 import ./src/parts { Parts, has_a_vowel, parts_of, shape_of }
 import ./src/reading { read }
 import ./src/standard_sanskrit

@@ -1,5 +1,7 @@
 // Finds what isn't scripture: page markers and editors' notes. They look the same in both scripts.
 
+import ./lines { line_breaks }
+
 // A part of a text, in bytes. It includes `start` and not `end`.
 pub data Span { start: Size, end: Size }
 
@@ -16,7 +18,6 @@ pub data Found { kind: AsideKind, span: Span }
 pub const digits = ascii_set("0123456789")
 const sides = ascii_set("abAB")
 const brackets = ascii_set("[]")
-pub const line_breaks = ascii_set("\r\n")
 
 // Whether it starts at a bracket or an @, and ends between two characters.
 pub spec fn Found.is_on(self, page: [u8]) -> Bool {

@@ -6,6 +6,7 @@ part proofs/ledger
 import ./asides { AsideKind, Found, Span, find_asides, is_like_marker, is_long_note }
 import ./conversion { Aside, Concern, Conversion, Note, Passage }
 import ./direction { Direction }
+import ./lines { is_position }
 import ./pieces { Piece, Role, Word }
 import ./tables { Orthography }
 import ./wraps { is_faithful_wrap, is_wrap }
@@ -26,6 +27,17 @@ pub spec fn is_copy(page: [u8], text: [u8], aside: Aside) -> Bool {
   aside.source.start <= aside.source.end <= page.size
     and aside.output.start <= aside.output.end <= text.size
     and text[aside.output.start..aside.output.end] == page[aside.source.start..aside.source.end]
+}
+
+// Whether each note has the line and the column that its source starts at.
+pub spec fn are_located(notes: [Note], page: [u8]) -> Bool {
+  every note in notes { is_position(page, note.source.start, note.line, note.column) }
+}
+
+pub spec fn are_passages_located(passages: [Passage], page: [u8]) -> Bool {
+  every passage in passages {
+    is_position(page, passage.source.start, passage.line, passage.column)
+  }
 }
 
 // A point between segments: its byte on the page and in the output, the role of the last piece

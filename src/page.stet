@@ -4,53 +4,17 @@ import ./asides { AsideKind, Found, Span, find_asides, is_like_marker, is_long_n
 import ./conversion { Aside, Concern, Conversion, Note, Passage }
 import ./direction { Direction }
 import ./ledger {
-  Point, Segment, add_up, are_copies, are_faithful, asides_of, end_of, extents_in, is_accounted_for,
-  is_break, is_copy, keeps_asides, one_more_adds_up, passages_of, remarks_in, remarks_on,
-  words_since_sanskrit,
+  Point, Segment, add_up, are_copies, are_faithful, are_located, are_passages_located, asides_of,
+  end_of, extents_in, is_accounted_for, is_break, is_copy, keeps_asides, one_more_adds_up,
+  passages_of, remarks_in, remarks_on, words_since_sanskrit,
 }
+import ./lines { Position }
 import ./pieces { Piece, Role, Word }
 import ./tables { Orthography }
 import ./wraps { starts_with_wrap, wrap_piece }
 
 // How many other words may come between two Sanskrit syllables of one passage.
 const max_words_between = 5
-
-// Whether each note has the line and the column that its source starts at.
-pub spec fn are_located(notes: [Note], page: [u8]) -> Bool {
-  every note in notes { is_position(page, note.source.start, note.line, note.column) }
-}
-
-pub spec fn are_passages_located(passages: [Passage], page: [u8]) -> Bool {
-  every passage in passages {
-    is_position(page, passage.source.start, passage.line, passage.column)
-  }
-}
-
-spec fn is_position(page: [u8], at: Int, line: Int, column: Int) -> Bool {
-  0 <= at <= page.size
-    and line == 1 + with_line_feeds(page[..at]).count_of('\n')
-    and column == 1 + last_line(with_line_feeds(page[..at])).char_count()
-}
-
-// The text as it would be saved with one line feed for each line break.
-spec fn with_line_feeds(text: [u8]) -> [u8] {
-  claim result.size <= text.size
-
-  last = text.last() else return []
-  earlier = with_line_feeds(text[..text.size - 1])
-  if text.ends_with("\r\n") {
-    earlier
-  } else {
-    earlier + [if last == '\r' { u8('\n') } else { last }]
-  }
-}
-
-spec fn last_line(text: [u8]) -> [u8] {
-  claim result.size <= text.size
-
-  last = text.last() else return []
-  if last == '\n' { [] } else { last_line(text[..text.size - 1]) + [last] }
-}
 
 pub fn convert(page: Str, direction: Direction, rules: Orthography) -> Conversion {
   claim keeps_asides(page, result)
@@ -220,22 +184,19 @@ fn slice(page: Str, span: Span) -> Str {
   page.slice(span.start, span.end) else panic("a span holds whole characters of the page")
 }
 
-// `line` and `column` are those of byte `at`, so that the page is counted only once.
 type Notebook {
   notes: List<Note> = [],
   passages: List<Passage> = [],
   // It's none if there's been no Sanskrit since the last page marker.
   words_since_sanskrit: Int? = none,
   marker: Span? = none,
-  at: Size = 0,
-  line: Int = 1,
-  column: Int = 1,
+  position: Position = Position.new(),
 }
 
 // Whether it's right about the page, and hasn't counted past byte `limit`.
 spec fn Notebook.is_of(self, page: [u8], limit: Int) -> Bool {
-  @at <= limit
-    and is_position(page, @at, @line, @column)
+  @position.at <= limit
+    and @position.is_on(page)
     and are_located(@notes, page)
     and are_passages_located(@passages, page)
 }
@@ -250,8 +211,15 @@ fn Notebook.add(edit self, page: Str, concerns: [Concern], source: Span, output:
     invariant remarks_in(@notes)
       == remarks_in(old @notes) + remarks_on(concerns[..done], source, output, @marker)
 
-    @count_to(page, source.start)
-    @notes.push(Note { concern, source, output, line: @line, column: @column, marker: @marker })
+    @position.move_to(page, source.start)
+    @notes.push(Note {
+      concern,
+      source,
+      output,
+      line: @position.line,
+      column: @position.column,
+      marker: @marker,
+    })
   }
 }
 
@@ -271,26 +239,15 @@ fn Notebook.add_word(edit self, page: Str, word: Word, source: Span, output: Spa
     passage.source.end = source.end
     passage.output.end = output.end
   } else {
-    @count_to(page, source.start)
-    @passages.push(Passage { source, output, line: @line, column: @column, marker: @marker })
+    @position.move_to(page, source.start)
+    @passages.push(Passage {
+      source,
+      output,
+      line: @position.line,
+      column: @position.column,
+      marker: @marker,
+    })
   }
 
   @words_since_sanskrit = 0
-}
-
-fn Notebook.count_to(edit self, page: Str, end: Size) {
-  proved require is_position(page, @at, @line, @column), @at <= end <= page.size
-  claim is_position(page, @at, @line, @column) and @at == end
-  claim never panics
-
-  while @at < end {
-    if page[@at] is '\n' | '\r' {
-      if not page.bytes[..@at + 1].ends_with("\r\n") { @line += 1 }
-      @column = 1
-    } else if page.is_boundary(@at) {
-      @column += 1
-    }
-
-    @at += 1
-  }
 }

@@ -1,9 +1,9 @@
 // Where a line wraps. A typist's editor drops the space there, so in Wylie a line break after a
 // syllable stands for a tsheg too, unless the next line is blank.
 
-import ./asides { line_breaks }
 import ./direction { Direction }
 import ./from_tibetan { escaped }
+import ./lines { line_break_size, line_breaks }
 import ./marks { tsheg }
 import ./pieces { Piece }
 
@@ -29,8 +29,7 @@ pub spec fn is_wrap(rest: [u8], direction: Direction) -> Bool {
 pub fn starts_with_wrap(rest: [u8], direction: Direction) -> Bool {
   claim result == is_wrap(rest, direction)
 
-  if not (rest.first() is some(first) and line_breaks.has(first)) { return false }
-  next_line = if rest.starts_with("\r\n") { 2 } else { 1 }
+  next_line = line_break_size(rest) else return false
   blanks = if direction == :to_tibetan { spaces_and_tabs } else { tabs }
   rest.get(rest.skip(next_line, blanks)) is some(byte) and not line_breaks.has(byte)
 }
