@@ -1,20 +1,17 @@
 // Converts a whole page, keeping its asides in their places and saying where each note belongs.
 
 import ./asides { AsideKind, Found, Span, find_asides, is_like_marker, is_long_note }
-import ./conversion { Aside, Concern, Conversion, Note, Passage }
+import ./conversion { Aside, Conversion }
 import ./direction { Direction }
 import ./ledger {
   Point, Segment, add_up, are_copies, are_faithful, are_located, are_passages_located, asides_of,
   end_of, extents_in, is_accounted_for, is_break, is_copy, keeps_asides, one_more_adds_up,
-  passages_of, remarks_in, remarks_on, words_since_sanskrit,
+  passages_of, words_since_sanskrit,
 }
-import ./lines { Position }
-import ./pieces { Piece, Role, Word }
+import ./notebook { Notebook }
+import ./pieces { Piece, Role }
 import ./tables { Orthography }
 import ./wraps { starts_with_wrap, wrap_piece }
-
-// How many other words may come between two Sanskrit syllables of one passage.
-const max_words_between = 5
 
 pub fn convert(page: Str, direction: Direction, rules: Orthography) -> Conversion {
   claim keeps_asides(page, result)
@@ -38,12 +35,8 @@ pub fn convert(page: Str, direction: Direction, rules: Orthography) -> Conversio
   }
 
   draft.convert_until(page, page.size, direction, rules)
-  Conversion {
-    text: take draft.text,
-    notes: take draft.notebook.notes,
-    asides,
-    passages: take draft.notebook.passages,
-  }
+  (notes, passages) = (take draft.notebook).finish()
+  Conversion { text: take draft.text, notes, asides, passages }
 }
 
 // The conversion of a page up to byte `at`. An aside leaves `previous` alone, unless it takes the
@@ -52,7 +45,7 @@ type Draft {
   at: Size = 0,
   text: Text = "",
   previous: Role = :gap,
-  notebook: Notebook = Notebook {},
+  notebook: Notebook = Notebook.new(),
   segments: ProofOnly<List<Segment>> = proof_only([]),
 }
 
@@ -63,9 +56,9 @@ spec fn Draft.point(self) -> Point {
 spec fn Draft.is_of(self, page: [u8]) -> Bool {
   add_up(@segments, page, @text, @notebook.notes)
     and @point() == end_of(@segments)
-    and extents_in(@notebook.passages) == passages_of(@segments)
-    and @notebook.words_since_sanskrit == words_since_sanskrit(@segments)
-    and (@notebook.words_since_sanskrit is not some(count) or count <= @at)
+    and extents_in(@notebook.passages.all) == passages_of(@segments)
+    and @notebook.passages.words_since_sanskrit == words_since_sanskrit(@segments)
+    and (@notebook.passages.words_since_sanskrit is not some(count) or count <= @at)
     and page.is_boundary(@at)
     and @notebook.is_of(page, @at)
 }
@@ -150,10 +143,7 @@ fn Draft.copy_aside(edit self, page: Str, found: Found) -> Aside {
   text = slice(page, found.span)
   output = append(edit @text, text)
   match found.kind {
-    :page_marker => {
-      @notebook.marker = found.span
-      @notebook.words_since_sanskrit = none
-    }
+    :page_marker => @notebook.add_marker(found.span)
     :unmatched_bracket => @notebook.add(page, [:unmatched_bracket], found.span, output)
     :editors_note => if is_long_note(text) {
       @notebook.add(page, [:long_note], found.span, output)
@@ -182,72 +172,4 @@ fn append(edit text: Text, more: Str) -> Span {
 
 fn slice(page: Str, span: Span) -> Str {
   page.slice(span.start, span.end) else panic("a span holds whole characters of the page")
-}
-
-type Notebook {
-  notes: List<Note> = [],
-  passages: List<Passage> = [],
-  // It's none if there's been no Sanskrit since the last page marker.
-  words_since_sanskrit: Int? = none,
-  marker: Span? = none,
-  position: Position = Position.new(),
-}
-
-// Whether it's right about the page, and hasn't counted past byte `limit`.
-spec fn Notebook.is_of(self, page: [u8], limit: Int) -> Bool {
-  @position.at <= limit
-    and @position.is_on(page)
-    and are_located(@notes, page)
-    and are_passages_located(@passages, page)
-}
-
-fn Notebook.add(edit self, page: Str, concerns: [Concern], source: Span, output: Span) {
-  proved require @is_of(page, source.start), source.start <= page.size
-  claim @is_of(page, source.start) and @marker == old @marker
-  claim remarks_in(@notes) == remarks_in(old @notes) + remarks_on(concerns, source, output, @marker)
-  claim never panics
-
-  for done, concern in concerns {
-    invariant remarks_in(@notes)
-      == remarks_in(old @notes) + remarks_on(concerns[..done], source, output, @marker)
-
-    @position.move_to(page, source.start)
-    @notes.push(Note {
-      concern,
-      source,
-      output,
-      line: @position.line,
-      column: @position.column,
-      marker: @marker,
-    })
-  }
-}
-
-// A Sanskrit syllable joins the last passage if that's near enough, and otherwise starts one.
-fn Notebook.add_word(edit self, page: Str, word: Word, source: Span, output: Span) {
-  proved require @is_of(page, source.start), source.start <= page.size
-  proved require if @words_since_sanskrit is some(count) { count <= source.start }
-  claim @is_of(page, source.start)
-
-  if word == :other {
-    if edit @words_since_sanskrit is some(count) { count += 1 }
-    return
-  }
-
-  is_near = @words_since_sanskrit is some(count) and count <= max_words_between
-  if is_near and edit @passages.last() is some(passage) {
-    passage.source.end = source.end
-    passage.output.end = output.end
-  } else {
-    @position.move_to(page, source.start)
-    @passages.push(Passage {
-      source,
-      output,
-      line: @position.line,
-      column: @position.column,
-      marker: @marker,
-    })
-  }
-
-  @words_since_sanskrit = 0
 }
