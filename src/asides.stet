@@ -1,17 +1,7 @@
 // Finds what isn't scripture: page markers and editors' notes. They look the same in both scripts.
 
+import ./conversion { AsideKind, Concern, Span }
 import ./lines { line_breaks }
-
-// A part of a text, in bytes. It includes `start` and not `end`.
-pub data Span { start: Size, end: Size }
-
-pub type AsideKind =
-  // Such as [12], [12a], [12b.3] or @012A.
-  | page_marker
-  // Anything else in square brackets. It may have several lines, and other notes inside it.
-  | editors_note
-  // A [ that's never closed, with its line up to any page marker, or a ] that was never opened.
-  | unmatched_bracket
 
 pub data Found { kind: AsideKind, span: Span }
 
@@ -130,6 +120,16 @@ fn unclosed_end(page: [u8], opener: Size, closers: Map<Int, Size>) -> Int {
   }
 
   at
+}
+
+// `text` is the whole aside, with its brackets.
+pub fn concern_about_aside(kind: AsideKind, text: [u8]) -> Concern? {
+  match kind {
+    :unmatched_bracket => :unmatched_bracket
+    :editors_note if is_long_note(text) => :long_note
+    :editors_note if is_like_marker(text) => :like_marker
+    :editors_note | :page_marker => none
+  }
 }
 
 // Whether an editor's note holds a line break, or a page marker at any depth. Such a note may

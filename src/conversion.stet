@@ -1,7 +1,6 @@
 // What a caller gets back for a page.
 
 import ./alphabet { Unreadable }
-import ./asides { AsideKind, Span }
 import ./doubts { Doubt }
 
 // A converted page. Its notes, asides and passages are each in the page's order.
@@ -12,9 +11,20 @@ pub data Conversion {
   passages: List<Passage> = [],
 }
 
+// A part of a text, in bytes. It includes `start` and not `end`.
+pub data Span { start: Size, end: Size }
+
 // A page marker or an editor's note. `source` is its place on the page, and `output` is its place
 // in the converted text.
 pub data Aside { kind: AsideKind, source: Span, output: Span }
+
+pub type AsideKind =
+  // Such as [12], [12a], [12b.3] or @012A.
+  | page_marker
+  // Anything else in square brackets. It may have several lines, and other notes inside it.
+  | editors_note
+  // A [ that's never closed, with its line up to any page marker, or a ] that was never opened.
+  | unmatched_bracket
 
 // Something for the proofreader to look at. A syllable has a note for each concern.
 pub data Note {

@@ -3,8 +3,8 @@
 
 part proofs/ledger
 
-import ./asides { AsideKind, Found, Span, find_asides, is_like_marker, is_long_note }
-import ./conversion { Aside, Concern, Conversion, Note, Passage }
+import ./asides { Found, find_asides, is_like_marker, is_long_note }
+import ./conversion { Aside, AsideKind, Concern, Conversion, Note, Passage, Span }
 import ./direction { Direction }
 import ./lines { is_position }
 import ./pieces { Piece, Role, Word }

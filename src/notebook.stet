@@ -1,7 +1,6 @@
 // Collects a page's notes and passages, and gives each its line, its column and its page marker.
 
-import ./asides { Span }
-import ./conversion { Concern, Note, Passage }
+import ./conversion { Concern, Note, Passage, Span }
 import ./ledger { are_located, are_passages_located, remarks_in, remarks_on }
 import ./lines { Position }
 import ./passages { Passages }

@@ -1,7 +1,7 @@
-// Converts a whole page, keeping its asides in their places and saying where each note belongs.
+// Walks over a whole page, copying its asides and converting the pieces between them.
 
-import ./asides { AsideKind, Found, Span, find_asides, is_like_marker, is_long_note }
-import ./conversion { Aside, Conversion }
+import ./asides { Found, concern_about_aside, find_asides }
+import ./conversion { Aside, Conversion, Span }
 import ./direction { Direction }
 import ./ledger {
   Point, Segment, add_up, are_copies, are_faithful, are_located, are_passages_located, asides_of,
@@ -142,14 +142,9 @@ fn Draft.copy_aside(edit self, page: Str, found: Found) -> Aside {
   spec before = self
   text = slice(page, found.span)
   output = append(edit @text, text)
-  match found.kind {
-    :page_marker => @notebook.add_marker(found.span)
-    :unmatched_bracket => @notebook.add(page, [:unmatched_bracket], found.span, output)
-    :editors_note => if is_long_note(text) {
-      @notebook.add(page, [:long_note], found.span, output)
-    } else if is_like_marker(text) {
-      @notebook.add(page, [:like_marker], found.span, output)
-    }
+  if found.kind == :page_marker { @notebook.add_marker(found.span) }
+  if concern_about_aside(found.kind, text) is some(concern) {
+    @notebook.add(page, [concern], found.span, output)
   }
 
   // No tsheg can be added after it, since the way back would have no means to say there's none.

@@ -1,7 +1,6 @@
 // Groups a page's Sanskrit syllables into passages.
 
-import ./asides { Span }
-import ./conversion { Passage }
+import ./conversion { Passage, Span }
 
 // How many other words may come between two Sanskrit syllables of one passage.
 const max_words_between = 5

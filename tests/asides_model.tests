@@ -3,7 +3,7 @@
 
 import ./helpers { classical_only, text_at, to_other_script }
 import ./odd_pages { OddFragment, bracket_pages, odd_page }
-import /src/asides { Span }
+import /src/conversion { Span }
 
 // The asides of a page, found the slow way, from the words of README.md and NOTES.md.
 fn model_asides(page: Str) -> List<Text> {

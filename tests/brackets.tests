@@ -1,8 +1,7 @@
 // The tsheg after a syllable's closing brackets, as a caller sees it.
 
 import ./helpers { classical_only, expect_unflagged, note_places }
-import /src/asides { Span }
-import /src/conversion { Concern, Conversion }
+import /src/conversion { Concern, Conversion, Span }
 
 test "a space after a bracketed gloss is a tsheg, and comes back as a space" {
   wylie = "(sangs rgyas) chos <(dge 'dun)>[sic] dang"

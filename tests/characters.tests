@@ -3,7 +3,7 @@
 
 import ./helpers { char_of, classical_only, in_tibetan, in_wylie, wylie_notes }
 import /src/alphabet { Letter }
-import /src/asides { Span }
+import /src/conversion { Span }
 
 const layout = "\n\r\t\u{0C}\u{FEFF}"
 const wylie_marks = "0123456789/;|!:=@#$%<>()*_"

@@ -1,9 +1,8 @@
 // What the tests share: their converters, and ways to look at a conversion.
 
 import ../wylie { Transliterator }
-import /src/asides { Span }
 import /src/classical { classical_tables }
-import /src/conversion { Concern, Conversion }
+import /src/conversion { Concern, Conversion, Span }
 import /src/standard_sanskrit { standard_sanskrit_tables }
 import /src/tables { SanskritTables, Tables }
 

@@ -6,8 +6,7 @@ import ../wylie { Transliterator }
 import ./helpers {
   classical_only, to_other_script, with_and_without_sanskrit, with_standard_sanskrit,
 }
-import /src/asides { Span }
-import /src/conversion { Passage }
+import /src/conversion { Passage, Span }
 import /src/tables { Prefix, SanskritTables, Tables }
 
 // There are few of each, and several have the same script, so that words have several readings.

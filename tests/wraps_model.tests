@@ -3,8 +3,7 @@
 
 import ../wylie { Transliterator }
 import ./helpers { with_standard_sanskrit }
-import /src/asides { Span }
-import /src/conversion { Conversion }
+import /src/conversion { Conversion, Span }
 
 type Kind = syllable | closer | aside | blank | line_break | other
 
