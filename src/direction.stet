@@ -2,8 +2,9 @@
 
 import ./from_tibetan
 import ./from_wylie
-import ./pieces { Piece, Role }
+import ./pieces { Piece }
 import ./tables { Orthography }
+import ./tshegs { Role }
 
 pub type Direction = to_tibetan | to_wylie
 

@@ -1,9 +1,10 @@
 // Converts the next piece of a Tibetan page, so that from_wylie gives the same code points back.
 
-import ./marks { is_layout, is_tibetan_digit, role_of, tsheg, wylie_mark }
-import ./pieces { Piece, Role, run_of, run_size, syllable_piece, unreadable_piece }
+import ./marks { is_layout, is_tibetan_digit, wylie_mark }
+import ./pieces { Piece, run_of, run_size, syllable_piece, unreadable_piece }
 import ./syllable
 import ./tables { Orthography }
+import ./tshegs { Role, role_of, tsheg }
 
 // Whether `piece` is what the start of `text` has to become. A syllable is taken whole, and is
 // either converted or copied with a concern. Nothing else vanishes, and foreign text has a concern.
@@ -56,7 +57,7 @@ fn spell_mark(char: Char, previous: Role, next: Char?) -> Text {
   claim not result.is_empty()
 
   if is_layout(char) { return "{char}" }
-  if char == tsheg and previous != :gap { return " " }
+  if char == tsheg and previous.has_tsheg_at_space { return " " }
 
   // In Wylie, these would start a page marker.
   if char == '༄' and next is some(digit) and is_tibetan_digit(digit) { return escaped(char) }

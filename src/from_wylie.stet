@@ -1,10 +1,11 @@
 // Converts the next piece of a Wylie page.
 
 import ./asides { digits }
-import ./marks { is_layout, role_of, tibetan_mark, tsheg }
-import ./pieces { Piece, Role, copied_piece, run_of, run_size, syllable_piece, unreadable_piece }
+import ./marks { is_layout, tibetan_mark }
+import ./pieces { Piece, copied_piece, run_of, run_size, syllable_piece, unreadable_piece }
 import ./syllable
 import ./tables { Orthography }
+import ./tshegs { Role, role_of, tsheg }
 import ./tokens { straighten }
 
 // Whether `piece` is what the start of `text` has to become. A word is taken whole, and is either
@@ -48,7 +49,7 @@ pub fn next_piece(text: Str, previous: Role, rules: Orthography) -> Piece {
 
   char = text.chars.first() else panic("there's text left")
   if char == ' ' {
-    return char_piece(1, if previous == :gap { ' ' } else { tsheg })
+    return char_piece(1, if previous.has_tsheg_at_space { tsheg } else { ' ' })
   }
 
   if char == '\\' {

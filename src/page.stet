@@ -9,8 +9,9 @@ import ./ledger {
   passages_of, words_since_sanskrit,
 }
 import ./notebook { Notebook }
-import ./pieces { Piece, Role }
+import ./pieces { Piece }
 import ./tables { Orthography }
+import ./tshegs { Role, missing_tsheg, role_after_aside }
 import ./wraps { starts_with_wrap, wrap_piece }
 
 pub fn convert(page: Str, direction: Direction, rules: Orthography) -> Conversion {
@@ -39,8 +40,7 @@ pub fn convert(page: Str, direction: Direction, rules: Orthography) -> Conversio
   Conversion { text: take draft.text, notes, asides, passages }
 }
 
-// The conversion of a page up to byte `at`. An aside leaves `previous` alone, unless it takes the
-// rest of its line, so the space in "ka[1a] kha" is still a tsheg.
+// The conversion of a page up to byte `at`. `previous` is the role of what ends there.
 type Draft {
   at: Size = 0,
   text: Text = "",
@@ -78,7 +78,7 @@ fn Draft.convert_until(edit self, page: Str, end: Size, direction: Direction, ru
     invariant asides_of(@segments) == asides_of(old @segments)
 
     ahead = slice(page, Span { start: @at, end })
-    piece = if @previous.ends_syllable() and starts_with_wrap(page.bytes[@at..], direction) {
+    piece = if @previous.has_tsheg_at_wrap and starts_with_wrap(page.bytes[@at..], direction) {
       wrap_piece(page[@at], direction)
     } else {
       direction.next_piece(ahead, @previous, rules)
@@ -103,10 +103,8 @@ fn Draft.add_piece(edit self, page: Str, piece: Piece, ahead: Str) {
   spec before = self
   source = Span { start: @at, end: @at + piece.size }
   output = append(edit @text, piece.text)
-  if piece.role == :syllable and @previous is not :gap | :closer {
-    @notebook.add(page, [:runs_on], source, output)
-  } else if piece.role == :digit and @previous == :syllable {
-    @notebook.add(page, [:digit_after_syllable], source, output)
+  if missing_tsheg(@previous, piece.role) is some(concern) {
+    @notebook.add(page, [concern], source, output)
   }
 
   @notebook.add(page, piece.concerns, source, output)
@@ -147,8 +145,7 @@ fn Draft.copy_aside(edit self, page: Str, found: Found) -> Aside {
     @notebook.add(page, [concern], found.span, output)
   }
 
-  // No tsheg can be added after it, since the way back would have no means to say there's none.
-  if found.takes_line(page) { @previous = :gap }
+  @previous = role_after_aside(found, page, @previous)
   @at = found.span.end
 
   spec segment = Segment { start: before.point(), end: @point(), text, content: :aside(found.kind) }

@@ -6,17 +6,7 @@ import ./conversion { Concern }
 import ./doubts { Doubt }
 import ./syllable { Converted, are_one_syllable }
 import ./tables { Orthography }
-
-// A closer is ༽ or ༻, and a gap is white space or any other punctuation. A space in Wylie is a real
-// space after a gap, and a tsheg after anything else.
-pub type Role = syllable | closer | digit | foreign | gap
-
-// A closer passes on the tsheg that a syllable is due. After anything else, it counts as a gap.
-pub fn Role.after(self, previous: Role) -> Role {
-  if self == :closer and not previous.ends_syllable() { :gap } else { self }
-}
-
-pub fn Role.ends_syllable(self) -> Bool { self is :syllable | :closer }
+import ./tshegs { Role }
 
 pub type Word = sanskrit | other
 

@@ -4,8 +4,8 @@
 import ./direction { Direction }
 import ./from_tibetan { escaped }
 import ./lines { line_break_size, line_breaks }
-import ./marks { tsheg }
 import ./pieces { Piece }
+import ./tshegs { tsheg }
 
 const spaces_and_tabs = ascii_set(" \t")
 const tabs = ascii_set("\t")
