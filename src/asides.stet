@@ -41,13 +41,13 @@ pub fn find_asides(page: Str) -> List<Found> {
   claim never panics
   claim terminates
 
-  closers = match_brackets(page)
+  pairs = match_brackets(page)
   var asides = List<Found>(), at = 0
   while at < page.size {
     invariant every earlier in asides { earlier.is_on(page) and earlier.span.end <= at }
     invariant every i in 1..asides.size { asides[i - 1].span.end <= asides[i].span.start }
 
-    if aside_at(page, at, closers) is some(found) {
+    if aside_at(page, at, pairs) is some(found) {
       asides.push(found)
       at = found.span.end
     } else {
@@ -58,29 +58,29 @@ pub fn find_asides(page: Str) -> List<Found> {
   asides
 }
 
-spec fn are_closers(closers: Map<Int, Size>, page: [u8]) -> Bool {
-  every opener, closer in closers { opener < closer and page.get(closer) == ']' }
+spec fn are_bracket_pairs(pairs: Map<Int, Size>, page: [u8]) -> Bool {
+  every left_at, right_at in pairs { left_at < right_at and page.get(right_at) == ']' }
 }
 
 // Maps the position of each [ to that of its ]. Searching from each [ instead would take quadratic
 // time on a page of unclosed ones.
 fn match_brackets(page: [u8]) -> Map<Int, Size> {
-  claim are_closers(result, page)
+  claim are_bracket_pairs(result, page)
 
-  var closers = Map<Int, Size>(), open = List<Int>()
+  var pairs = Map<Int, Size>(), open = List<Int>()
   for at, byte in page {
-    invariant are_closers(closers, page) and every unclosed in open { unclosed < at }
+    invariant are_bracket_pairs(pairs, page) and every unclosed in open { unclosed < at }
 
     if byte == '[' { open.push(at) }
-    if byte == ']' and open.pop() is some(opener) { closers[opener] = at }
+    if byte == ']' and open.pop() is some(left_at) { pairs[left_at] = at }
   }
 
-  closers
+  pairs
 }
 
-fn aside_at(page: Str, start: Size, closers: Map<Int, Size>) -> Found? {
+fn aside_at(page: Str, start: Size, pairs: Map<Int, Size>) -> Found? {
   require start < page.size
-  proved require are_closers(closers, page)
+  proved require are_bracket_pairs(pairs, page)
   claim if result is some(found) { found.span.start == start and found.is_on(page) }
   claim if page[start] is '[' | ']' { result is not none }
   claim never panics
@@ -90,10 +90,10 @@ fn aside_at(page: Str, start: Size, closers: Map<Int, Size>) -> Found? {
   }
 
   (kind, end) = match page[start] {
-    '[' => if closers.get(start) is some(closer) {
-      (AsideKind.editors_note, closer + 1)
+    '[' => if pairs.get(start) is some(right_at) {
+      (AsideKind.editors_note, right_at + 1)
     } else {
-      (AsideKind.unmatched_bracket, unclosed_end(page, start, closers))
+      (AsideKind.unmatched_bracket, unclosed_end(page, start, pairs))
     }
     ']' => (AsideKind.unmatched_bracket, start + 1)
     else => return none
@@ -104,16 +104,16 @@ fn aside_at(page: Str, start: Size, closers: Map<Int, Size>) -> Found? {
 
 // Where the text that's copied with an unclosed [ ends: at the next line break or page marker, but
 // never inside an editor's note, since the rest of that would be converted.
-fn unclosed_end(page: [u8], opener: Size, closers: Map<Int, Size>) -> Int {
-  require opener < page.size
-  proved require are_closers(closers, page)
-  claim opener < result <= page.size and page.is_boundary(result)
+fn unclosed_end(page: [u8], left_at: Size, pairs: Map<Int, Size>) -> Int {
+  require left_at < page.size
+  proved require are_bracket_pairs(pairs, page)
+  claim left_at < result <= page.size and page.is_boundary(result)
 
-  var at = opener + 1
+  var at = left_at + 1
   while at < page.size and not ends_line_or_page(page, at) {
-    if page[at] == '[' and closers.get(at) is some(closer) {
-      if page[at..closer].find_in(line_breaks) is not none { break }
-      at = closer
+    if page[at] == '[' and pairs.get(at) is some(right_at) {
+      if page[at..right_at].find_in(line_breaks) is not none { break }
+      at = right_at
     }
 
     at += 1
@@ -164,9 +164,9 @@ fn marker_end(page: [u8], start: Size) -> Int? {
   match page[start] {
     '[' => {
       // Stopping at a [ too keeps a run of them from taking quadratic time.
-      closer = number_at + (try page[number_at..].find_in(brackets))
-      if page[closer] == ']' and is_page_number(page[number_at..closer]) {
-        closer + 1
+      right_at = number_at + (try page[number_at..].find_in(brackets))
+      if page[right_at] == ']' and is_page_number(page[number_at..right_at]) {
+        right_at + 1
       } else {
         none
       }

@@ -118,7 +118,7 @@ pub spec fn Segment.is_on(self, page: [u8]) -> Bool {
         and @end.role == if @is_unclosed_line(page) { :gap } else { @start.role }
         and @end.marker == if kind == :page_marker { some(@source()) } else { @start.marker }
       :piece(piece, ahead) => page[@start.source..].starts_with(ahead)
-        and is_break(page, @start.source + ahead.size)
+        and may_end_scripture(page, @start.source + ahead.size)
         and @end.source == @start.source + piece.size
         and @text == piece.text
         and @end.role == if @is_lone_closer() { :gap } else { piece.role }
@@ -138,7 +138,7 @@ spec fn Segment.is_unclosed_line(self, page: [u8]) -> Bool {
 }
 
 // Whether the page ends here, or an aside could start.
-pub spec fn is_break(page: [u8], at: Int) -> Bool {
+pub spec fn may_end_scripture(page: [u8], at: Int) -> Bool {
   at == page.size or page.get(at) is some('[' | ']' | '@')
 }
 

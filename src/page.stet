@@ -5,7 +5,7 @@ import ./conversion { Aside, Conversion, Span }
 import ./direction { Direction }
 import ./ledger {
   Point, Segment, add_up, are_copies, are_faithful, are_located, are_passages_located, asides_of,
-  end_of, extents_in, is_accounted_for, is_break, is_copy, keeps_asides, one_more_adds_up,
+  end_of, extents_in, is_accounted_for, is_copy, keeps_asides, may_end_scripture, one_more_adds_up,
   passages_of, words_since_sanskrit,
 }
 import ./notebook { Notebook }
@@ -67,7 +67,7 @@ fn Draft.convert_until(edit self, page: Str, end: Size, direction: Direction, ru
   proved require @is_of(page),
     are_faithful(@segments, page, direction, rules),
     @at <= end,
-    is_break(page, end)
+    may_end_scripture(page, end)
   claim @is_of(page) and @at == end
   claim are_faithful(@segments, page, direction, rules)
   claim asides_of(@segments) == asides_of(old @segments)
@@ -91,7 +91,7 @@ fn Draft.convert_until(edit self, page: Str, end: Size, direction: Direction, ru
 // `piece` is the start of `ahead`, which is the page from here to the next aside.
 fn Draft.add_piece(edit self, page: Str, piece: Piece, ahead: Str) {
   proved require @is_of(page), piece.is_in(ahead)
-  proved require page.bytes[@at..].starts_with(ahead), is_break(page, @at + ahead.size)
+  proved require page.bytes[@at..].starts_with(ahead), may_end_scripture(page, @at + ahead.size)
   claim @is_of(page) and @at == old @at + piece.size
   claim @text.bytes == (old @text).bytes + piece.text.bytes
   claim @segments.last() is some(last)

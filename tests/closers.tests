@@ -1,4 +1,4 @@
-// The tsheg after a syllable's closing brackets, as a caller sees it.
+// The tsheg after a syllable's closers, which are ༽ and ༻, as a caller sees it.
 
 import ./helpers { classical_only, expect_unflagged, note_places }
 import /src/conversion { Concern, Conversion, Span }
