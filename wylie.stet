@@ -6,11 +6,12 @@ import ./src/alphabet { Unreadable, split_stacks }
 import ./src/classical
 import ./src/conversion { Conversion }
 import ./src/ledger { are_located, are_passages_located, is_accounted_for, keeps_asides }
+import ./src/orthography { Orthography }
 import ./src/page { convert }
 import ./src/parts { Parts, has_a_vowel, parts_of, shape_of }
 import ./src/reading { read }
 import ./src/standard_sanskrit
-import ./src/tables { BadEntry, Orthography, Tables }
+import ./src/tables { BadEntry, Tables }
 import ./src/tokens { straighten }
 
 // Converts pages by one set of tables. It never changes, so threads can share it.

@@ -113,6 +113,14 @@ pub spec fn script_of(glyphs: [Glyph]) -> [u8] { glyphs.flat_map(glyph => glyph.
 
 pub spec fn without_a(glyphs: [Glyph]) -> [Glyph] { glyphs.filter(glyph => glyph != :sign(:a)) }
 
+// Leaves out the vowel a, as Tibetan script does.
+pub fn as_written(glyphs: [Glyph]) -> List<Glyph> { glyphs.filter(glyph => glyph != :sign(:a)) }
+
+// Whether `glyphs` is a well-formed syllable that differs from `written` only by its a's.
+pub spec fn is_voicing(glyphs: [Glyph], written: [Glyph]) -> Bool {
+  is_well_formed(glyphs) and without_a(glyphs) == written
+}
+
 // Whether these glyphs are a syllable as Tibetan script shows it, with none of its a's.
 pub spec fn is_in_script(glyphs: [Glyph]) -> Bool {
   every at, glyph in glyphs {

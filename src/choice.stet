@@ -2,14 +2,14 @@
 // so the same letters may have several, such as "dags" and "dgas". Each of them makes the round
 // trip, so the aim is the one that a reader would expect, with no needless note.
 
-import ./alphabet { Glyph, is_in_script, is_well_formed, script_of }
+import ./alphabet { Glyph, is_in_script, is_voicing, is_well_formed, script_of }
 import ./doubts {
   Doubt, doubts_about, is_judged, is_sound, other_reading, verdict_of, with_other_root,
 }
 import ./emphasis { is_underlined, voice_like, without_emphasis }
+import ./orthography { Orthography }
 import ./sanskrit { has_sanskrit_form, sanskrit_reading }
 import ./script { a_is_unwritten }
-import ./tables { Orthography, is_voicing }
 import ./voicing { voice }
 
 pub data Choice { glyphs: List<Glyph>, doubts: List<Doubt>, is_sanskrit: Bool = false }

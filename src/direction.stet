@@ -2,8 +2,8 @@
 
 import ./from_tibetan
 import ./from_wylie
+import ./orthography { Orthography }
 import ./pieces { Piece }
-import ./tables { Orthography }
 import ./tshegs { Role }
 
 pub type Direction = to_tibetan | to_wylie

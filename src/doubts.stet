@@ -1,10 +1,10 @@
 // Judges a syllable's spelling by the tables.
 
-import ./alphabet { Glyph, is_in_script, is_well_formed, without_a }
+import ./alphabet { Glyph, as_written, is_in_script, is_voicing, is_well_formed, without_a }
+import ./orthography { Orthography }
 import ./parts { Shape, shape_of }
 import ./reading { is_read_as }
 import ./spelling { spell, spell_letters, spell_signs }
-import ./tables { Orthography, as_written, is_voicing }
 import ./voicing { is_in_script_without_a, may_have_prefix, voice_from }
 
 // What's unusual about a syllable that was converted. The letters in it are given in Wylie.

@@ -1,7 +1,8 @@
 // The marks U+0F35 and U+0F37 only underline a syllable, so it can be read without them.
 
-import ./alphabet { Glyph, can_follow_in_script, can_follow_in_wylie, is_in_script, without_a }
-import ./tables { is_voicing }
+import ./alphabet {
+  Glyph, can_follow_in_script, can_follow_in_wylie, is_in_script, is_voicing, without_a,
+}
 
 fn is_emphasis(glyph: Glyph) -> Bool { glyph is :sign(:emphasis | :honorific) }
 

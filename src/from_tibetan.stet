@@ -1,9 +1,9 @@
 // Converts the next piece of a Tibetan page, so that from_wylie gives the same code points back.
 
 import ./marks { is_layout, is_tibetan_digit, wylie_mark }
+import ./orthography { Orthography }
 import ./pieces { Piece, run_of, run_size, syllable_piece, unreadable_piece }
 import ./syllable
-import ./tables { Orthography }
 import ./tshegs { Role, role_of, tsheg }
 
 // Whether `piece` is what the start of `text` has to become. A syllable is taken whole, and is

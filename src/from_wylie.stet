@@ -2,11 +2,11 @@
 
 import ./asides { digits }
 import ./marks { is_layout, tibetan_mark }
+import ./orthography { Orthography }
 import ./pieces { Piece, copied_piece, run_of, run_size, syllable_piece, unreadable_piece }
 import ./syllable
-import ./tables { Orthography }
-import ./tshegs { Role, role_of, tsheg }
 import ./tokens { straighten }
+import ./tshegs { Role, role_of, tsheg }
 
 // Whether `piece` is what the start of `text` has to become. A word is taken whole, and is either
 // converted or copied with a concern. Anything else is one character, or is copied with a concern.

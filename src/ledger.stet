@@ -7,8 +7,8 @@ import ./asides { Found, find_asides, is_like_marker, is_long_note }
 import ./conversion { Aside, AsideKind, Concern, Conversion, Note, Passage, Span }
 import ./direction { Direction }
 import ./lines { is_position }
+import ./orthography { Orthography }
 import ./pieces { Piece, Word }
-import ./tables { Orthography }
 import ./tshegs { Role }
 import ./wraps { is_faithful_wrap, is_wrap }
 

@@ -9,8 +9,8 @@ import ./ledger {
   passages_of, words_since_sanskrit,
 }
 import ./notebook { Notebook }
+import ./orthography { Orthography }
 import ./pieces { Piece }
-import ./tables { Orthography }
 import ./tshegs { Role, missing_tsheg, role_after_aside }
 import ./wraps { starts_with_wrap, wrap_piece }
 

@@ -4,8 +4,8 @@
 import ./alphabet { Unreadable }
 import ./conversion { Concern }
 import ./doubts { Doubt }
+import ./orthography { Orthography }
 import ./syllable { Converted, are_one_syllable }
-import ./tables { Orthography }
 import ./tshegs { Role }
 
 pub type Word = sanskrit | other

@@ -1,8 +1,9 @@
 // Tells a Sanskrit word from a slip, by the Sanskrit tables.
 
 import ./alphabet { Glyph, Stack, is_well_formed, script_of, split_stacks }
+import ./entries { is_one_vowel }
+import ./orthography { Orthography }
 import ./script { decode, encode }
-import ./tables { Orthography, is_one_vowel }
 
 // Whether a word is made of Sanskrit parts that aren't all Tibetan. Such a word is Sanskrit if its
 // spelling would otherwise be flagged.

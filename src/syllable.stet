@@ -3,11 +3,11 @@
 import ./alphabet { Glyph, Unreadable, script_of }
 import ./choice { Choice, choose_reading }
 import ./doubts { Doubt, doubts_about, is_judged }
+import ./orthography { Orthography }
 import ./reading { is_read_as, is_uncorrected, read, reading_corrects_nothing }
 import ./sanskrit { has_sanskrit_form, looks_sanskrit }
 import ./script
 import ./spelling { spell }
-import ./tables { Orthography }
 
 pub data Converted { text: Text, doubts: List<Doubt>, is_sanskrit: Bool = false }
 

@@ -1,7 +1,7 @@
 import ./classical { classical_tables }
 import ./from_tibetan
 import ./from_wylie
-import ./tables { Orthography }
+import ./orthography { Orthography }
 
 test "after any role, a tsheg and a real space each come back as they were" {
   rules = Orthography.new(classical_tables())

@@ -4,10 +4,10 @@
 part proofs/voicing
 
 import ./alphabet {
-  Glyph, Stack, can_follow_in_wylie, first_stack, is_in_script, is_well_formed, split_stacks,
-  without_a,
+  Glyph, Stack, can_follow_in_wylie, first_stack, is_in_script, is_voicing, is_well_formed,
+  split_stacks, without_a,
 }
-import ./tables { Orthography, is_voicing }
+import ./orthography { Orthography }
 
 // Adds the a's to a syllable that was read from Tibetan script, going by the tables of parts.
 pub fn voice(written: [Glyph], rules: Orthography) -> List<Glyph> {
