@@ -45,44 +45,63 @@ pub spec fn is_one_vowel(signs: [Glyph]) -> Bool {
     and every at in 1..signs.size { signs[at] is :sign(sign) and sign != :a }
 }
 
-pub fn read_stacks(table: Table, entries: [Text]) -> (Stacks, Set<List<Glyph>>) fails BadEntry {
+// The plain stacks are those that are listed with no plus, and so are read without one.
+pub data TibetanStacks { permitted: Set<List<Glyph>>, plain: Stacks }
+
+pub fn read_tibetan_stacks(entries: [Text]) -> TibetanStacks fails BadEntry {
   claim if succeeds {
-    every row: List<Letter> { result.0.lists(row) == lists_row(entries, row) }
+    every row: List<Letter> { result.plain.lists(row) == lists_row(entries, row) }
   }
 
   claim if succeeds {
-    every glyphs: List<Glyph> { result.1.has(glyphs) == lists_stack(entries, glyphs) }
+    every glyphs: List<Glyph> { result.permitted.has(glyphs) == lists_stack(entries, glyphs) }
   }
 
-  var plain_stacks = Stacks.new(), stacks = Set<List<Glyph>>()
+  var permitted = Set<List<Glyph>>(), plain = Stacks.new()
   for done, entry in entries {
-    invariant every row: List<Letter> { plain_stacks.lists(row) == lists_row(entries[..done], row) }
+    invariant every row: List<Letter> { plain.lists(row) == lists_row(entries[..done], row) }
     invariant every glyphs: List<Glyph> {
-      stacks.has(glyphs) == lists_stack(entries[..done], glyphs)
+      permitted.has(glyphs) == lists_stack(entries[..done], glyphs)
     }
 
-    letters = stack_letters(entry) else fail BadEntry { table, entry }
-    if not entry.contains("+") { plain_stacks.add(letters) }
+    letters = stack_letters(entry) else fail BadEntry { table: :stacks, entry }
+    if not entry.contains("+") { plain.add(letters) }
+    permitted.add(stacked(letters))
+  }
+
+  TibetanStacks { permitted, plain }
+}
+
+// These never decide how Wylie is read, so a plus makes no difference.
+pub fn read_sanskrit_stacks(entries: [Text]) -> Set<List<Glyph>> fails BadEntry {
+  claim if succeeds {
+    every glyphs: List<Glyph> { result.has(glyphs) == lists_stack(entries, glyphs) }
+  }
+
+  var stacks = Set<List<Glyph>>()
+  for entry in entries {
+    letters = stack_letters(entry) else fail BadEntry { table: :sanskrit_stacks, entry }
     stacks.add(stacked(letters))
   }
 
-  (plain_stacks, stacks)
+  stacks
 }
 
-pub fn read_prefixes(rows: [Prefix]) -> (Set<Letter>, Set<List<Glyph>>) fails BadEntry {
+pub data Prefixes { letters: Set<Letter>, onsets: Set<List<Glyph>> }
+
+pub fn read_prefixes(rows: [Prefix]) -> Prefixes fails BadEntry {
   claim if succeeds {
-    not result.0.has(:a_chen) and every onset in result.1 { onset.first() != :head(:a_chen) }
+    not result.letters.has(:a_chen)
+      and every onset in result.onsets { onset.first() != :head(:a_chen) }
   }
 
   claim if succeeds {
-    every glyphs: List<Glyph> { result.1.has(glyphs) == lists_onset(rows, glyphs) }
+    every glyphs: List<Glyph> { result.onsets.has(glyphs) == lists_onset(rows, glyphs) }
   }
 
-  var prefixes = Set<Letter>(), prefixed = Set<List<Glyph>>()
+  var prefixes = Set<Letter>(), onsets = Set<List<Glyph>>()
   for done, prefix in rows {
-    invariant every glyphs: List<Glyph> {
-      prefixed.has(glyphs) == lists_onset(rows[..done], glyphs)
-    }
+    invariant every glyphs: List<Glyph> { onsets.has(glyphs) == lists_onset(rows[..done], glyphs) }
 
     some([letter]) = stack_letters(prefix.letter)
       else fail BadEntry { table: :prefixes, entry: prefix.letter }
@@ -90,17 +109,17 @@ pub fn read_prefixes(rows: [Prefix]) -> (Set<Letter>, Set<List<Glyph>>) fails Ba
     prefixes.add(letter)
     for at, entry in prefix.before {
       invariant every glyphs: List<Glyph> {
-        prefixed.has(glyphs)
+        onsets.has(glyphs)
           == (lists_onset(rows[..done], glyphs)
             or is_onset(glyphs, prefix.letter, prefix.before[..at]))
       }
 
       letters = stack_letters(entry) else fail BadEntry { table: :prefixes, entry }
-      prefixed.add(stacked([letter]) + stacked(letters))
+      onsets.add(stacked([letter]) + stacked(letters))
     }
   }
 
-  (prefixes, prefixed)
+  Prefixes { letters: prefixes, onsets }
 }
 
 pub fn read_vowels(table: Table, entries: [Text]) -> Set<List<Glyph>> fails BadEntry {
@@ -127,7 +146,23 @@ pub fn read_vowels(table: Table, entries: [Text]) -> Set<List<Glyph>> fails BadE
   vowels
 }
 
-pub fn read_entry(table: Table, entry: Str, stacks: Stacks) -> List<Glyph> fails BadEntry {
+// Reads endings or whole syllables, in the table's order.
+pub fn read_spellings(table: Table, entries: [Text], stacks: Stacks) -> Set<List<Glyph>>
+    fails BadEntry {
+  claim if succeeds {
+    every glyphs: List<Glyph> { result.has(glyphs) == lists(entries, glyphs, stacks) }
+  }
+
+  claim if succeeds {
+    every glyphs in result { is_well_formed(glyphs) }
+  }
+
+  var spellings = Set<List<Glyph>>()
+  for entry in entries { spellings.add(read_entry(table, entry, stacks)) }
+  spellings
+}
+
+fn read_entry(table: Table, entry: Str, stacks: Stacks) -> List<Glyph> fails BadEntry {
   claim if succeeds { result.size > 0 and is_well_formed(result) }
 
   glyphs = read(straighten(entry), stacks) catch _ { fail BadEntry { table, entry } }

@@ -2,18 +2,18 @@
 
 import ./alphabet { Glyph, Letter, as_written, is_voicing, is_well_formed }
 import ./entries {
-  lists, lists_onset, lists_row, lists_stack, lists_vowel, read_entry, read_prefixes, read_stacks,
-  read_vowels,
+  Prefixes, TibetanStacks, lists, lists_onset, lists_row, lists_stack, lists_vowel, read_prefixes,
+  read_spellings, read_tibetan_stacks, read_vowels,
 }
 import ./reading { Stacks }
 import ./sanskrit_parts { SanskritParts }
-import ./tables { BadEntry, Table, Tables }
+import ./tables { BadEntry, Tables }
 
 pub type Orthography {
   pub readonly plain_stacks: Stacks,
   stacks: Set<List<Glyph>>,
   prefixes: Set<Letter>,
-  prefixed: Set<List<Glyph>>,  // Each is a prefix and then a stack's letters.
+  onsets: Set<List<Glyph>>,  // Each is a prefix and then a stack's letters.
   vowels: Set<List<Glyph>>,
   pub readonly endings: Spellings,
   pub readonly syllables: Spellings,
@@ -21,7 +21,7 @@ pub type Orthography {
 }
   // A-chen is never a prefix, since Wylie can't write it with no vowel.
   claim not @prefixes.has(:a_chen)
-  claim every onset in @prefixed { onset.first() != :head(:a_chen) }
+  claim every onset in @onsets { onset.first() != :head(:a_chen) }
 
 // Whether it permits each thing that the tables list, and nothing else but the thirty letters.
 pub spec fn Orthography.follows(self, tables: Tables) -> Bool {
@@ -42,17 +42,17 @@ pub fn Orthography.new(tables: Tables) -> Orthography fails BadEntry {
   claim if succeeds { result.follows(tables) }
   claim never panics
 
-  (plain_stacks, stacks) = read_stacks(:stacks, tables.stacks)
-  (prefixes, prefixed) = read_prefixes(tables.prefixes)
+  TibetanStacks { permitted, plain } = read_tibetan_stacks(tables.stacks)
+  Prefixes { letters, onsets } = read_prefixes(tables.prefixes)
   Orthography {
-    stacks,
-    prefixes,
-    prefixed,
+    stacks: permitted,
+    prefixes: letters,
+    onsets,
     vowels: read_vowels(:vowels, tables.vowels),
-    endings: Spellings.new(:endings, tables.endings, plain_stacks),
-    syllables: Spellings.new(:syllables, tables.syllables, plain_stacks),
-    sanskrit: SanskritParts.new(tables.sanskrit, plain_stacks),
-    plain_stacks,
+    endings: Spellings.new(read_spellings(:endings, tables.endings, plain)),
+    syllables: Spellings.new(read_spellings(:syllables, tables.syllables, plain)),
+    sanskrit: SanskritParts.new(tables.sanskrit, plain),
+    plain_stacks: plain,
   }
 }
 
@@ -63,41 +63,34 @@ pub fn Orthography.permits_stack(self, letters: [Glyph]) -> Bool {
 pub fn Orthography.is_prefix(self, letter: Letter) -> Bool { @prefixes.has(letter) }
 
 pub fn Orthography.permits_prefix(self, prefix_and_letters: [Glyph]) -> Bool {
-  @prefixed.has(prefix_and_letters)
+  @onsets.has(prefix_and_letters)
 }
 
 pub fn Orthography.permits_vowel(self, signs: [Glyph]) -> Bool { @vowels.has(signs) }
 
 // Endings or whole syllables, which can also be found by what Tibetan script shows of them.
-pub type Spellings {
-  pub readonly all: Set<List<Glyph>>,
-  by_script: Map<List<Glyph>, List<List<Glyph>>>,
-}
+pub type Spellings { all: Set<List<Glyph>>, by_written_glyphs: Map<List<Glyph>, List<List<Glyph>>> }
   claim every glyphs in @all { is_well_formed(glyphs) }
-  claim every written, entries in @by_script {
+  claim every written, entries in @by_written_glyphs {
     every glyphs in entries { is_voicing(glyphs, written) }
   }
 
-pub fn Spellings.new(table: Table, entries: [Text], stacks: Stacks) -> Spellings fails BadEntry {
-  claim if succeeds {
-    every glyphs: List<Glyph> { result.has(glyphs) == lists(entries, glyphs, stacks) }
+fn Spellings.new(take all: Set<List<Glyph>>) -> Spellings {
+  proved require every glyphs in all { is_well_formed(glyphs) }
+
+  var by_written_glyphs = Map<List<Glyph>, List<List<Glyph>>>()
+  for glyphs in all {
+    by_written_glyphs.get_or_insert(as_written(glyphs), []).push(glyphs)
   }
 
-  var all = Set<List<Glyph>>(), by_script = Map<List<Glyph>, List<List<Glyph>>>()
-  for entry in entries {
-    glyphs = read_entry(table, entry, stacks)
-    by_script.get_or_insert(as_written(glyphs), []).push(glyphs)
-    all.add(glyphs)
-  }
-
-  Spellings { all, by_script }
+  Spellings { all, by_written_glyphs }
 }
 
 pub fn Spellings.has(self, glyphs: [Glyph]) -> Bool { @all.has(glyphs) }
 
 // Returns the entries that are `written` once their a's are left out, in the table's order.
 pub fn Spellings.find_all(self, written: [Glyph]) -> read List<List<Glyph>>? {
-  @by_script.get(written)
+  @by_written_glyphs.get(written)
 }
 
 pub fn Spellings.find(self, written: [Glyph]) -> read List<Glyph>? {

@@ -90,7 +90,7 @@ pub fn sanskrit_reading(tibetan: Str, rules: Orthography) -> List<Glyph>? {
   claim never panics
 
   if rules.sanskrit.vowels.is_empty() { return none }  // This only saves time.
-  for script, endings in rules.sanskrit.endings_by_script {
+  for script, endings in rules.sanskrit.endings_by_code_points {
     stem = tibetan.strip_suffix(script) else continue
     for ending in endings {
       if reading_with(stem, ending, rules) is some(glyphs) { return glyphs }
@@ -132,7 +132,7 @@ fn reading_with(stem: Str, ending: [Glyph], rules: Orthography) -> List<Glyph>? 
 fn sanskrit_vowel(script: Str, rules: Orthography) -> read List<Glyph>? {
   claim if result is some(signs) { script_of(signs) == script.bytes and is_one_vowel(signs) }
 
-  vowels = try rules.sanskrit.vowels_by_script.get(script)
+  vowels = try rules.sanskrit.vowels_by_code_points.get(script)
   vowels.first_where(vowel => not rules.permits_vowel(vowel)) else vowels.first()
 }
 

@@ -1,8 +1,9 @@
 // The Sanskrit tables, in the form that they're looked up in.
 
 import ./alphabet { Glyph, is_well_formed, script_of }
-import ./entries { is_one_vowel, lists, lists_stack, lists_vowel, read_stacks, read_vowels }
-import ./orthography { Spellings }
+import ./entries {
+  is_one_vowel, lists, lists_stack, lists_vowel, read_sanskrit_stacks, read_spellings, read_vowels,
+}
 import ./reading { Stacks }
 import ./script { encode }
 import ./tables { BadEntry, SanskritTables }
@@ -12,14 +13,14 @@ pub type SanskritParts {
   pub readonly vowels: Set<List<Glyph>>,
   pub readonly endings: Set<List<Glyph>>,
   // These go by code points and not glyphs, since the script of "A+i" is decoded as "I".
-  pub readonly vowels_by_script: Map<Text, List<List<Glyph>>>,
+  pub readonly vowels_by_code_points: Map<Text, List<List<Glyph>>>,
   // The longest script comes first.
-  pub readonly endings_by_script: Map<Text, List<List<Glyph>>>,
+  pub readonly endings_by_code_points: Map<Text, List<List<Glyph>>>,
 }
-  claim every script, entries in @vowels_by_script {
+  claim every script, entries in @vowels_by_code_points {
     every signs in entries { script_of(signs) == script.bytes and is_one_vowel(signs) }
   }
-  claim every script, entries in @endings_by_script {
+  claim every script, entries in @endings_by_code_points {
     every glyphs in entries {
       script_of(glyphs) == script.bytes and is_well_formed(glyphs) and @endings.has(glyphs)
     }
@@ -38,20 +39,20 @@ pub fn SanskritParts.new(tables: SanskritTables, plain_stacks: Stacks) -> Sanskr
     fails BadEntry {
   claim if succeeds { result.follows(tables, plain_stacks) }
 
-  (_, stacks) = read_stacks(:sanskrit_stacks, tables.stacks)
+  stacks = read_sanskrit_stacks(tables.stacks)
   vowels = read_vowels(:sanskrit_vowels, tables.vowels)
-  endings = Spellings.new(:sanskrit_endings, tables.endings, plain_stacks).all
+  endings = read_spellings(:sanskrit_endings, tables.endings, plain_stacks)
   longest_first = endings.keys().sorted_by(ending => -encode(ending).size)
   SanskritParts {
     stacks,
-    vowels_by_script: group_by_script(vowels.keys()),
-    endings_by_script: group_by_script(longest_first),
+    vowels_by_code_points: group_by_code_points(vowels.keys()),
+    endings_by_code_points: group_by_code_points(longest_first),
     vowels,
     endings,
   }
 }
 
-fn group_by_script(entries: [List<Glyph>]) -> Map<Text, List<List<Glyph>>> {
+fn group_by_code_points(entries: [List<Glyph>]) -> Map<Text, List<List<Glyph>>> {
   claim every script, group in result {
     every glyphs in group { script_of(glyphs) == script.bytes and entries.has(glyphs) }
   }
