@@ -1,7 +1,9 @@
 // Line breaks, and the lines and columns that they make. A line break is a line feed, a carriage
 // return, or a carriage return and then a line feed.
 
-pub const line_breaks = ascii_set("\r\n")
+pub const line_breaks = ascii_set_where(is_line_break)
+
+fn is_line_break(byte: u8) -> Bool { byte is '\n' | '\r' }
 
 // Whether byte `at` is the line feed that makes one line break with the carriage return before it.
 fn continues_line_break(text: [u8], at: Size) -> Bool {
@@ -10,7 +12,7 @@ fn continues_line_break(text: [u8], at: Size) -> Bool {
 
 // The size of the line break that the text starts with, if it does.
 pub fn line_break_size(text: [u8]) -> Size? {
-  if not line_breaks.has(try text.first()) { return none }
+  if not is_line_break(try text.first()) { return none }
   if continues_line_break(text, 1) { 2 } else { 1 }
 }
 
@@ -31,7 +33,7 @@ pub fn Position.move_to(edit self, page: Str, end: Size) {
   claim never panics
 
   while @at < end {
-    if line_breaks.has(page[@at]) {
+    if is_line_break(page[@at]) {
       if not continues_line_break(page, @at) { @line += 1 }
       @column = 1
     } else if page.is_boundary(@at) {

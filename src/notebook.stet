@@ -25,7 +25,8 @@ pub spec fn Notebook.is_of(self, page: [u8], limit: Int) -> Bool {
     and are_passages_located(@passages.all, page)
 }
 
-pub fn Notebook.add(edit self, page: Str, concerns: [Concern], source: Span, output: Span) {
+// Most pieces have no concerns, so this is inline to spare them the call.
+pub inline fn Notebook.add(edit self, page: Str, concerns: [Concern], source: Span, output: Span) {
   proved require @is_of(page, source.start), source.start <= page.size
   claim @is_of(page, source.start) and @marker == old @marker
   claim remarks_in(@notes) == remarks_in(old @notes) + remarks_on(concerns, source, output, @marker)
