@@ -1,14 +1,31 @@
 # wylie
 
-A library for Rust programs that converts pages between Wylie and Tibetan script. It works out each syllable's prefix, stack, vowel and endings, and returns the converted text with notes for a proofreader. An unusual spelling is converted as it stands and flagged. What can't be converted is copied and flagged. Given Sanskrit tables, it reports each mantra as one passage, and not by a note on each word.
+This library lets a Rust program convert pages of scripture between Wylie and Tibetan script. Wylie is a way to type Tibetan in Latin letters, so that `sangs rgyas` stands for སངས་རྒྱས.
 
-## Build it and try it
+With each converted page come notes for a proofreader. An unusual spelling is converted as it stands and flagged, which means that it gets a note. It's never corrected, since it may be faithful to the source. What can't be converted is copied and flagged. Page markers and editors' notes keep their places.
+
+## A little about Tibetan
+
+Tibetan is written in syllables. A dot called a **tsheg** (་) comes between them, and Wylie types it as a space. A stroke called a **shad** (།) ends a phrase, and is typed as `/`.
+
+Letters that are written one above another make a **stack**. A syllable's main stack holds its **root** letter and carries its vowel. A **prefix** may come before that stack, and an **ending** after it. So བསྒྲུབས, or `bsgrubs`, has the prefix `b`, the stack `sgr` with the root `g`, the vowel `u` and the ending `bs`.
+
+Each script leaves something out. Wylie doesn't show which letters are stacked, and Tibetan script doesn't write the vowel a, so དགས has the two **readings** `dags` and `dgas`. The library works these out from **tables** of permitted letter combinations. It comes with tables for classical Tibetan, and you can add to them or supply your own.
+
+## Convert a page
+
+hosts/rust has the **caller**, a small program that runs the library on a file. From the top of the project, build the library and convert the sample page:
 
     stet release wylie.stet --lib rust -o dist/rust
     cd hosts/rust
     cargo run -q -- to-tibetan samples/page.txt
 
-hosts/rust is a small caller. It writes the page to standard output, and the notes to standard error:
+The page has these two lines:
+
+    [1a] @#/_/sangs rgyas kund la phyag 'tshal lo/ [margin torn]
+    [1b] g.yag dang gyang gi pad+ma bkar shiq/
+
+The caller writes the Tibetan to standard output, and the notes to standard error:
 
     [1a] ༄༅། །སངས་རྒྱས་ཀུནད་ལ་ཕྱག་འཚལ་ལོ། [margin torn]
     [1b] གཡག་དང་གྱང་གི་པདྨ་བཀར་shiq།
@@ -16,11 +33,11 @@ hosts/rust is a small caller. It writes the page to standard output, and the not
     samples/page.txt:2:26: [1b] pad+ma: the tables don't list the ending "d+ma"
     samples/page.txt:2:38: [1b] shiq: not converted, since Wylie has no "q" (U+0071)
 
-`to-wylie` converts the other way. A last argument such as `samples/tables.txt` adds rows to the classical tables. Its syllables go before the classical ones, so it can settle their readings the other way. `cargo test` runs the caller's tests.
+`to-wylie` converts the other way. To add rows to the classical tables, name one file of them after the page, such as `samples/tables.txt`. Its syllables go before the classical ones, so it can settle their readings the other way.
 
-## Call it
+## Call it from Rust
 
-Add `stet_wylie = { path = "dist/rust" }` to your dependencies. `cargo doc` describes every type.
+Add `stet_wylie = { path = "dist/rust" }` to your dependencies, with the path to the crate that you just built. `cargo doc` describes every type.
 
 ```rust
 use stet_wylie::{classical_tables, Transliterator};
@@ -48,13 +65,26 @@ Make one `Transliterator`, and use it for every page, from any thread. It conver
 
 | Table | What it lists |
 |-|-|
-| `stacks` | Stacks such as `rgy`. **These also decide how Wylie is read,** so listing `dm` would stack `dmar`. To permit a stack only where it's typed with a plus, list `d+m`. |
-| `prefixes` | Each prefix, and the letters and stacks that it may come before |
-| `vowels` | Vowels with any marks, such as `i` or `oM` |
-| `endings` | All that may follow the vowel, such as `g`, `gs` or `'i` |
-| `syllables` | Whole syllables that are never flagged. They also settle two readings, such as `dags` and `dgas` for དགས, which the classical tables leave open. The first that's listed is written. But a reading whose parts raise no doubt, such as `nam`, wins over one that passes only by being listed, such as `nama`. |
+| `stacks` | Stacks such as `rgy`. These also decide how Wylie is read, so listing `dm` would stack `dmar`. To permit a stack only where it's typed with a plus, list `d+m`. |
+| `prefixes` | Each prefix, and the letters and stacks that it may come before. |
+| `vowels` | Vowels with any marks, such as `i` or `oM`. |
+| `endings` | All that may follow the vowel, such as `g`, `gs` or `'i`. |
+| `syllables` | Whole syllables whose spelling you approve. They also settle two readings, such as `dags` and `dgas`, in favor of the first that's listed. |
+
+## The Wylie that it reads and writes
+
+The library uses Extended Wylie (EWTS), which includes the plain kind. NOTES.md has the finer rules.
+
+- The letters before a vowel make the tallest stack that the tables list. A dot keeps letters apart (`g.yag`), and a plus stacks them (`pad+ma`).
+- Sanskrit has the letters `T Th D N Sh R +W +Y`, the vowels `A I U ai au -i -I`, and the marks ``M ~M ~M` H ? & ^``. The marks `X` and `~X` underline a syllable for emphasis.
+- A space after a syllable is a tsheg, and `_` is a real space. The punctuation is `/ ; | ! : = * @ # $ % < > ( )`.
+- A line that ends in a syllable gets a tsheg too, since text editors drop the space where they wrap a line.
+- A backslash starts an escape. One such as `\u0F12` gives that code point, and `\k` is a Latin k.
+- A page marker has one of the forms `[12]`, `[12a]`, `[12b.3]` and `@012A`. Anything else in square brackets is an editor's note. Both are copied. An editor's note is flagged if it holds a line break or a page marker, or looks like a mistyped marker, such as `[12b3]`.
 
 ## Sanskrit
+
+Scriptures quote mantras in Sanskrit, which breaks the rules of Tibetan spelling. Given Sanskrit tables, the library reports each stretch of it as one of the conversion's `passages`, and not by a note on each word.
 
 `tables.sanskrit` lists Sanskrit `stacks` (single letters too), `vowels` with any marks, and `endings`. They never decide which letters are stacked. In the classical tables they're empty, so nothing is Sanskrit. Fill in your own, or start from the standard ones:
 
@@ -62,11 +92,7 @@ Make one `Transliterator`, and use it for every page, from any thread. It conver
 tables.sanskrit = stet_wylie::standard_sanskrit_tables()?;
 ```
 
-A syllable that would be flagged is Sanskrit if it's made of those parts, with no prefix, and at least one of them isn't Tibetan. NOTES.md has the exact rules. It loses the notes on its spelling, and keeps any others. `kapa` and `karma` may be Tibetan with a lost tsheg, so they stay flagged until they're listed whole. From Tibetan script, the Sanskrit reading is written, so ཕཊ is `phaT` and not `phaTa`.
-
-A conversion's `passages` are its stretches of Sanskrit, in page order, each located as a note is. Two Sanskrit syllables are in one passage if at most five other words, and no page marker, come between them.
-
-**A slip that makes good Sanskrit, such as `pA` for `pa`, shows as a passage, with no note,** or is part of a passage nearby. So read the passages too. More slips pass that way in Tibetan script, which doesn't write the vowel a: `bkA` is flagged, but བཀཱ is read as `bakA`.
+A syllable that would be flagged is Sanskrit if it's made of those parts, with no prefix, and at least one of them isn't Tibetan. It loses the notes on its spelling, and keeps any others. A passage starts and ends with such a syllable. Two of them share a passage if at most five other words, and no page marker, come between them.
 
 The caller's `--sanskrit` option uses the standard tables. With or without it, rows that start with `sanskrit_stacks`, `sanskrit_vowels` or `sanskrit_endings` add entries. The passages come after the notes:
 
@@ -75,54 +101,63 @@ The caller's `--sanskrit` option uses the standard tables. With or without it, r
     samples/ritual.txt:1:17: [1a] oM ma Ni pad+me hU~M: a Sanskrit passage
     samples/ritual.txt:2:38: [1b] phaT: a Sanskrit passage
 
-## The Wylie that it reads and writes
+## Limits
 
-It's Extended Wylie (EWTS). NOTES.md has the finer rules.
+### Spelling and tables
+- The classical tables were written from the standard rules of spelling, and the Sanskrit ones from its alphabet and usual conjuncts. Neither has been compared with a corpus or another converter.
+- `padma` with no plus isn't stacked, so it gives པདམ and not པདྨ. Its note only says that the ending isn't listed, and listing `padma` whole hides even that. Type `pad+ma`, and list that.
+- A single quotation mark is read as the letter འ, so `‘ga’` gives འགའ, with no note. Type quotation marks as `\u2018` and `\u2019`, though a syllable right after one is flagged for having no tsheg before it.
+- Listing the ending `nd`, as samples/tables.txt does, makes `gnad` doubtful, and གནད is then written `gand`. List `gnad` whole too, and `mnad` likewise.
+- A word that's listed whole can still be flagged in Tibetan script, if another reading is chosen. With `kA+i` listed, ཀཱི is flagged as `kI`. List the spelling that `to_wylie` writes.
+- Joining what `parts` returns doesn't always give the syllable's Wylie, since `g.yag` would become `gyag`.
 
-- The letters before a vowel make the tallest stack that the tables list. A dot keeps letters apart (`g.yag`), and a plus stacks them (`pad+ma`).
-- Sanskrit has `T Th D N Sh R +W +Y`, the vowels `A I U ai au -i -I`, and the marks ``M ~M ~M` H ? & ^ X ~X``.
-- The marks `X` and `~X` only underline, so `to_wylie` finds a syllable's root and vowels without them, unless the tables accept it with them or one comes before its stack's vowel sign. So སངས༵ is `sangs~X`, and is flagged.
-- A space after a syllable is a tsheg, and `_` is a real space. The punctuation is `/ ; | ! : = * @ # $ % < > ( )`. `\u0F12` gives any code point, and `\k` is a Latin k.
-- Closing brackets after a syllable don't cost it its tsheg, at a space or at a line's end. So `(sangs rgyas) chos` is ༼སངས་རྒྱས༽་ཆོས.
-- A line that ends in a syllable gets a tsheg, since editors drop the space where they wrap. None is added before a blank line, at the page's end, or after the copied line of an unclosed `[`. **So a heading or a line of verse with no closing punctuation gets a tsheg too, unless a blank line follows it.**
-- Where a Tibetan line ends in a syllable and would come back with such a tsheg, `to_wylie` escapes the line break. So ཀ and ག on two lines are `ka\u000Aga`, on one.
-- Page markers (`[12a]`, `[12b.3]`, `@012A`) and editors' notes (anything else in square brackets) are copied. A note may have several lines, and other notes inside it.
-- An editor's note that holds a line break or a page marker is flagged, since it may be scripture between a forgotten `]` and a stray one. **Such a slip within one line, with no marker between, passes.**
-- An editor's note that starts with a digit, after any spaces, and holds at most one Latin letter is flagged, since it may be a mistyped page marker such as `[12b3]`. It isn't a marker, so later notes still name the one before it. **Other slips, such as `[l2b]` or `[12ab]`, pass. And a year or a footnote, such as `[1984]` or `[3]`, is still taken for a folio.**
+### Tshegs
+- No tsheg is added before a blank line, a tab or a form feed, or after a number that ends a line, and there's no note. Type a space where you want one.
+- A heading or a line of verse with no closing punctuation gets a tsheg, as a wrapped line does. A blank line after it prevents that.
+- Tibetan with no tsheg at the ends of its lines becomes one long line of Wylie, since the line breaks are escaped so as not to gain one. So ཀ and ག on two lines are `ka\u000Aga`.
 
-## What's proved, and what's tested
+### Page markers and editors' notes
+- `@12bkra` is read as `@12b` and `kra`, with no note. Give the marker its side, or type `[12]bkra`.
+- Some mistyped markers, such as `[l2b]` and `[12ab]`, pass as editors' notes, so later notes name the marker before them.
+- A year or a footnote, such as `[1984]` or `[3]`, is taken for a page marker. Add a word, as in `[note 3]`.
+- Scripture between a forgotten `]` and a stray one stays unconverted. It has no note if both are on one line, with no page marker between them.
 
-**Proved,** for any page and any tables, unless memory runs out:
-- **The round trip of a syllable.** Each one that `to_wylie` accepts gives Wylie that the same tables convert back to the same code points. Each one that `to_tibetan` accepts gives Tibetan that's accepted on the way back, though its Wylie may then differ from what was typed.
-- **Nothing is skipped or moved.** A page is made of whole words, single marks, escapes, foreign text, page markers and editors' notes. The output is what each became, in the same order, and nothing else. So each marker or note that's found stays between the same syllables, byte for byte. No square bracket is taken for scripture.
-- **A line that ends in a word gets a tsheg, unless the next line is blank or the page ends.** The brackets `)` and `>`, markers and editors' notes may follow the word, but a line that ends in the text of an unclosed `[` gets none. The tsheg has no note, and is outside the word. `to_wylie` escapes such a line break after a Tibetan word.
-- **No spelling is corrected.** A converted syllable has the same letters and signs in both scripts, in the same order. The only differences are that Tibetan doesn't write the vowel a, and puts a vowel with no consonant on ཨ.
-- **What can't be converted stays.** A word that isn't accepted is copied, with a note, and every other word is converted. Anything else that a note calls not converted is copied too.
-- **A spelling that the Tibetan tables don't permit is flagged, unless it's Sanskrit.** They permit only what the caller lists, and the thirty letters. A needless final `'`, as in `pa'`, is flagged too, unless the syllable is listed whole or is Sanskrit.
+### With Sanskrit tables
+- A slip that makes good Sanskrit gives a passage and no note, or joins a passage nearby. That goes for `pA` in place of `pa`, and for a capital typed from habit, as in `De`. So read the passages too. More slips pass this way in Tibetan script, where བཀཱ is read as `bakA`, though `bkA` is flagged.
+- `kapa` and `karma` stay flagged, since they may be Tibetan with a lost tsheg. List such words whole.
+- The standard tables lack the endings `'am` and `'ang`, so those lose their vowel after a Sanskrit word: པདྨའམ is written `pad+ma'm`, and flagged. Add both to the Sanskrit endings.
+
+## What's proved
+
+These hold for any page and any tables, unless memory runs out.
+
+- **A syllable makes the round trip.** If `to_wylie` accepts it, the same tables convert its Wylie back to the same code points. If `to_tibetan` accepts it, its Tibetan is accepted on the way back.
+- **No spelling is corrected.** A converted syllable has the same letters and signs in both scripts, in the same order, except that Tibetan doesn't write the vowel a, and puts a vowel with no consonant on ཨ.
+- **Nothing is skipped or moved.** The output is what each part of the page became, in order. Each page marker or editor's note that's found is copied byte for byte, and no square bracket is taken for scripture.
+- **What can't be converted stays.** A word that isn't accepted is copied with a note, and every other word is converted.
+- **A wrapped line keeps its tsheg.** A line that ends in a word gets one, unless the next line is blank, the page ends, or the word is copied with an unclosed `[`. `to_wylie` escapes such a line break after a Tibetan word.
+- **A spelling that the Tibetan tables don't permit is flagged, unless it's Sanskrit.** They permit only what they list, and the thirty Tibetan letters. A needless final `'`, as in `pa'`, is flagged too, unless the syllable is listed whole or is Sanskrit.
 - **No spelling is flagged without cause.** One that's listed whole is never flagged, and a part that a note calls unlisted really is. A permitted spelling is flagged only for a needless `'`, a prefix with no ending, or a second permitted reading.
-- **A syllable passes as Sanskrit only if it's made of the Sanskrit tables' parts,** and one of them isn't Tibetan. No ending directly follows a mark such as `M`, and a vowel lacks a consonant only at the start or after a mark. The syllable then has no note on its spelling, but keeps any on a missing tsheg.
-- **Each syllable that passes as Sanskrit lies in exactly one passage.** Passages start and end with such syllables, and are located as notes are. Two such syllables share a passage if at most five other words, and no page marker, come between them.
-- **A note points at its syllable,** or whatever else it's about, both on the page and in the output. It names the last page marker that was found before it. Its line and column are right, counting line breaks and code points. A line break is a line feed, a carriage return, or a carriage return and then a line feed.
-- **The parts of a syllable hold all its letters and signs, in order,** with the root in the first stack that has a vowel. `parts` returns none only if no stack has one. Don't join the parts to get its Wylie, since `g.yag` would become `gyag`.
+- **Whatever passes as Sanskrit is reported.** A syllable passes only if it's made of the Sanskrit tables' parts, and one of them isn't Tibetan. It then lies in exactly one passage, and passages are grouped as described above.
+- **Notes and passages point at the right place,** both on the page and in the output. Each has the right line and column, and names the last page marker that was found before it.
+- **A syllable's parts hold all its letters and signs, in order,** with the root in the first stack that has a vowel.
 - **No call of a `Transliterator` panics or runs forever.**
 
-The rules on spelling and Sanskrit have two limits. A letter that's typed as an escape isn't judged. And from Tibetan script, they're proved only of the reading that `to_wylie` writes. Choosing that reading is only tested, and a word that's listed whole can be flagged if another reading is chosen: with `kA+i` listed, ཀཱི is still flagged as `kI`.
+The rules on spelling and Sanskrit don't cover a letter that's typed as an escape. From Tibetan script, they're proved only of the reading that `to_wylie` writes.
 
-The claims are in wylie.stet, and those about a whole page are defined in src/ledger.stet. The round trip's are in src/syllable.stet, a wrapped line's are in src/wraps.stet, the form of a Sanskrit word is in src/sanskrit.stet, and the one on ཨ is in src/reading.stet. None rests on a check at run time.
+## What's only tested
 
-**Only tested,** since the proofs stop there:
-- The round trip of a whole page, with its punctuation, spaces and escapes. Of what `to_wylie` writes for punctuation, digits, spaces, foreign text and a line break that it needn't escape, all that's proved is that it isn't empty. The tests try every two characters, every short page, and random pages and tables.
-- The alphabet, which the claims share with the code: the code point of each letter, mark and escape, and which characters end a word. Also which Wylie is accepted, and which of its letters are stacked.
-- Where a page marker or an editor's note starts and ends, which of the two it is, and whether a note holds a line break or a marker, or looks like a marker. Also spotting an unmatched bracket, a stray backslash or a marker with no side.
-- That a syllable or a digit with no tsheg before it is flagged where NOTES.md says.
-- That a line which ends in an escaped letter gets a tsheg, and one that ends in other punctuation, a digit or a space gets none. Also that wrapping between two syllables changes nothing else in the Tibetan, and that the added tshegs change no note or passage.
-- That a page has the same notes and passages, whichever kind of line break it's saved with.
-- That good tables are accepted, and bad ones refused.
-- Which root is chosen for Tibetan script, which other stacks get an a, that emphasis marks change neither, and that no needless dot is written between letters.
-- Which listed word is written, and that approving one more at the end of the list changes no syllable that had no note and wasn't Sanskrit.
-- That every word of a page that meets the rules is taken for Sanskrit, and none that would have passed anyway. Also which Sanskrit reading is written, and that what's Sanskrit in Wylie isn't flagged on the way back.
-- That Sanskrit tables change nothing else: the Tibetan script, the other notes, and the Wylie of other syllables.
-- That a prefix with no ending and a second possible root are flagged unless the syllable is listed whole or is Sanskrit, that a syllable has a note for every unlisted part, and what the notes say.
-- Which letter of a stack `parts` calls the root.
+- **The round trip of a whole page** is tried on short pages and random ones. Of what `to_wylie` writes for punctuation, digits, white space and foreign text, the proofs say little more than that it isn't empty.
+- **The alphabet** is shared by the claims and the code. So only tests check each character's code point, which characters end a word, which Wylie is accepted, and which of its letters are stacked.
+- **Finding page markers and editors' notes** is tested, and so is deciding which of them, and which stray brackets and backslashes, to flag.
+- **Choosing a reading** for Tibetan script is tested. That includes its root and vowels, the effect of listed words, Sanskrit and emphasis, and leaving out needless dots.
+- **The other rules on tshegs** are tested, such as which other lines get one, where a missing one is flagged, and that wrapping a line changes nothing else.
+- **The other rules on notes** are tested: that each unlisted part, missing ending and second reading has one, what they say, and that the kind of line break changes no note or passage.
+- **The other rules on Sanskrit** are tested: that just the words that meet the rules are taken for it, that they aren't flagged on the way back, and that Sanskrit tables change nothing else.
+- **Which tables are accepted** is tested, as are which letter of a stack `parts` calls the root, and all that the Rust caller does.
 
-The classical tables were written from the standard rules of spelling, and the Sanskrit ones from its alphabet and usual conjuncts. Neither has been compared with a corpus or another converter.
+## Work on it
+
+wylie.stet has the `Transliterator` and its claims, and src/ledger.stet defines those about a whole page. To read the code, start at src/page.stet, which walks over a page, and src/syllable.stet, which converts one syllable and claims its round trip. src/choice.stet chooses among readings, and src/tshegs.stet has the rules on tshegs.
+
+`stet prove --thorough` proves the claims, and `stet test --thorough --scripts` runs all the tests, including the caller's.
