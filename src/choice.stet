@@ -26,8 +26,7 @@ pub fn choose_reading(tibetan: Str, written: [Glyph], rules: Orthography) -> Cho
 
   claim never panics
 
-  // 1. The Tibetan reading, if it raises no doubt, so that Sanskrit tables can't change good
-  //    Tibetan.
+  // 1. The Tibetan reading, if it has no doubts, so that Sanskrit tables can't change good Tibetan.
   as_tibetan = tibetan_reading(written, rules)
   proof a_is_unwritten(as_tibetan.glyphs)
   if as_tibetan.doubts.is_empty() { return as_tibetan }
@@ -41,9 +40,7 @@ pub fn choose_reading(tibetan: Str, written: [Glyph], rules: Orthography) -> Cho
   // The tables may list those marks, so a reading that they permit with them isn't overruled.
   if not verdict_of(as_tibetan.doubts).is_permitted and is_underlined(written) {
     bare = tibetan_reading(without_emphasis(written), rules)
-    underlined = voice_like(written, bare.glyphs)
-    proof a_is_unwritten(underlined)
-    return judged(underlined, rules)
+    return judged(voice_like(written, bare.glyphs), rules)
   }
 
   // 4. The Tibetan reading, with its doubts.

@@ -1,6 +1,6 @@
 // Judges a syllable's spelling by the tables.
 
-import ./alphabet { Glyph, as_written, is_in_script, is_voicing, is_well_formed, without_a }
+import ./alphabet { Glyph, as_written, is_voicing, is_well_formed, without_a }
 import ./orthography { Orthography }
 import ./parts { Shape, shape_of }
 import ./reading { is_read_as }

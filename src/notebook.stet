@@ -32,10 +32,7 @@ pub inline fn Notebook.add(edit self, page: Str, concerns: [Concern], source: Sp
   claim remarks_in(@notes) == remarks_in(old @notes) + remarks_on(concerns, source, output, @marker)
   claim never panics
 
-  for done, concern in concerns {
-    invariant remarks_in(@notes)
-      == remarks_in(old @notes) + remarks_on(concerns[..done], source, output, @marker)
-
+  for concern in concerns {
     @position.move_to(page, source.start)
     (line, column) = (@position.line, @position.column)
     @notes.push(Note { concern, source, output, line, column, marker: @marker })

@@ -3,7 +3,7 @@
 part proofs/reading
 
 import ./alphabet { Glyph, Letter, Sign, Unreadable, is_well_formed }
-import ./tokens { Token, all_stay_apart, is_written_as, stay_apart, tokenize }
+import ./tokens { Token, is_written_as, stay_apart, tokenize }
 
 // The stacks that Wylie writes in a row, with no plus signs.
 pub type Stacks { rows: Set<List<Letter>>, tallest: Size }
